@@ -1,7 +1,7 @@
 // What sound holds mean for the tree: each joint's weight has an unbroken path to a trunk that's
 // strong enough for it.
-import ./bearing { Hold, is_sound, lever, leverage, reach, spare_of, strength }
-import ./wood { Joint, are_joined }
+import ./bearing { Hold, is_best, is_sound, lever, leverage, longest_reach, spare_of, strength }
+import ./wood { Joint, are_joined, is_tree }
 
 // Whether a trunk bears this joint, along with a limb that overhangs it by `beyond`. The trunk is
 // at most `steps` joints away, through standing wood.
@@ -16,10 +16,9 @@ pub spec fn is_borne(joints: [Joint], id: Int, beyond: Int, steps: Int) -> Bool 
   }
 }
 
-pub proof fn held_is_borne(joints: [Joint], holds: [Hold?], id: Int, beyond: Int, steps: Int) {
+proof fn held_is_borne(joints: [Joint], holds: [Hold?], id: Int, beyond: Int, steps: Int) {
   require is_sound(joints, holds) and 0 <= id < joints.size
-  require 0 <= beyond <= spare_of(holds[id])
-    and steps >= bearing.longest_reach - spare_of(holds[id])
+  require 0 <= beyond <= spare_of(holds[id]) and steps >= longest_reach - spare_of(holds[id])
   claim is_borne(joints, id, beyond, steps)
   decreases max(steps, 0)
 
@@ -31,5 +30,36 @@ pub proof fn held_is_borne(joints: [Joint], holds: [Hold?], id: Int, beyond: Int
       beyond + lever(joints[id].at, joints[hold.via].at),
       steps - 1,
     )
+  }
+}
+
+// The converse: the best holds miss no path.
+proof fn borne_is_held(joints: [Joint], holds: [Hold?], id: Int, beyond: Int, steps: Int) {
+  require is_tree(joints) and is_best(joints, holds)
+  require beyond >= 0 and is_borne(joints, id, beyond, steps)
+  claim spare_of(holds[id]) >= beyond
+  decreases max(steps, 0)
+
+  prove every next in 0..joints.size {
+    further = beyond + lever(joints[id].at, joints[next].at)
+    if steps > 0 and is_borne(joints, next, further, steps - 1) { spare_of(holds[next]) >= further }
+  } by {
+    further = beyond + lever(joints[id].at, joints[next].at)
+    if steps > 0 and is_borne(joints, next, further, steps - 1) {
+      borne_is_held(joints, holds, next, further, steps - 1)
+    }
+  }
+}
+
+// Whether any trunk bears this joint. No path can have more steps than centimeters.
+pub spec fn is_supported(joints: [Joint], id: Int) -> Bool {
+  is_borne(joints, id, 0, longest_reach)
+}
+
+pub proof fn held_is_supported(joints: [Joint], holds: [Hold?]) {
+  require is_tree(joints) and is_sound(joints, holds) and is_best(joints, holds)
+  claim every id in 0..joints.size { is_supported(joints, id) == (holds[id] is not none) } by {
+    if holds[id] is not none { held_is_borne(joints, holds, id, 0, longest_reach) }
+    if is_supported(joints, id) { borne_is_held(joints, holds, id, 0, longest_reach) }
   }
 }

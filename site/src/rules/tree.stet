@@ -1,0 +1,178 @@
+// The banyan's frame. Other modules can only change it through these methods, so its rules hold
+// whatever they ask of it.
+import ./bearing { Hold, brace, is_best, is_sound, lever, spare_of }
+import ./land { ground_at, surface_height }
+import ./load_path { held_is_supported, is_supported }
+import ./wood { Girth, Height, Joint, Point, is_tree, thickest, thinnest }
+
+pub type Tree { pub readonly joints: List<Joint>, pub readonly holds: List<Hold?> }
+  claim is_tree(@joints) and is_sound(@joints, @holds) and is_best(@joints, @holds)
+  claim every id in 0..@joints.size {
+    if @joints[id].is_standing() { @holds[id] is not none }
+  }
+  // No trunk stands in a pond, on a path or through a roof.
+  claim every joint in @joints {
+    if joint.root is :trunk(_) { ground_at(joint.at.x) == :soil }
+  }
+
+// A limb never extends beyond what its supports can bear.
+pub proof fn every_limb_is_supported(tree: Tree) {
+  claim every id in 0..tree.joints.size {
+    tree.joints[id].is_standing() == is_supported(tree.joints, id)
+  }
+
+  held_is_supported(tree.joints, tree.holds)
+}
+
+// A seed that has just put down its first root.
+pub fn Tree.new() -> Tree {
+  joints: List<Joint> = [
+    Joint { at: Point { x: 0, height: 0 }, parent: 0, root: :trunk(2 * thinnest) },
+  ]
+  Tree { joints, holds: find_holds(joints) }
+}
+
+fn find_holds(joints: [Joint]) -> List<Hold?> {
+  proved require is_tree(joints)
+  claim is_sound(joints, result) and is_best(joints, result)
+
+  var holds: List<Hold?> = List.filled(joints.size, none)
+  brace(joints, edit holds)
+  holds
+}
+
+// How much further a limb may overhang from this joint.
+pub fn Tree.spare(self, id: Size) -> Int { spare_of(@holds[id]) }
+
+// Grows a limb on to `at`, unless the wood is dead or the leverage would be too great.
+pub fn Tree.extend(edit self, parent: Size, at: Point) -> Bool {
+  require parent < @joints.size
+  spec from = old @joints[parent]
+  claim result == (from.is_living() and lever(from.at, at) <= spare_of(old @holds[parent]))
+  claim @joints == if result { old @joints + [Joint { at, parent }] } else { old @joints }
+
+  if not @joints[parent].is_living() { return false }
+  spare = @spare(parent) - lever(@joints[parent].at, at)
+  if spare < 0 { return false }
+  @joints.push(Joint { at, parent })
+  @holds.push(Hold { via: parent, spare })
+  true
+}
+
+// Starts a root from a living joint that has none.
+pub fn Tree.drop_root(edit self, id: Size) -> Bool {
+  require id < @joints.size
+  spec joint = old @joints[id]
+  claim result == (joint.is_living() and joint.root == :bare)
+  claim @joints
+    == if result {
+      (old @joints).with_item_at(id, Joint { ..joint, root: :hanging(0) })
+    } else {
+      old @joints
+    }
+
+  claim @holds == old @holds
+
+  if not @joints[id].is_living() or @joints[id].root != :bare { return false }
+  @joints[id].root = :hanging(0)
+  true
+}
+
+pub type Descent = in_air | blocked | rooted
+
+// Lengthens a hanging root, which becomes a trunk when it reaches soil and not before.
+pub fn Tree.lower_root(edit self, id: Size, by: Height) -> Descent {
+  require id < @joints.size and @joints[id].root is :hanging(_)
+  spec joint = old @joints[id]
+  spec reaches_down = joint.root is :hanging(before) and before + by >= joint.at.height
+  claim (result == :rooted) == (reaches_down and ground_at(joint.at.x) == :soil)
+  claim (result == :rooted) == (@joints[id].root is :trunk(_))
+  claim result == :rooted or @holds == old @holds
+  claim @joints == (old @joints).with_item_at(id, Joint { ..joint, root: @joints[id].root })
+
+  :hanging(length) = @joints[id].root else panic("only a hanging root can be lowered")
+  ground = ground_at(@joints[id].at.x)
+  drop = max(@joints[id].at.height - surface_height(ground), 0)
+  if length + by < drop or ground != :soil {
+    @joints[id].root = :hanging(min(length + by, drop))
+    return if length + by < drop { :in_air } else { :blocked }
+  }
+
+  @joints[id].root = :trunk(thinnest)
+  brace(@joints, edit @holds)
+  :rooted
+}
+
+// Removes a root that's still hanging. A trunk is left alone.
+pub fn Tree.shed_root(edit self, id: Size) {
+  require id < @joints.size
+  spec joint = old @joints[id]
+  claim @joints
+    == if joint.root is :hanging(_) {
+      (old @joints).with_item_at(id, Joint { ..joint, root: :bare })
+    } else {
+      old @joints
+    }
+
+  claim @holds == old @holds
+
+  if @joints[id].root is :hanging(_) { @joints[id].root = :bare }
+}
+
+// Widens each trunk by its joint's gain. It can't make a trunk out of a hanging root.
+pub fn Tree.thicken(edit self, gains: [Girth]) {
+  require gains.size == @joints.size
+  claim @joints.size == old @joints.size
+  claim every id in 0..@joints.size { @joints[id].has_trunk() == (old @joints)[id].has_trunk() }
+
+  @joints = List.filled_by(@joints.size, id => thickened(@joints[id], gains[id]))
+  brace(@joints, edit @holds)
+}
+
+fn thickened(joint: Joint, gain: Girth) -> Joint {
+  :trunk(girth) = joint.root else return joint
+  Joint { ..joint, root: :trunk(min(girth + gain, thickest)) }
+}
+
+pub fn Tree.kill(edit self, id: Size) {
+  require id < @joints.size
+  spec joint = old @joints[id]
+  claim @joints
+    == if joint.is_living() {
+      (old @joints).with_item_at(id, Joint { ..joint, state: :dead })
+    } else {
+      old @joints
+    }
+
+  if @joints[id].is_living() { @joints[id].state = :dead }
+}
+
+// The dead wood falls, and takes with it exactly the limbs that no living trunk can bear.
+pub fn Tree.drop_dead_wood(edit self) {
+  spec alive = (old @joints).map(without_dead_wood)
+  claim @joints.size == alive.size
+  claim every id in 0..alive.size {
+    @joints[id]
+      == Joint { ..alive[id], state: if is_supported(alive, id) { :living } else { :fallen } }
+  }
+
+  // A living pillar is never lost.
+  claim every id, joint in old @joints {
+    if joint.is_living() and joint.has_trunk() { @joints[id] == joint }
+  }
+
+  remains = @joints.map(without_dead_wood)
+  holds = find_holds(remains)
+  proof held_is_supported(remains, holds)
+  @joints = List.filled_by(remains.size, id => if holds[id] is none {
+    Joint { ..remains[id], state: :fallen }
+  } else {
+    remains[id]
+  })
+
+  @holds = holds
+}
+
+fn without_dead_wood(joint: Joint) -> Joint {
+  if joint.is_living() { joint } else { Joint { ..joint, state: :fallen } }
+}

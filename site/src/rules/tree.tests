@@ -1,0 +1,69 @@
+// Grows a limb east from a joint, half a meter at a time, as far as it will go toward `goal`.
+fn stretch(edit tree: Tree, goal: Int) -> Int {
+  loop {
+    tip = tree.joints.size - 1
+    x = tree.joints[tip].at.x
+    if x >= goal or not tree.extend(tip, Point { x: x + 50, height: 400 }) { return x }
+  }
+}
+
+fn thicken_all(edit tree: Tree, gain: Girth) { tree.thicken(List.filled(tree.joints.size, gain)) }
+
+// A first trunk that reaches 4 meters, and a limb that has gone that far.
+fn young_tree() -> Tree {
+  var tree = Tree()
+  thicken_all(edit tree, 190)
+  expect stretch(edit tree, 2000) == 400
+  tree
+}
+
+test "a limb waits until its root has reached soil, and goes further as the pillar thickens" {
+  var tree = young_tree()
+  expect tree.drop_root(8)
+  expect tree.lower_root(8, 399) == :in_air
+  expect stretch(edit tree, 2000) == 400
+
+  expect tree.lower_root(8, 1) == :rooted
+  expect stretch(edit tree, 2000) == 500
+  thicken_all(edit tree, 220)
+  expect stretch(edit tree, 2000) == 800
+}
+
+test "a root over a path or the tea stall stops there, and never becomes a trunk" {
+  var tree = Tree()
+  thicken_all(edit tree, 1900)
+  expect stretch(edit tree, 1000) == 1000
+  for (id, length) in [(12, 400), (20, 110)] {
+    expect tree.drop_root(id)
+    expect tree.lower_root(id, 1600) == :blocked
+    expect tree.joints[id].root == :hanging(length)
+  }
+}
+
+test "a joint has only one root, and a trunk can't be shed" {
+  var tree = young_tree()
+  expect tree.drop_root(3) and not tree.drop_root(3) and not tree.drop_root(0)
+  tree.shed_root(3)
+  tree.shed_root(0)
+  expect tree.joints[3].root == :bare and tree.joints[0].has_trunk()
+}
+
+test "when the first trunk falls, a pillar keeps just the wood that it can bear" {
+  var tree = young_tree()
+  expect tree.drop_root(7) and tree.lower_root(7, 400) == :rooted
+  tree.kill(0)
+  expect tree.joints.all(joint => joint.is_standing())
+
+  tree.drop_dead_wood()
+  expect tree.joints.filter(joint => joint.is_standing()).map(joint => Int(joint.at.x))
+    == [250, 300, 350, 400]
+  expect not tree.extend(1, Point { x: 60, height: 450 })
+}
+
+test "a root that's still hanging saves nothing" {
+  var tree = young_tree()
+  expect tree.drop_root(7) and tree.lower_root(7, 399) == :in_air
+  tree.kill(0)
+  tree.drop_dead_wood()
+  expect not tree.joints.any(joint => joint.is_standing())
+}
