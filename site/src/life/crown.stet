@@ -1,0 +1,100 @@
+// The tree's growth: shoots lengthen as their water allows, and buds break where there's room.
+import random { Rng }
+import ../rules/bearing { lever }
+import ../rules/land
+import ../rules/tree { Tree }
+import ../rules/wood { Point }
+import ./shoots { Shoot, has_room, step_from }
+import ./sky { Sky }
+
+// The first trunk is made of the joints up to this one.
+pub const stem_top = 7
+
+// A leader ends its walk here, which leaves room for its twigs.
+pub const last_place = land.edge - 250
+
+const progress_per_step = 1000
+
+// `west` and `east` are the ends of the standing wood.
+pub type Crown {
+  pub readonly shoots: List<Shoot>,
+  pub readonly sky: Sky,
+  pub readonly west: Int = 0,
+  pub readonly east: Int = 0,
+  seed: Int,
+  rng: Rng,
+}
+
+pub fn Crown.new(seed: Int) -> Crown {
+  stem = Shoot { tip: 0, habit: :stem, heading: 0.0, progress: progress_per_step }
+  Crown { shoots: [stem], sky: Sky.around([]), seed, rng: random.new(seed) }
+}
+
+// Whether a shoot has reached the limit of its supports.
+pub fn is_waiting(shoot: Shoot, tree: Tree) -> Bool { shoot.needs > tree.spare(shoot.tip) }
+
+// `shares` has the water for each joint that the tree has at the start.
+pub fn Crown.grow(edit self, edit tree: Tree, shares: [Int]) {
+  for shoot in @shoots.take() {
+    if not tree.joints[shoot.tip].is_living() { continue }
+    progress = min(shoot.progress + pace(shares[shoot.tip]), progress_per_step)
+    if progress < progress_per_step or shares[shoot.tip] == 0 or is_waiting(shoot, tree) {
+      @shoots.push(Shoot { ..shoot, progress })
+    } else {
+      @lengthen(edit tree, Shoot { ..shoot, progress })
+    }
+  }
+
+  for _ in 0..=shares.size / 60 {
+    id = @rng.below(shares.size)
+    if id > stem_top and shares[id] > 0 { @try_bud(id, tree.joints[id].at) }
+  }
+}
+
+fn pace(share: Int) -> Int {
+  if share == 0 { 0 } else { 60 + min(share, 1500) / 20 }
+}
+
+fn Crown.lengthen(edit self, edit tree: Tree, shoot: Shoot) {
+  from = tree.joints[shoot.tip].at
+  heading = shoot.choose_heading(from, @sky, @seed)
+  if shoot.habit == :branch and not @is_open(from, heading, 1.15) { return }
+
+  to = step_from(from, heading)
+  if not tree.extend(shoot.tip, to) {
+    @shoots.push(Shoot { ..shoot, needs: lever(from, to) })
+    return
+  }
+
+  @sky.add(to)
+  (@west, @east) = (min(@west, to.x), max(@east, to.x))
+  tip = tree.joints.size - 1
+  if tip == stem_top {
+    @fork_the_stem()
+  } else {
+    @shoots.push(Shoot {
+      tip,
+      habit: if to.x.abs() >= last_place { :branch } else { shoot.habit },
+      heading,
+    })
+  }
+}
+
+fn Crown.fork_the_stem(edit self) {
+  for side in [F32(-1.0), 1.0] {
+    @shoots.push(Shoot { tip: stem_top, habit: :leader, heading: side * 1.1 })
+    @shoots.push(Shoot { tip: stem_top, habit: :branch, heading: side * 0.2, progress: 500 })
+  }
+}
+
+fn Crown.try_bud(edit self, id: Size, at: Point) {
+  heading = F32(@rng.float() - 0.5) * 2.6
+  if @is_open(at, heading, 0.8) and not @shoots.any(shoot => shoot.tip == id) {
+    @shoots.push(Shoot { tip: id, habit: :branch, heading })
+  }
+}
+
+fn Crown.is_open(self, at: Point, heading: F32, most_crowding: F32) -> Bool {
+  at.height < shoots.ceiling(at.x, @west, @east, @seed)
+    and has_room(at, heading, @sky, most_crowding)
+}
