@@ -1,0 +1,35 @@
+import test_tabs { BrowserTab, TestColor, css, open_blank_tab, open_tab, wait }
+
+with test_tabs
+
+fn open_world() -> BrowserTab {
+  tab = open_blank_tab()
+  tab.add_gpu()
+  tab.resize(640, 400)
+  tab.set_frame_rate(4)
+  tab.set_gpu_drawing(false)
+  tab.visit("/")
+  tab
+}
+
+// The GPU is drawn in software, so a test only draws the frames that it looks at.
+fn look(tab: BrowserTab) {
+  tab.set_gpu_drawing(true)
+  wait(500ms)
+  tab.set_gpu_drawing(false)
+}
+
+fn is_green(color: TestColor) -> Bool { color.g > color.r + 8 and color.g > color.b + 20 }
+
+test "a browser with no GPU is told so" {
+  expect open_tab("/").is_visible("This page needs WebGPU.")
+}
+
+test "the first screen has sky above a meadow" {
+  set_time_limit(2m)
+  tab = open_world()
+  look(tab)
+  sky = tab.color_at(css("canvas"), 20.0, 60.0)
+  expect sky.b > sky.r + 20
+  expect is_green(tab.color_at(css("canvas"), 320.0, 360.0))
+}

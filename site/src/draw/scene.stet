@@ -1,0 +1,25 @@
+// Draws one frame, from far to near.
+import browser
+import graphics { Frame }
+import shading { Camera2d, Rgb, Vec2, black, exp, transparent, vec2 }
+import ./light { Light }
+import ./meadow
+
+pub fn draw(canvas: HTMLCanvasElement, view: Camera2d, seconds: F64) {
+  var frame = Frame(canvas)
+  light = Light(seconds, view, view.size.y / F32(frame.height))
+  picture = frame.render_to_texture(frame.width, frame.height, transparent, (edit pass) => {
+    pass.camera = view
+    pass.fill(pixel => meadow.color_at(pixel.position_2d(), light))
+  })
+
+  frame.render_to_screen(black, (edit pass) => {
+    pass.fill(pixel => develop(pixel.sample(picture, pixel.uv).rgb(), pixel.uv))
+  })
+}
+
+// Darkens the corners, and lets bright colors fade gently to white.
+fn develop(color: Rgb, uv: Vec2) -> Rgb {
+  vignette = 1.55 - (uv - vec2(0.5, 0.45)).length_squared() * 0.7
+  (color * vignette).map(amount => max(1 - exp(-amount), 0).pow(1.12))
+}
