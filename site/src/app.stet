@@ -2,8 +2,8 @@
 import browser
 import gpu
 import graphics
-import ./camera { Camera }
 import ./draw/scene
+import ./world { World }
 
 var screen: HTMLCanvasElement? = none
 var has_gpu: Bool? = none
@@ -24,13 +24,17 @@ task find_gpu {
 task play {
   run while @has_gpu == true and @screen is some(canvas)
 
-  var camera = Camera()
-  start = await Window.next_frame()
+  var world = World(1)
+  var last_frame = await Window.next_frame()
   loop {
     now = await Window.next_frame()
     graphics.resize_to_display(canvas)
-    camera.resize(F32(canvas.width) / F32(max(canvas.height, 1)))
-    scene.draw(canvas, camera.view(), (now - start) / 1000.0)
+    world.camera.resize(F32(canvas.width) / F32(max(canvas.height, 1)))
+
+    // A hidden tab gets no frames, so the gap is limited.
+    world.advance(min(now - last_frame, 250.0) / 1000.0)
+    last_frame = now
+    scene.draw(canvas, world)
   }
 }
 

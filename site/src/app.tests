@@ -21,6 +21,8 @@ fn look(tab: BrowserTab) {
 
 fn is_green(color: TestColor) -> Bool { color.g > color.r + 8 and color.g > color.b + 20 }
 
+fn is_bark(color: TestColor) -> Bool { color.r > color.g > color.b - 8 and color.r < 170 }
+
 test "a browser with no GPU is told so" {
   expect open_tab("/").is_visible("This page needs WebGPU.")
 }
@@ -32,4 +34,16 @@ test "the first screen has sky above a meadow" {
   sky = tab.color_at(css("canvas"), 20.0, 60.0)
   expect sky.b > sky.r + 20
   expect is_green(tab.color_at(css("canvas"), 320.0, 360.0))
+}
+
+test "the seedling grows into a tree, with a trunk and a canopy" {
+  set_time_limit(2m)
+  tab = open_world()
+  wait(50s)
+  look(tab)
+  expect is_bark(tab.color_at(css("canvas"), 277.0, 245.0))
+
+  // The sky shows between some of the leaves.
+  canopy = List.filled_by(10, k => tab.color_at(css("canvas"), 232.0 + F64(k) * 10.0, 80.0))
+  expect canopy.count(is_green) >= 7
 }

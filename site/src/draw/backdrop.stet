@@ -12,17 +12,17 @@ pub fn color_at(at: Vec2, light: Light) -> Rgb {
   if up < 0 { return fields(x, -up / 0.05, slide, light) }
 
   var color = sky(at, vec2(x + slide * 0.02, up), scale, light)
-  if up > 0.3 { return color }
+  if up > 0.32 { return color }
 
-  haze = light.horizon.mix(light.zenith, 0.38)
+  haze = light.horizon.mix(light.zenith, 0.66)
   for layer in 0..3 {
     near = F32(layer)
     along = (x + slide * (0.04 + near * 0.05)) * (1.9 + near * 0.8)
     ridge =
-      rough(vec2(along + 3.3, near * 7 + 0.5)).powi(2) * (0.36 - near * 0.1) + 0.04 - near * 0.012
+      rough(vec2(along + 3.3, near * 7 + 0.5)).powi(2) * (0.28 - near * 0.07) + 0.04 - near * 0.012
     folds = rough(vec2(along * 7 + up * 16, up * 22 + near))
     hill = haze.mix(light.on(rgb(0.07, 0.17, 0.2), 0.1 + folds * 0.9), 0.26 + near * 0.22)
-    mist = smoothstep(ridge, -0.03, up) * 0.42
+    mist = smoothstep(ridge, -0.05, up) * 0.34
     color = color.mix(hill.mix(light.horizon, mist), saturate((ridge - up) / pixel))
   }
 
@@ -43,7 +43,7 @@ fn sky(at: Vec2, place: Vec2, scale: F32, light: Light) -> Rgb {
   density = cloud(drift)
   lit = saturate(0.55 + (density - cloud(drift + vec2(light.sunward.x * 0.06, 0.16))) * 5)
   color = light.horizon.mix(light.zenith, 0.42) * 0.85
-    + light.sun * (lit * 0.62 * (1 - light.night * 0.7))
+    + light.sun * (lit * 0.9 * (1 - light.night * 0.7))
     + glow
   clear.mix(color, smoothstep(0.56, 0.66, density) * smoothstep(0.06, 0.24, place.y) * 0.92)
 }

@@ -48,11 +48,9 @@ pub fn Light.new(seconds: F64, view: Camera2d, pixel: F32) -> Light {
     sun: rgb(1.25, 0.56, 0.22).mix(rgb(1.2, 1.06, 0.76), day).mix(rgb(0.13, 0.2, 0.36), night),
     ambient: rgb(0.32, 0.25, 0.34).mix(rgb(0.33, 0.43, 0.5), day).mix(rgb(0.05, 0.085, 0.2), night),
     zenith: rgb(0.13, 0.16, 0.38)
-      .mix(rgb(0.12, 0.38, 0.76), day)
+      .mix(rgb(0.07, 0.38, 0.85), day)
       .mix(rgb(0.004, 0.01, 0.04), night),
-    horizon: rgb(1.15, 0.47, 0.2)
-      .mix(rgb(0.92, 0.88, 0.72), day)
-      .mix(rgb(0.035, 0.065, 0.15), night),
+    horizon: rgb(1.9, 0.62, 0.17).mix(rgb(1.2, 1.2, 0.85), day).mix(rgb(0.035, 0.065, 0.15), night),
   }
 }
 

@@ -2,15 +2,20 @@
 import browser
 import graphics { Frame }
 import shading { Camera2d, Rgb, Vec2, black, exp, transparent, vec2 }
+import ../world { World }
+import ./banyan { Banyan }
 import ./light { Light }
 import ./meadow
 
-pub fn draw(canvas: HTMLCanvasElement, view: Camera2d, seconds: F64) {
+pub fn draw(canvas: HTMLCanvasElement, world: World) {
+  view = world.camera.view()
   var frame = Frame(canvas)
-  light = Light(seconds, view, view.size.y / F32(frame.height))
+  light = Light(world.seconds, view, view.size.y / F32(frame.height))
+  tree = Banyan(world.grove, world.ticks(), light)
   picture = frame.render_to_texture(frame.width, frame.height, transparent, (edit pass) => {
     pass.camera = view
     pass.fill(pixel => meadow.color_at(pixel.position_2d(), light))
+    tree.draw(edit pass, light)
   })
 
   frame.render_to_screen(black, (edit pass) => {

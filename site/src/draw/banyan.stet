@@ -1,0 +1,49 @@
+// Everything that's drawn of the tree in one frame.
+import gpu
+import graphics { RenderPass }
+import shading { smoothstep }
+import ../life/grove { Grove }
+import ./figure { Piece }
+import ./leaves { Clump }
+import ./light { Light }
+import ./limbs
+import ./trunks { Strand }
+
+pub type Banyan {
+  far_leaves: List<Clump>,
+  strands: List<Strand>,
+  limbs: List<Piece>,
+  near_leaves: List<Clump>,
+}
+
+// `now` is in ticks.
+pub fn Banyan.new(grove: Grove, now: F64, light: Light) -> Banyan {
+  pieces = figure.pieces(grove, now, light.time)
+  seen = pieces.filter(piece => (piece.to.x - light.middle()).abs() < light.view.size.x / 2 + 6)
+
+  // A seedling holds a few leaves close to its stem.
+  maturity = smoothstep(3, 45, pieces[0].mass)
+  Banyan {
+    far_leaves: seen.filter_map(piece => leaves.far_clump(piece, maturity)),
+    strands: trunks.strands(grove, pieces),
+    limbs: seen.reversed(),
+    near_leaves: seen.filter_map(piece => leaves.near_clump(piece, maturity)),
+  }
+}
+
+pub fn Banyan.draw(self, edit pass: RenderPass, light: Light) {
+  leaves.draw(edit pass, @far_leaves, light)
+  pass.draw_quads(
+    gpu.Buffer.of(@limbs),
+    :alpha,
+    piece => limbs.quad(piece, light),
+    (pixel, piece) => limbs.color_at(piece, pixel.position_2d(), light),
+  )
+  pass.draw_quads(
+    gpu.Buffer.of(@strands),
+    :alpha,
+    strand => strand.quad(light),
+    (pixel, strand) => strand.color_at(pixel.position_2d(), light),
+  )
+  leaves.draw(edit pass, @near_leaves, light)
+}

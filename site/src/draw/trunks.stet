@@ -1,0 +1,60 @@
+// Trunks, which are drawn as bundles of strands that twist together and flare at the foot.
+import shading { Quad, Rgba, Vec2, abs, clamp, exp, mix, noise, random, sin, smoothstep, vec2 }
+import ../life/crown { stem_top }
+import ../life/grove { Grove }
+import ./figure { Piece }
+import ./light { Light }
+import ./limbs { bark }
+
+// `offset` is its distance from the middle of its bundle, and `tone` darkens those at the back.
+pub data Strand { top: Vec2, foot: Vec2, radius: F32, offset: F32, phase: F32, tone: F32 }
+
+pub fn strands(grove: Grove, pieces: [Piece]) -> List<Strand> {
+  var all = List<Strand>()
+  if grove.tree.joints[0].root is :trunk(girth) {
+    add_trunk(edit all, pieces[min(stem_top, pieces.size - 1)].to, vec2(0, 0.1), girth, 0)
+  }
+
+  all
+}
+
+fn add_trunk(edit all: List<Strand>, top: Vec2, foot: Vec2, girth: Int, id: Int) {
+  (width, count) = (F32(girth) / 1000, if id == 0 { 13 } else { 7 })
+  for k in 0..count {
+    // The outer strands come first, so that the middle ones are in front.
+    out = 1 - F32(k) / F32(count)
+    luck = random(id * 31 + k)
+    all.push(Strand {
+      top,
+      foot: foot + vec2(0, (1 - out) * width * 0.2),
+      radius: width * (0.8 + luck * 0.6) / F32(count) + 0.008,
+      offset: width * 0.38 * (if k % 2 == 0 { out } else { -out }),
+      phase: luck * 60,
+      tone: 1.15 - out * 0.4,
+    })
+  }
+}
+
+pub fn Strand.quad(self, light: Light) -> Quad {
+  half = (@foot - @top) / 2
+  margin = abs(@offset) * 1.4 + @radius * 3 + 0.09 + light.pixel * 2
+  Quad { center: @top + half + vec2(@offset * 1.6, 0), across: vec2(margin, 0), down: half }
+}
+
+pub fn Strand.color_at(self, at: Vec2, light: Light) -> Rgba? {
+  (down, up) = (at.y - @top.y, @foot.y - at.y)
+  flare = exp(-up / (0.12 + abs(@offset) * 0.7))
+  twist = sin(at.y * 1.5 + @phase) * @radius * 0.9
+  bend = sin(at.y * 0.9 + @foot.x * 7) * sin(@foot.x * 3) * 0.08 * smoothstep(0, 2, down)
+  spread = @offset * (0.62 + 0.38 * smoothstep(0, 2.5, down) + flare * 1.8)
+  middle = mix(@top.x, @foot.x, down / max(down + up, 0.001)) + spread + twist + bend
+  radius = @radius * (1 + flare * 0.7) * (0.5 + 0.5 * smoothstep(0, 0.5, down))
+  across = clamp((at.x - middle) / radius, -1, 1)
+  below_toe = across * across * radius * 0.4 - up + light.pixel
+  coverage = light.coverage(max(abs(at.x - middle) - radius, below_toe))
+  if coverage == 0 { return none }
+
+  grain = noise(vec2(across * 2.2 + @phase, at.y * 1.3))
+  color = bark(vec2(across, -flare * 0.4), grain, at, light) * @tone
+  color.with_alpha(coverage * smoothstep(0, @radius * 2, down))
+}
