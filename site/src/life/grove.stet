@@ -1,8 +1,8 @@
 // The life of one banyan, a tick at a time. It's the same for the same seed and the same choices.
 import ../rules/tree { Tree }
 import ../rules/water { Flow }
-import ../rules/wood { Girth }
 import ./crown { Crown }
+import ./roots { Roots }
 
 pub const ticks_per_second = 10
 pub const ticks_per_year = 20
@@ -10,9 +10,12 @@ pub const ticks_per_year = 20
 // What has happened to a joint. Times are in ticks.
 pub data History { born: Int }
 
+pub type Event = root(roots.Outcome)
+
 pub type Grove {
   pub readonly tree: Tree,
   pub readonly crown: Crown,
+  pub readonly roots: Roots = Roots(),
   pub readonly flow: Flow,
   pub readonly histories: List<History>,
   pub readonly now: Int = 0,
@@ -29,15 +32,17 @@ pub fn Grove.new(seed: Int) -> Grove {
 
 pub fn Grove.year(self) -> Int { @now / ticks_per_year }
 
-pub fn Grove.tick(edit self) {
+// Returns false if the joint can't have a root, or if too many are hanging already.
+pub fn Grove.drop_root(edit self, joint: Size) -> Bool { @roots.drop(edit @tree, joint) }
+
+pub fn Grove.tick(edit self) -> ignorable List<Event> {
   @now += 1
+  events = @roots.lower(edit @tree).map(outcome => Event.root(outcome))
+  @tree.thicken(roots.gains(@tree, @crown.shoots))
   @crown.grow(edit @tree, @flow.shares)
   @histories.grow_to(@tree.joints.size, History { born: @now })
 
-  var gains: List<Girth> = List.filled(@tree.joints.size, 0)
-  gains[0] = 1
-  @tree.thicken(gains)
-
   // This comes last, so that the flow always describes the tree as it stands.
   @flow = water.flow(@tree.joints, false)
+  events
 }

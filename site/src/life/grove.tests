@@ -12,3 +12,55 @@ test "a seedling spreads both ways, and its leaders then wait at the limit of it
   leaders = grove.crown.shoots.filter(shoot => shoot.habit == :leader)
   expect leaders.size == 2 and leaders.all(shoot => grove.tree.spare(shoot.tip) < 50)
 }
+
+fn drop_at(edit grove: Grove, x: Int) -> Size {
+  joint = roots.site_near(grove.tree.joints, x, 0) else panic("there's no limb over there")
+  expect grove.drop_root(joint)
+  joint
+}
+
+fn events_in(edit grove: Grove, ticks: Int) -> List<Event> {
+  var events = List<Event>()
+  for _ in 0..ticks { events.append(grove.tick()) }
+  events
+}
+
+test "a root changes nothing until it lands, and then lets its limb walk on" {
+  var grove = Grove(1)
+  run_until(edit grove, 22)
+  var untouched = copy grove
+  joint = drop_at(edit grove, 400)
+  while grove.tick().is_empty() {
+    untouched.tick()
+    expect grove.flow == untouched.flow and grove.tree.holds == untouched.tree.holds
+  }
+
+  expect grove.flow.drawn[joint] > 0
+  run_until(edit grove, 36)
+  run_until(edit untouched, 36)
+  expect grove.crown.east > untouched.crown.east + 200
+}
+
+test "a root over the pond withers, and another can then be dropped" {
+  var grove = Grove(1)
+  run_until(edit grove, 50)
+  joint = drop_at(edit grove, -620)
+  expect grove.roots.ready() == 2
+  expect events_in(edit grove, 150) == [:root(:blocked(:pond))]
+  expect grove.tree.joints[joint].root == :bare and grove.roots.ready() == 3
+}
+
+test "only three roots hang at once, and none from the first trunk" {
+  var grove = Grove(1)
+  run_until(edit grove, 20)
+  expect [7, 8, 9, 10, 11].map(joint => grove.drop_root(joint)) == [false, true, true, true, false]
+}
+
+test "a pillar that a leader strains grows stout, and one that's idle stays slender" {
+  var grove = Grove(1)
+  run_until(edit grove, 22)
+  (outer, inner) = (drop_at(edit grove, 400), drop_at(edit grove, 120))
+  run_until(edit grove, 80)
+  expect grove.tree.joints[outer].root == :trunk(1100)
+  expect grove.tree.joints[inner].root is :trunk(170..=500)
+}

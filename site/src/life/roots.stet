@@ -1,0 +1,91 @@
+// Hanging roots, from where they drop to how they thicken into pillars.
+import shading { random }
+import ../rules/land { Ground }
+import ../rules/tree { Tree }
+import ../rules/wood { Girth, Joint }
+import ./crown { stem_top }
+import ./shoots { Shoot }
+
+pub const most_hanging = 3
+
+// In centimeters for each tick.
+pub const descent = 9
+
+// A root that finds no soil withers after this many ticks.
+pub const patience = 50
+
+pub const stoutest_pillar = 1100
+
+pub data Hanging { joint: Size, blocked_for: Int = 0 }
+
+pub type Outcome = rooted(joint: Size) | blocked(by: Ground)
+
+pub type Roots { pub readonly hanging: List<Hanging> = [] }
+
+pub fn Roots.new() -> Roots { Roots {} }
+
+pub fn Roots.ready(self) -> Int { most_hanging - @hanging.size }
+
+pub fn Roots.drop(edit self, edit tree: Tree, joint: Size) -> Bool {
+  if @ready() == 0 or joint <= stem_top or not tree.drop_root(joint) { return false }
+  @hanging.push(Hanging { joint })
+  true
+}
+
+// Returns what the roots have just met.
+pub fn Roots.lower(edit self, edit tree: Tree) -> List<Outcome> {
+  var outcomes = List<Outcome>()
+  for root in @hanging.take() {
+    joint = tree.joints[root.joint]
+    if not joint.is_living() or root.blocked_for == patience {
+      tree.shed_root(root.joint)
+      continue
+    }
+
+    match tree.lower_root(root.joint, descent) {
+      :in_air => @hanging.push(root)
+      :rooted => outcomes.push(:rooted(root.joint))
+      :blocked => {
+        if root.blocked_for == 0 { outcomes.push(:blocked(land.ground_at(joint.at.x))) }
+        @hanging.push(Hanging { ..root, blocked_for: root.blocked_for + 1 })
+      }
+    }
+  }
+
+  outcomes
+}
+
+// The joint that someone means by pointing here. Being straight above the place matters most, so
+// pointing at the ground chooses the lowest limb over it.
+pub fn site_near(joints: [Joint], x: Int, height: Int) -> Size? {
+  var best: Size? = none, least = Int.max_value()
+  for id, joint in joints {
+    (across, above) = ((joint.at.x - x).abs(), height - joint.at.height)
+    is_free = id > stem_top and joint.is_living() and joint.root == :bare
+    distance = across * 3 + above.abs()
+    if is_free and across <= 150 and above <= 200 and distance < least {
+      (best, least) = (id, distance)
+    }
+  }
+
+  best
+}
+
+// How much each trunk widens in a tick. The first trunk always does. A pillar grows stout while
+// a leader strains it, and otherwise stays slender.
+pub fn gains(tree: Tree, shoots: [Shoot]) -> List<Girth> {
+  strained = shoots
+    .filter(shoot => shoot.habit == :leader and tree.spare(shoot.tip) < 100)
+    .filter_map(shoot => tree.trunk_under(shoot.tip))
+  List.filled_by(tree.joints.size, id => {
+    joint = tree.joints[id]
+    :trunk(girth) = joint.root else return 0
+    if not joint.is_living() { return 0 }
+    if id == 0 { return 1 }
+    goal = if strained.has(id) { stoutest_pillar } else { resting_girth(id) }
+    pace = (700 / max(girth, 1)).clamp(1, 4) + (if land.is_damp(joint.at.x) { 1 } else { 0 })
+    (goal - girth).clamp(0, pace)
+  })
+}
+
+fn resting_girth(id: Size) -> Int { (170.0 + random(id).powi(2) * 330.0).to_int_clamped() }

@@ -1,0 +1,15 @@
+import ../rules/wood { Point }
+
+test "pointing at the ground chooses the lowest limb above, and pointing at a limb chooses it" {
+  var joints = List.filled(stem_top + 1, Joint { at: Point { x: 0, height: 100 }, parent: 0 })
+  joints.push(Joint { at: Point { x: 300, height: 800 }, parent: 7 })
+  joints.push(Joint { at: Point { x: 320, height: 400 }, parent: 7 })
+  expect site_near(joints, 300, -50) == 9
+  expect site_near(joints, 320, 750) == 8
+  expect site_near(joints, 471, 400) is none
+  expect site_near(joints, 300, 1001) is none
+  expect site_near(joints, 0, 100) is none
+
+  joints[9].root = :hanging(10)
+  expect site_near(joints, 300, -50) == 8
+}
