@@ -4,17 +4,21 @@ import graphics { Frame }
 import shading { Camera2d, Rgb, Vec2, black, exp, transparent, vec2 }
 import ../world { World }
 import ./banyan { Banyan }
+import ./ground
 import ./light { Light }
 import ./meadow
+import ./silhouette { Silhouette }
 
 pub fn draw(canvas: HTMLCanvasElement, world: World) {
   view = world.camera.view()
   var frame = Frame(canvas)
   light = Light(world.seconds, view, view.size.y / F32(frame.height))
   tree = Banyan(world.grove, world.ticks(), light)
+  outline = Silhouette.of(edit frame, tree, light)
   picture = frame.render_to_texture(frame.width, frame.height, transparent, (edit pass) => {
     pass.camera = view
     pass.fill(pixel => meadow.color_at(pixel.position_2d(), light))
+    ground.draw(edit pass, outline, light)
     tree.draw(edit pass, light)
   })
 

@@ -47,11 +47,16 @@ pub fn Tree.spare(self, id: Size) -> Int { spare_of(@holds[id]) }
 // The trunk that a joint's weight ends up on, or none if it has fallen.
 pub fn Tree.trunk_under(self, id: Size) -> Size? {
   require id < @joints.size
-  claim if result is some(trunk) { @joints[trunk].has_trunk() } else { not @joints[id].is_standing() }
+  claim if result is some(trunk) {
+    @joints[trunk].has_trunk()
+  } else {
+    not @joints[id].is_standing()
+  }
 
   var at = id
   loop {
     invariant at < @joints.size and (at == id or @holds[at] is not none)
+
     via = (try @holds[at]).via
     if via == at { return at }
     at = via
