@@ -1,50 +1,9 @@
-// The page: it finds a GPU, and draws the world on each frame.
-import browser
-import gpu
-import graphics
-import ./draw/scene
-import ./world { World }
-
-var screen: HTMLCanvasElement? = none
-var has_gpu: Bool? = none
-
-// A browser may take its GPU away, as after a long sleep, and then have none for a while.
-task find_gpu {
-  loop {
-    @has_gpu = await gpu.start()
-    if @has_gpu == true {
-      await gpu.lost()
-      @has_gpu = none
-    }
-
-    await sleep(2s)
-  }
-}
-
-task play {
-  run while @has_gpu == true and @screen is some(canvas)
-
-  var world = World(1)
-  var last_frame = await Window.next_frame()
-  loop {
-    now = await Window.next_frame()
-    graphics.resize_to_display(canvas)
-    world.camera.resize(F32(canvas.width) / F32(max(canvas.height, 1)))
-
-    // A hidden tab gets no frames, so the gap is limited.
-    world.advance(min(now - last_frame, 250.0) / 1000.0)
-    last_frame = now
-    scene.draw(canvas, world)
-  }
-}
+// The page.
+import ./ui/stage { Stage }
 
 view Page() {
   <main>
-    <canvas
-      role="img"
-      aria-label="A meadow below hazy hills."
-      on.mount={@screen = element}
-    ></canvas>
-    if @has_gpu == false { <p>"This page needs WebGPU."</p> }
+    <Stage/>
+    if stage.has_gpu == false { <p>"This page needs WebGPU."</p> }
   </main>
 }

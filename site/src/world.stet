@@ -15,4 +15,5 @@ pub fn World.ticks(self) -> F64 { @seconds * F64(ticks_per_second) }
 pub fn World.advance(edit self, seconds: F64) {
   @seconds += seconds
   while F64(@grove.now + 1) <= @ticks() { @grove.tick() }
+  @camera.advance(F32(seconds), F32(@grove.crown.east - @grove.crown.west) / 100)
 }

@@ -1,0 +1,70 @@
+// A tab that has a GPU, with a twin of the page's world that says where in the window to look.
+// Places are in meters east of the seedling, and above the line that the trunks stand on.
+import test_tabs { BrowserTab, TestColor, css, open_blank_tab, wait }
+import ./world { World }
+
+const width = 640
+const height = 400
+
+pub data Visit { tab: BrowserTab, twin: World }
+
+pub fn Visit.new() -> Visit {
+  tab = open_blank_tab()
+  tab.add_gpu()
+  tab.resize(width, height)
+  tab.set_frame_rate(4)
+  tab.set_gpu_drawing(false)
+  tab.visit("/")
+
+  // The page's first frame only starts its clock.
+  wait(260ms)
+  var visit = Visit { tab, twin: World(1) }
+  visit.next_frame()
+  visit
+}
+
+fn Visit.next_frame(edit self) {
+  wait(250ms)
+  @twin.advance(0.25)
+}
+
+pub fn Visit.pass(edit self, seconds: Int) {
+  wait(1s * seconds)
+  for _ in 0..seconds * 4 { @twin.advance(0.25) }
+}
+
+// The GPU is drawn in software, so a test only draws the frames that it looks at.
+pub fn Visit.look(edit self) {
+  @tab.set_gpu_drawing(true)
+  @next_frame()
+  @tab.set_gpu_drawing(false)
+}
+
+fn Visit.pixel_of(self, x: F32, up: F32) -> (F64, F64) {
+  view = @twin.camera.view()
+  (
+    F64((x - view.top_left.x) / view.size.x) * F64(width),
+    F64((-up - view.top_left.y) / view.size.y) * F64(height),
+  )
+}
+
+pub fn Visit.color_at(self, x: F32, up: F32) -> TestColor {
+  (column, row) = @pixel_of(x, up)
+  @tab.color_at(css("canvas"), column, row)
+}
+
+// The colors at even steps along a level line, for things that are thin or have gaps.
+pub fn Visit.colors_along(self, west: F32, east: F32, up: F32) -> List<TestColor> {
+  List.filled_by(20, k => @color_at(west + (east - west) * F32(k) / 19, up))
+}
+
+pub fn Visit.point_at(self, x: F32, up: F32) {
+  (column, row) = @pixel_of(x, up)
+  @tab.point_at(css("canvas"), column, row)
+}
+
+pub fn is_green(color: TestColor) -> Bool { color.g > color.r + 8 and color.g > color.b + 20 }
+
+pub fn is_blue(color: TestColor) -> Bool { color.b > color.r + 20 }
+
+pub fn is_bark(color: TestColor) -> Bool { color.r > color.g > color.b - 8 and color.r < 170 }
