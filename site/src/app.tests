@@ -7,7 +7,7 @@ test "a browser with no GPU is told so" {
   expect open_tab("/").is_visible("This page needs WebGPU.")
 }
 
-test "the first screen has sky above a meadow, with a pond to the west and a path to the east" {
+test "the first screen has sky above a meadow, with a pond, a path and the tea stall" {
   set_time_limit(3m)
   var visit = Visit()
   visit.look()
@@ -16,6 +16,8 @@ test "the first screen has sky above a meadow, with a pond to the west and a pat
   expect is_blue(visit.color_at(-8, -0.6))
   path = visit.color_at(5.9, 0)
   expect path.r > path.g + 20 > path.b + 40
+  expect visit.colors_along(9.3, 12.5, 2.6).all(roof => roof.r > roof.g + 40)
+  expect not is_green(visit.color_at(9.1, 0)) and is_green(visit.color_at(8.5, 0))
 }
 
 test "the seedling grows into a tree, with a trunk, a canopy and a shadow" {

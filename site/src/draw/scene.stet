@@ -2,12 +2,15 @@
 import browser
 import graphics { Frame }
 import shading { Camera2d, Rgb, Vec2, black, exp, transparent, vec2 }
+import ../scenery/buildings
 import ../world { World }
 import ./banyan { Banyan }
 import ./ground
 import ./light { Light }
 import ./meadow
+import ./shapes
 import ./silhouette { Silhouette }
+import ./sketch { Sketch }
 
 pub fn draw(canvas: HTMLCanvasElement, world: World) {
   view = world.camera.view()
@@ -15,10 +18,13 @@ pub fn draw(canvas: HTMLCanvasElement, world: World) {
   light = Light(world.seconds, view, view.size.y / F32(frame.height))
   tree = Banyan(world.grove, world.ticks(), light)
   outline = Silhouette.of(edit frame, tree, light)
+  var village = Sketch(light)
+  buildings.add_all(edit village, world.grove.crown.sky)
   picture = frame.render_to_texture(frame.width, frame.height, transparent, (edit pass) => {
     pass.camera = view
     pass.fill(pixel => meadow.color_at(pixel.position_2d(), light))
     ground.draw(edit pass, outline, light)
+    shapes.draw(edit pass, village.shapes, light)
     tree.draw(edit pass, light)
   })
 

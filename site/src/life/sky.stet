@@ -31,6 +31,11 @@ pub fn Sky.at(self, x: Place, height: Height) -> Patch {
   left + (right - left) * (F32((x + land.edge) % cell_size) / F32(cell_size))
 }
 
+// The share of the sun that reaches something on the ground, this many meters east.
+pub fn Sky.sun_on_ground(self, meters: F32) -> F32 {
+  0.3 + 0.45 / (1 + @at((meters * 100).to_int_clamped(-land.edge, land.edge), 0).shade * 0.2)
+}
+
 pub fn Sky.add(edit self, at: Point) {
   (middle, level) = ((at.x + land.edge + cell_size / 2) / cell_size, at.height / cell_size)
   for column in max(middle - radius, 0)..min(middle + radius + 1, columns) {
