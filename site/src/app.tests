@@ -39,9 +39,46 @@ test "dragging and the arrow keys slide the land sideways" {
   visit.tab.pointer_down()
   visit.point_at(1, 6)
   visit.tab.pointer_up()
-  for _ in 0..3 { visit.tab.press("left") }
+  for _ in 0..12 { visit.tab.press("left") }
   visit.look()
 
-  // The pond began 50 pixels from the left. The drag moves it 200, and each key 64.
+  // The pond began 50 pixels from the left. The drag moves it 200, and each key 16.
   expect is_blue(visit.tab.color_at(css("canvas"), 442.0, 305.0))
+}
+
+test "a waiting tip is marked, and the pointer shows whether a root would find soil" {
+  set_time_limit(3m)
+  var visit = Visit()
+  visit.pass(70)
+  visit.point_at(3, 0)
+  visit.look()
+  tips = visit.twin.grove.straining_tips()
+  expect tips.size == 2
+  for tip in tips {
+    mark = visit.color_at(F32(tip.x) / 100, F32(tip.height) / 100)
+    expect mark.r > 230 and mark.b < 150
+  }
+
+  expect visit.colors_along(2.7, 3.3, 0).any(ring => ring.r > 220 and ring.b > 220)
+  visit.point_at(5.4, 0)
+  visit.look()
+  expect visit.colors_along(5.1, 5.7, 0).any(cross => cross.r > 220 and cross.g < 120)
+  expect visit.colors_along(2.7, 3.3, 0).all(is_green)
+}
+
+test "a click drops a root, which hangs in the air and then becomes a pillar" {
+  set_time_limit(3m)
+  var visit = Visit()
+  visit.pass(36)
+  visit.click_at(3, 0)
+  visit.point_at(-9, 1)
+  x = F32(visit.twin.grove.tree.joints[visit.twin.grove.roots.hanging[0].joint].at.x) / 100
+  visit.pass(2)
+  visit.look()
+  expect visit.colors_along(x - 0.2, x + 0.2, 3).any(root => root.r > root.g + 20)
+  expect visit.colors_along(x - 0.2, x + 0.2, 0.6).all(is_green)
+
+  visit.pass(25)
+  visit.look()
+  expect is_bark(visit.color_at(x, 0.6)) and is_bark(visit.color_at(x, 3))
 }

@@ -1,5 +1,6 @@
 // A tab that has a GPU, with a twin of the page's world that says where in the window to look.
 // Places are in meters east of the seedling, and above the line that the trunks stand on.
+import shading { vec2 }
 import test_tabs { BrowserTab, TestColor, css, open_blank_tab, wait }
 import ./world { World }
 
@@ -61,6 +62,15 @@ pub fn Visit.colors_along(self, west: F32, east: F32, up: F32) -> List<TestColor
 pub fn Visit.point_at(self, x: F32, up: F32) {
   (column, row) = @pixel_of(x, up)
   @tab.point_at(css("canvas"), column, row)
+}
+
+pub fn Visit.click_at(edit self, x: F32, up: F32) {
+  @point_at(x, up)
+  @tab.pointer_down()
+  @tab.pointer_up()
+  (column, row) = @pixel_of(x, up)
+  @twin.pointer = vec2(F32(column) / F32(width), F32(row) / F32(height))
+  @twin.drop_root()
 }
 
 pub fn is_green(color: TestColor) -> Bool { color.g > color.r + 8 and color.g > color.b + 20 }

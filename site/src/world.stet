@@ -1,9 +1,22 @@
 // The grove, its clock and the camera. It holds nothing on the GPU, so it outlives a lost one.
+import shading { Vec2 }
 import ./camera { Camera }
 import ./life/grove { Grove, ticks_per_second }
+import ./life/roots
+import ./rules/land { Ground }
+import ./rules/wood { Point }
 
 // `seconds` is how long the grove has lived, which the grove itself only counts in whole ticks.
-pub type World { pub readonly grove: Grove, pub camera: Camera, pub readonly seconds: F64 }
+// `pointer` runs from (0, 0) to (1, 1) across the window.
+pub type World {
+  pub readonly grove: Grove,
+  pub readonly seconds: F64,
+  pub camera: Camera,
+  pub pointer: Vec2? = none,
+}
+
+// The joint that a root would drop from, and what it would land on.
+pub data Aim { joint: Size, at: Point, ground: Ground }
 
 pub fn World.new(seed: Int) -> World {
   seedling = Grove(seed)
@@ -16,4 +29,19 @@ pub fn World.advance(edit self, seconds: F64) {
   @seconds += seconds
   while F64(@grove.now + 1) <= @ticks() { @grove.tick() }
   @camera.advance(F32(seconds), F32(@grove.crown.east - @grove.crown.west) / 100)
+}
+
+pub fn World.aim(self) -> Aim? {
+  place = @camera.place_under(try @pointer) * 100
+  joint = try roots.site_near(
+    @grove.tree.joints,
+    try place.x.round().to_int(),
+    try (-place.y).round().to_int(),
+  )
+  at = @grove.tree.joints[joint].at
+  Aim { joint, at, ground: land.ground_at(at.x) }
+}
+
+pub fn World.drop_root(edit self) {
+  if @aim() is some(aim) { _ = @grove.drop_root(aim.joint) }
 }

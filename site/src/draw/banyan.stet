@@ -3,14 +3,18 @@ import gpu
 import graphics { RenderPass }
 import shading { smoothstep }
 import ../life/grove { Grove }
+import ./aerial_roots
 import ./figure { Piece }
 import ./leaves { Clump }
 import ./light { Light }
 import ./limbs
+import ./shapes { Shape }
+import ./sketch { Sketch }
 import ./trunks { Strand }
 
 pub type Banyan {
   far_leaves: List<Clump>,
+  aerial_roots: List<Shape>,
   strands: List<Strand>,
   limbs: List<Piece>,
   near_leaves: List<Clump>,
@@ -21,10 +25,23 @@ pub fn Banyan.new(grove: Grove, now: F64, light: Light) -> Banyan {
   pieces = figure.pieces(grove, now, light.time)
   seen = pieces.filter(piece => (piece.to.x - light.middle()).abs() < light.view.size.x / 2 + 6)
 
+  var pen = Sketch(light)
+  for piece in seen { aerial_roots.add_beard(edit pen, piece) }
+  for root in grove.roots.hanging {
+    aerial_roots.add_hanging(
+      edit pen,
+      grove,
+      root,
+      pieces[root.joint].to,
+      F32(now - F64(grove.now)),
+    )
+  }
+
   // A seedling holds a few leaves close to its stem.
   maturity = smoothstep(3, 45, pieces[0].mass)
   Banyan {
     far_leaves: seen.filter_map(piece => leaves.far_clump(piece, maturity)),
+    aerial_roots: pen.shapes,
     strands: trunks.strands(grove, pieces),
     limbs: seen.reversed(),
     near_leaves: seen.filter_map(piece => leaves.near_clump(piece, maturity)),
@@ -33,6 +50,7 @@ pub fn Banyan.new(grove: Grove, now: F64, light: Light) -> Banyan {
 
 pub fn Banyan.draw(self, edit pass: RenderPass, light: Light) {
   leaves.draw(edit pass, @far_leaves, light)
+  shapes.draw(edit pass, @aerial_roots, light)
   pass.draw_quads(
     gpu.Buffer.of(@limbs),
     :alpha,

@@ -1,35 +1,49 @@
 // Draws one frame, from far to near.
 import browser
-import graphics { Frame }
-import shading { Camera2d, Rgb, Vec2, black, exp, transparent, vec2 }
+import graphics { Frame, RenderPass }
+import shading { Rgb, Vec2, black, exp, transparent, vec2 }
 import ../scenery/buildings
 import ../world { World }
 import ./banyan { Banyan }
 import ./ground
 import ./light { Light }
+import ./markers
 import ./meadow
-import ./shapes
 import ./silhouette { Silhouette }
-import ./sketch { Sketch }
+import ./sketch
 
 pub fn draw(canvas: HTMLCanvasElement, world: World) {
-  view = world.camera.view()
   var frame = Frame(canvas)
+  view = world.camera.view()
   light = Light(world.seconds, view, view.size.y / F32(frame.height))
   tree = Banyan(world.grove, world.ticks(), light)
   outline = Silhouette.of(edit frame, tree, light)
-  var village = Sketch(light)
-  buildings.add_all(edit village, world.grove.crown.sky)
   picture = frame.render_to_texture(frame.width, frame.height, transparent, (edit pass) => {
     pass.camera = view
-    pass.fill(pixel => meadow.color_at(pixel.position_2d(), light))
-    ground.draw(edit pass, outline, light)
-    shapes.draw(edit pass, village.shapes, light)
-    tree.draw(edit pass, light)
+    draw_layers(edit pass, world, tree, outline, light)
   })
 
   frame.render_to_screen(black, (edit pass) => {
     pass.fill(pixel => develop(pixel.sample(picture, pixel.uv).rgb(), pixel.uv))
+  })
+}
+
+fn draw_layers(
+  edit pass: RenderPass,
+  world: World,
+  tree: Banyan,
+  outline: Silhouette,
+  light: Light,
+) {
+  pass.fill(pixel => meadow.color_at(pixel.position_2d(), light))
+  ground.draw(edit pass, outline, light)
+  sketch.draw(edit pass, light, (edit pen) => buildings.add_all(edit pen, world.grove.crown.sky))
+  tree.draw(edit pass, light)
+  sketch.draw(edit pass, light, (edit pen) => {
+    markers.add_waiting_tips(edit pen, world.grove)
+    if world.aim() is some(aim) {
+      markers.add_aim(edit pen, aim, world.grove.roots.ready() > 0)
+    }
   })
 }
 

@@ -1,5 +1,6 @@
 // A pen for small drawings. Each is made in its own frame, in meters, with y running up from its
 // foot. Colors are written as in CSS.
+import graphics { RenderPass }
 import shading { Rgb, Vec2, rgb, srgb, vec2, white }
 import ./light { Light }
 import ./shapes { Form, Shape }
@@ -16,6 +17,12 @@ pub type Sketch {
 }
 
 pub fn Sketch.new(light: Light) -> Sketch { Sketch { light } }
+
+pub fn draw(edit pass: RenderPass, light: Light, add_shapes: fn(edit Sketch)) {
+  var pen = Sketch(light)
+  add_shapes(edit pen)
+  shapes.draw(edit pass, pen.shapes, light)
+}
 
 // Begins a drawing at a place in the picture. A `facing` of -1 mirrors it.
 pub fn Sketch.begin(

@@ -2,6 +2,7 @@
 import shading { Quad, Rgba, Vec2, abs, clamp, exp, mix, noise, random, sin, smoothstep, vec2 }
 import ../life/crown { stem_top }
 import ../life/grove { Grove }
+import ../rules/wood { Joint }
 import ./figure { Piece }
 import ./light { Light }
 import ./limbs { bark }
@@ -11,11 +12,18 @@ pub data Strand { top: Vec2, foot: Vec2, radius: F32, offset: F32, phase: F32, t
 
 pub fn strands(grove: Grove, pieces: [Piece]) -> List<Strand> {
   var all = List<Strand>()
-  if grove.tree.joints[0].root is :trunk(girth) {
-    add_trunk(edit all, pieces[min(stem_top, pieces.size - 1)].to, vec2(0, 0.1), girth, 0)
+  for id, joint in grove.tree.joints {
+    :trunk(girth) = joint.root else continue
+    top = pieces[if id == 0 { min(stem_top, pieces.size - 1) } else { id }].to
+    add_trunk(edit all, top, foot_of(id, joint), girth, id)
   }
 
-  all
+  all.sorted_by(strand => strand.foot.y)
+}
+
+// Pillars stand a little before or behind one another, so that the grove doesn't look like a fence.
+pub fn foot_of(id: Int, joint: Joint) -> Vec2 {
+  vec2(F32(joint.at.x) / 100, if id == 0 { 0.1 } else { random(id * 3) * 0.6 - 0.35 })
 }
 
 fn add_trunk(edit all: List<Strand>, top: Vec2, foot: Vec2, girth: Int, id: Int) {

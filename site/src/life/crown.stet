@@ -31,7 +31,14 @@ pub fn Crown.new(seed: Int) -> Crown {
 }
 
 // Whether a shoot has reached the limit of its supports.
-pub fn is_waiting(shoot: Shoot, tree: Tree) -> Bool { shoot.needs > tree.spare(shoot.tip) }
+fn is_waiting(shoot: Shoot, tree: Tree) -> Bool { shoot.needs > tree.spare(shoot.tip) }
+
+// The tips of the leaders that are at the limit of their supports, or within two steps of it.
+pub fn Crown.straining(self, tree: Tree) -> List<Size> {
+  @shoots
+    .filter(shoot => shoot.habit == :leader and tree.spare(shoot.tip) < 88)
+    .map(shoot => shoot.tip)
+}
 
 // `shares` has the water for each joint that the tree has at the start.
 pub fn Crown.grow(edit self, edit tree: Tree, shares: [Int]) {

@@ -1,6 +1,7 @@
 // The life of one banyan, a tick at a time. It's the same for the same seed and the same choices.
 import ../rules/tree { Tree }
 import ../rules/water { Flow }
+import ../rules/wood { Point }
 import ./crown { Crown }
 import ./roots { Roots }
 
@@ -32,13 +33,17 @@ pub fn Grove.new(seed: Int) -> Grove {
 
 pub fn Grove.year(self) -> Int { @now / ticks_per_year }
 
+pub fn Grove.straining_tips(self) -> List<Point> {
+  @crown.straining(@tree).map(tip => @tree.joints[tip].at)
+}
+
 // Returns false if the joint can't have a root, or if too many are hanging already.
 pub fn Grove.drop_root(edit self, joint: Size) -> Bool { @roots.drop(edit @tree, joint) }
 
 pub fn Grove.tick(edit self) -> ignorable List<Event> {
   @now += 1
   events = @roots.lower(edit @tree).map(outcome => Event.root(outcome))
-  @tree.thicken(roots.gains(@tree, @crown.shoots))
+  @tree.thicken(roots.gains(@tree, @crown.straining(@tree)))
   @crown.grow(edit @tree, @flow.shares)
   @histories.grow_to(@tree.joints.size, History { born: @now })
 

@@ -4,7 +4,6 @@ import ../rules/land { Ground }
 import ../rules/tree { Tree }
 import ../rules/wood { Girth, Joint }
 import ./crown { stem_top }
-import ./shoots { Shoot }
 
 pub const most_hanging = 3
 
@@ -73,10 +72,8 @@ pub fn site_near(joints: [Joint], x: Int, height: Int) -> Size? {
 
 // How much each trunk widens in a tick. The first trunk always does. A pillar grows stout while
 // a leader strains it, and otherwise stays slender.
-pub fn gains(tree: Tree, shoots: [Shoot]) -> List<Girth> {
-  strained = shoots
-    .filter(shoot => shoot.habit == :leader and tree.spare(shoot.tip) < 100)
-    .filter_map(shoot => tree.trunk_under(shoot.tip))
+pub fn gains(tree: Tree, straining_tips: [Size]) -> List<Girth> {
+  strained = straining_tips.filter_map(tip => tree.trunk_under(tip))
   List.filled_by(tree.joints.size, id => {
     joint = tree.joints[id]
     :trunk(girth) = joint.root else return 0

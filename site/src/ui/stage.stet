@@ -1,6 +1,7 @@
 // The canvas: it finds a GPU, asks for a frame whenever the screen is ready, and hears the pointer.
 import browser
 import gpu
+import shading { vec2 }
 import extra/gestures
 import ./game
 
@@ -41,10 +42,40 @@ fn turn_wheel(event: PointerEvent) {
   game.pan(gestures.Motion { ..motion, dx: motion.dx + motion.dy }, event.width)
 }
 
+fn aim_with(event: PointerEvent) {
+  game.point(vec2(F32(event.x / event.width), F32(event.y / event.height)))
+}
+
+fn move_pointer(event: PointerEvent) {
+  motion = @pointers.move(event) else return aim_with(event)
+  game.point(none)
+  game.pan(motion, event.width)
+}
+
+fn lift_pointer(event: PointerEvent) {
+  if @pointers.lift(event) {
+    aim_with(event)
+    game.drop_root()
+  }
+
+  if event.touch { game.point(none) }
+}
+
+// The keys aim at the ground in the middle of the window, and slide the land under that place.
+const keyboard_aim = vec2(0.5, 0.9)
+
 fn steer(event: KeyEvent) {
   motion = gestures.key(event, 1000.0, 1000.0) else return
   event.prevent_default()
-  game.pan(motion, 1000.0)
+  game.point(keyboard_aim)
+
+  // A full step could jump right over a narrow strip of soil.
+  game.pan(gestures.Motion { ..motion, dx: motion.dx / 4.0 }, 1000.0)
+}
+
+fn drop_by_key() {
+  game.point(keyboard_aim)
+  game.drop_root()
 }
 
 pub view Stage() {
@@ -54,11 +85,12 @@ pub view Stage() {
     tabindex="0"
     on.mount={@screen = element}
     on.pointerdown={if event.button == 0 { @pointers.press(event) }}
-    on.pointermove={if @pointers.move(event) is some(motion) { game.pan(motion, event.width) }}
-    on.pointerup={@pointers.lift(event)}
+    on.pointermove={move_pointer(event)}
+    on.pointerup={lift_pointer(event)}
+    on.pointerleave={game.point(none)}
     on.pointercancel={@pointers.cancel(event)}
     on.wheel={turn_wheel(event)}
-    on.keydown={steer(event)}
+    on.keydown={if event.key == "Enter" { drop_by_key() } else { steer(event) }}
     autofocus
   ></canvas>
 }
