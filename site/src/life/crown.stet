@@ -105,3 +105,17 @@ fn Crown.is_open(self, at: Point, heading: F32, most_crowding: F32) -> Bool {
   at.height < shoots.ceiling(at.x, @west, @east, @seed)
     and has_room(at, heading, @sky, most_crowding)
 }
+
+// After a fall, the sky is open again, and a side that has lost its leader gets a new one.
+pub fn Crown.recover(edit self, tree: Tree) {
+  @sky = Sky.around(tree.joints)
+  @shoots.retain(shoot => tree.joints[shoot.tip].is_living())
+  living = List.filled_by(tree.joints.size, id => id).filter(id => tree.joints[id].is_living())
+  places = living.map(id => Int(tree.joints[id].at.x))
+  (@west, @east) = (places.min() else 0, places.max() else 0)
+  for side in [-1, 1] {
+    if @shoots.any(shoot => shoot.habit == :leader and shoot.heading.sign() == F32(side)) { continue }
+    tip = living.max_by(id => tree.joints[id].at.x * side * 2 - tree.joints[id].at.height) else return
+    @shoots.push(Shoot { tip, habit: :leader, heading: F32(side) * 1.4 })
+  }
+}

@@ -2,23 +2,29 @@
 import ../rules/tree { Tree }
 import ../rules/water { Flow }
 import ../rules/wood { Point }
+import ./aging { Stage }
 import ./crown { Crown }
 import ./roots { Roots }
 
 pub const ticks_per_second = 10
 pub const ticks_per_year = 20
 
+// A limb dies after this many ticks without water, which is long enough for a root to save it.
+pub const fatal_thirst = 260
+
 // What has happened to a joint. Times are in ticks.
-pub data History { born: Int }
+pub data History { born: Int, thirst: Int = 0 }
 
-pub type Event = root(roots.Outcome)
+pub type Event = root(roots.Outcome) | aged(Stage)
 
+// While the first trunk is ailing or dead, `at_risk` says which joints would fall with it.
 pub type Grove {
   pub readonly tree: Tree,
   pub readonly crown: Crown,
   pub readonly roots: Roots = Roots(),
   pub readonly flow: Flow,
   pub readonly histories: List<History>,
+  pub readonly at_risk: List<Bool> = [],
   pub readonly now: Int = 0,
 }
 
@@ -33,6 +39,8 @@ pub fn Grove.new(seed: Int) -> Grove {
 
 pub fn Grove.year(self) -> Int { @now / ticks_per_year }
 
+pub fn Grove.stage(self) -> Stage { aging.stage_in(@year()) }
+
 pub fn Grove.straining_tips(self) -> List<Point> {
   @crown.straining(@tree).map(tip => @tree.joints[tip].at)
 }
@@ -41,13 +49,33 @@ pub fn Grove.straining_tips(self) -> List<Point> {
 pub fn Grove.drop_root(edit self, joint: Size) -> Bool { @roots.drop(edit @tree, joint) }
 
 pub fn Grove.tick(edit self) -> ignorable List<Event> {
+  before = @stage()
   @now += 1
-  events = @roots.lower(edit @tree).map(outcome => Event.root(outcome))
+  stage = @stage()
+  var events = List<Event>()
+  if stage != before {
+    aging.enter(stage, edit @tree)
+    if stage == :fallen { @crown.recover(@tree) }
+    events.push(:aged(stage))
+  }
+
+  wither(edit @tree, edit @histories, @flow.shares)
+  for outcome in @roots.lower(edit @tree) { events.push(:root(outcome)) }
   @tree.thicken(roots.gains(@tree, @crown.straining(@tree)))
   @crown.grow(edit @tree, @flow.shares)
   @histories.grow_to(@tree.joints.size, History { born: @now })
+  @at_risk = if stage is :ailing | :dead { aging.forecast(@tree) } else { [] }
 
   // This comes last, so that the flow always describes the tree as it stands.
   @flow = water.flow(@tree.joints, false)
   events
+}
+
+fn wither(edit tree: Tree, edit histories: List<History>, shares: [Int]) {
+  for id, share in shares {
+    if not tree.joints[id].is_living() { continue }
+    edit thirst = histories[id].thirst
+    thirst = if share == 0 { thirst + 1 } else { max(thirst - 4, 0) }
+    if thirst == fatal_thirst { tree.kill(id) }
+  }
 }

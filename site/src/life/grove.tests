@@ -64,3 +64,35 @@ test "a pillar that a leader strains grows stout, and one that's idle stays slen
   expect grove.tree.joints[outer].root == :trunk(1100)
   expect grove.tree.joints[inner].root is :trunk(170..=500)
 }
+
+test "with no pillars, the whole tree dries out, dies and falls" {
+  var grove = Grove(1)
+  expect events_in(edit grove, 1879) == [:aged(:ailing)]
+  expect grove.at_risk.all(is_lost => is_lost) and grove.flow.shares.all(share => share > 0)
+  expect grove.tick() == [:aged(:dead)]
+  expect grove.flow.shares.all(share => share == 0)
+
+  size = grove.tree.joints.size
+  run_until(edit grove, 109)
+  expect grove.tree.joints.count(joint => joint.state == :dead) == size == grove.tree.joints.size
+  expect events_in(edit grove, 100) == [:aged(:fallen)]
+  expect not grove.tree.joints.any(joint => joint.is_standing())
+}
+
+test "a root dropped after the trunk's death saves its own limb, just as the forecast says" {
+  var grove = Grove(1)
+  run_until(edit grove, 100)
+  joint = drop_at(edit grove, 400)
+  expect grove.histories[joint].thirst == 100
+  _ = events_in(edit grove, 199)
+  expect grove.histories[joint].thirst == 0
+
+  forecast = copy grove.at_risk
+  expect grove.tick() == [:aged(:fallen)]
+  expect grove.tree.joints[..forecast.size].map(other => not other.is_standing()) == forecast
+  expect grove.flow.tree_count(grove.tree.joints) == 1 and grove.crown.west > -100
+
+  // A new leader walks back across the clearing.
+  run_until(edit grove, 150)
+  expect grove.straining_tips().size == 2
+}

@@ -45,7 +45,7 @@ pub fn Shoot.choose_heading(self, at: Point, sky: Sky, seed: Int) -> F32 {
 fn leader_heading(at: Point, side: F32, seed: Int) -> F32 {
   cruising = 430.0 + noise(vec2(F32(at.x) / 330.0, random(seed) * 90.0)) * 210.0
   gnarl = (F32(at.x) / 48.0 + cruising / 25.0).sin() * 0.3
-  (side * 150.0).atan2(cruising - F32(at.height)) + gnarl
+  side * (F32(150.0).atan2(cruising - F32(at.height)) + gnarl).clamp(0.7, 2.3)
 }
 
 // The canopy is a lumpy dome over the whole grove, which stretches from `west` to `east`.
