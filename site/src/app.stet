@@ -1,9 +1,25 @@
-// The page.
+// The page: the world fills the window, and a few panels lie over it.
+import widgets/toasts
+import widgets/tooltips
+import ./ui/game
+import ./ui/readout { Readout }
 import ./ui/stage { Stage }
 
 view Page() {
-  <main>
+  <main class="dark">
     <Stage/>
-    if stage.has_gpu == false { <p>"This page needs WebGPU."</p> }
+    <header>
+      <div class="panel title">
+        <h1>"Banyan Walks Outward"</h1>
+        <Readout/>
+      </div>
+    </header>
+    <footer>
+      <p class="panel hint">
+        if stage.has_gpu == false { "This page needs WebGPU." } else { {game.hint} }
+      </p>
+    </footer>
+    <toasts.ToastList/>
+    <tooltips.Tooltips/>
   </main>
 }

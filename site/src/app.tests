@@ -82,3 +82,24 @@ test "a click drops a root, which hangs in the air and then becomes a pillar" {
   visit.look()
   expect is_bark(visit.color_at(x, 0.6)) and is_bark(visit.color_at(x, 3))
 }
+
+test "the page counts the years, the pillars and the water, and tells of a root that fails" {
+  set_time_limit(3m)
+  var visit = Visit()
+  visit.pass(78)
+  expect visit.tab.texts(css(".readout dt"))
+    == ["Year", "Spread", "Pillars", "Roots ready", "Drawn", "Shared"]
+
+  // After 802 ticks the trunk is 862 mm wide, and draws (862 + 150) / 10 liters.
+  expect visit.tab.texts(css(".readout dd")) == ["40", "11 m", "0", "3", "101 L", "101 L"]
+  visit.click_at(3, 0)
+  visit.click_at(5.4, 0)
+  expect visit.tab.texts(css(".hint")) == ["There's no soil there, only a trodden path."]
+  expect visit.tab.texts(css(".readout dd"))[2..] == ["0", "1", "101 L", "101 L"]
+
+  visit.pass(8)
+  expect visit.tab.is_visible("A root met a trodden path, and will wither.")
+  [_, _, pillars, ready, drawn, shared] =
+    visit.tab.texts(css(".readout dd")) else panic("a figure is missing")
+  expect pillars == "1" and ready == "2" and drawn == shared and drawn > "125 L"
+}

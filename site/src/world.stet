@@ -1,7 +1,7 @@
 // The grove, its clock and the camera. It holds nothing on the GPU, so it outlives a lost one.
 import shading { Vec2 }
 import ./camera { Camera }
-import ./life/grove { Grove, ticks_per_second }
+import ./life/grove { Event, Grove, ticks_per_second }
 import ./life/roots
 import ./rules/land { Ground }
 import ./rules/wood { Point }
@@ -25,10 +25,12 @@ pub fn World.new(seed: Int) -> World {
 
 pub fn World.ticks(self) -> F64 { @seconds * F64(ticks_per_second) }
 
-pub fn World.advance(edit self, seconds: F64) {
+pub fn World.advance(edit self, seconds: F64) -> ignorable List<Event> {
   @seconds += seconds
-  while F64(@grove.now + 1) <= @ticks() { @grove.tick() }
+  var events = List<Event>()
+  while F64(@grove.now + 1) <= @ticks() { events.append(@grove.tick()) }
   @camera.advance(F32(seconds), F32(@grove.crown.east - @grove.crown.west) / 100)
+  events
 }
 
 pub fn World.aim(self) -> Aim? {

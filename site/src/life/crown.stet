@@ -114,8 +114,12 @@ pub fn Crown.recover(edit self, tree: Tree) {
   places = living.map(id => Int(tree.joints[id].at.x))
   (@west, @east) = (places.min() else 0, places.max() else 0)
   for side in [-1, 1] {
-    if @shoots.any(shoot => shoot.habit == :leader and shoot.heading.sign() == F32(side)) { continue }
-    tip = living.max_by(id => tree.joints[id].at.x * side * 2 - tree.joints[id].at.height) else return
+    if @shoots.any(shoot => shoot.habit == :leader and shoot.heading.sign() == F32(side)) {
+      continue
+    }
+
+    tip = living.max_by(id => tree.joints[id].at.x * side * 2 - tree.joints[id].at.height)
+      else return
     @shoots.push(Shoot { tip, habit: :leader, heading: F32(side) * 1.4 })
   }
 }

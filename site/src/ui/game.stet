@@ -3,15 +3,23 @@ import browser
 import graphics
 import shading { Vec2 }
 import extra/gestures { Motion }
+import widgets/toasts
 import ../draw/scene
+import ../report
 import ../world as worlds { World }
 
 var world = World(1)
 
+pub live figures = report.figures(@world.grove)
+pub live hint = report.hint(@world)
+
 pub fn show_frame(canvas: HTMLCanvasElement, seconds: F64) {
   graphics.resize_to_display(canvas, most_pixels: 3_000_000)
   @world.camera.resize(F32(max(canvas.width, 1)) / F32(max(canvas.height, 1)))
-  @world.advance(seconds)
+  for event in @world.advance(seconds) {
+    if report.news(event, @world.grove) is some(news) { toasts.show(news, duration: 7s) }
+  }
+
   scene.draw(canvas, @world)
 }
 

@@ -1,0 +1,82 @@
+// What the page says about the world.
+import ./life/crown { last_place }
+import ./life/grove { Event, Grove }
+import ./rules/land { Ground }
+import ./world { World }
+
+// The spread is in meters, and water is in liters a day.
+pub data Figures { year: Int, spread: Int, pillars: Int, roots_ready: Int, drawn: Int, shared: Int }
+
+pub fn figures(grove: Grove) -> Figures {
+  Figures {
+    year: grove.year(),
+    spread: (grove.crown.east - grove.crown.west) / 100,
+    pillars: pillar_count(grove),
+    roots_ready: grove.roots.ready(),
+    drawn: grove.flow.drawn.sum() / 1000,
+    shared: grove.flow.shares.sum() / 1000,
+  }
+}
+
+fn pillar_count(grove: Grove) -> Int { grove.tree.joints[1..].count(joint => joint.has_trunk()) }
+
+// The one thing that it's most useful to know just now.
+pub fn hint(world: World) -> Text {
+  grove = world.grove
+  if world.aim() is some(aim) {
+    if aim.ground != :soil { return "There's no soil there, only {name_of(aim.ground)}." }
+    if grove.roots.ready() == 0 {
+      return "Three roots are hanging. Wait for one of them to land."
+    }
+  }
+
+  if not grove.tree.joints.any(joint => joint.is_standing()) {
+    return "Nothing could stand without the first trunk. Plant again, and drop roots early."
+  }
+
+  if not grove.at_risk.is_empty() { return warning(grove) }
+  if min(-grove.crown.west, grove.crown.east) >= last_place {
+    return "One seedling now shades the whole land."
+  }
+
+  if grove.straining_tips().is_empty() { return "The limbs are reaching for open sky." }
+  if not grove.roots.hanging.is_empty() {
+    return "A hanging root bears nothing until it reaches soil."
+  }
+
+  if pillar_count(grove) == 0 {
+    return "The glowing tips can't reach much further. Click or tap under one to drop a root."
+  }
+
+  "A limb is waiting. Drop a root near its tip, or give its pillar time to thicken."
+}
+
+fn warning(grove: Grove) -> Text {
+  state = if grove.stage() == :dead { "dead" } else { "failing" }
+  percent = (grove.at_risk.count(is_lost => is_lost) * 100).ceil_div(grove.at_risk.size)
+  "The first trunk is {state}, and {percent}% of the tree would fall with it. Give the golden limbs roots."
+}
+
+table name_of(ground: Ground) -> Str {
+  :soil      => "soil"
+  :pond      => "a pond"
+  :path      => "a trodden path"
+  :tea_stall => "the tea stall's roof"
+  :well      => "the well"
+  :shrine    => "the shrine"
+}
+
+// What to announce, if the event is worth it.
+pub fn news(event: Event, grove: Grove) -> Text? {
+  match event {
+    :root(:blocked(ground)) => "A root met {name_of(ground)}, and will wither."
+    :aged(:ailing) => "The first trunk is growing hollow."
+    :aged(:dead) => "The first trunk has died. Each limb now drinks only from its own pillars."
+    :aged(:fallen) => match grove.flow.tree_count(grove.tree.joints) {
+      0 => "The first trunk has fallen, and the whole tree with it."
+      1 => "The first trunk has fallen. One tree lives on, on its own pillars."
+      count => "The first trunk has fallen. {count} trees live on, on their own pillars."
+    }
+    :root(:rooted(_)) | :aged(:thriving) => none
+  }
+}

@@ -1,0 +1,20 @@
+import shading { vec2 }
+
+test "the hint follows an untended tree through its life" {
+  var world = World(1)
+  expect hint(world) == "The limbs are reaching for open sky."
+  world.advance(70)
+  expect hint(world).starts_with("The glowing tips")
+  world.pointer = vec2(0.25, 0.8)
+  expect hint(world) == "There's no soil there, only a pond."
+
+  world.pointer = none
+  expect world.advance(100) == [:aged(:ailing)]
+  expect hint(world).starts_with("The first trunk is failing, and 100% of the tree would fall")
+  world.advance(60)
+  expect hint(world).starts_with("Nothing could stand")
+  expect news(:aged(:fallen), world.grove)
+    == "The first trunk has fallen, and the whole tree with it."
+  expect figures(world.grove)
+    == Figures { year: 116, spread: 0, pillars: 0, roots_ready: 3, drawn: 0, shared: 0 }
+}
