@@ -20,3 +20,8 @@ h1 { margin: 0 0 0.2rem; font-size: 1.2rem; font-weight: 500; color: #f6d98e; }
 .hint { margin: 0; padding: 0.35rem 1rem; text-align: center; text-wrap: balance; pointer-events: none; }
 .toasts { --toasts-inset: 4.5rem 0.75rem auto auto; }
 .toast { border: 0; color: #fbf3df; background: rgb(14 30 22 / 0.9); }
+
+.controls { display: flex; gap: 2px; padding: 4px; }
+.controls button { color: inherit; }
+.controls button[aria-pressed="true"] { color: #22300f; background: #f0cb78; }
+dialog { pointer-events: auto; user-select: text; }

@@ -1,18 +1,26 @@
 // The page: the world fills the window, and a few panels lie over it.
 import widgets/toasts
 import widgets/tooltips
+import ./ui/controls { Controls }
 import ./ui/game
 import ./ui/readout { Readout }
 import ./ui/stage { Stage }
 
 view Page() {
-  <main class="dark">
+  <main
+    class="dark"
+    on.keydown={
+      stage.steer(event)
+      controls.press(event)
+    }
+  >
     <Stage/>
     <header>
       <div class="panel title">
         <h1>"Banyan Walks Outward"</h1>
         <Readout/>
       </div>
+      <Controls/>
     </header>
     <footer>
       <p class="panel hint">

@@ -103,3 +103,38 @@ test "the page counts the years, the pillars and the water, and tells of a root 
     visit.tab.texts(css(".readout dd")) else panic("a figure is missing")
   expect pillars == "1" and ready == "2" and drawn == shared and drawn > "125 L"
 }
+
+test "the controls pause, hurry, call the gardener and plant again" {
+  set_time_limit(3m)
+  var visit = Visit()
+  visit.tab.click("Pause")
+  visit.pass(5)
+  expect visit.figure("Year") == "1"
+
+  visit.tab.press("p")
+  visit.tab.click("Hurry")
+  visit.tab.click("Let the gardener choose")
+  visit.pass(10)
+  expect visit.figure("Year") == "21" and visit.figure("Pillars") != "0"
+  expect visit.tab.attribute("Hurry", "aria-pressed") == "true"
+
+  visit.tab.click("Plant again")
+  visit.tab.click("Plant")
+  expect visit.figure("Year") == "1" and visit.figure("Pillars") == "0"
+  visit.tab.click("How to play")
+  expect visit.tab.has_text(css("dialog"), "The first trunk dies in year 95.")
+}
+
+test "Enter drops a root, and the grove outlives a lost GPU" {
+  set_time_limit(3m)
+  var visit = Visit()
+  visit.pass(30)
+  visit.tab.press("enter")
+  visit.pass(8)
+  expect visit.figure("Pillars") == "1"
+
+  visit.tab.lose_gpu()
+  visit.pass(10)
+  visit.look()
+  expect visit.figure("Pillars") == "1" and is_bark(visit.color_at(0, 1.5))
+}

@@ -59,6 +59,12 @@ pub fn Visit.colors_along(self, west: F32, east: F32, up: F32) -> List<TestColor
   List.filled_by(20, k => @color_at(west + (east - west) * F32(k) / 19, up))
 }
 
+pub fn Visit.figure(self, name: Str) -> Text {
+  position = @tab.texts(css(".readout dt")).find_where(label => label == name)
+    else panic("there's no such figure")
+  @tab.texts(css(".readout dd"))[position]
+}
+
 pub fn Visit.point_at(self, x: F32, up: F32) {
   (column, row) = @pixel_of(x, up)
   @tab.point_at(css("canvas"), column, row)

@@ -1,10 +1,13 @@
 // The grove, its clock and the camera. It holds nothing on the GPU, so it outlives a lost one.
 import shading { Vec2 }
 import ./camera { Camera }
+import ./life/gardener
 import ./life/grove { Event, Grove, ticks_per_second }
 import ./life/roots
 import ./rules/land { Ground }
 import ./rules/wood { Point }
+
+pub data Settings { is_paused: Bool = false, is_hurried: Bool = false, has_gardener: Bool = false }
 
 // `seconds` is how long the grove has lived, which the grove itself only counts in whole ticks.
 // `pointer` runs from (0, 0) to (1, 1) across the window.
@@ -12,6 +15,7 @@ pub type World {
   pub readonly grove: Grove,
   pub readonly seconds: F64,
   pub camera: Camera,
+  pub settings: Settings = Settings {},
   pub pointer: Vec2? = none,
 }
 
@@ -26,9 +30,18 @@ pub fn World.new(seed: Int) -> World {
 pub fn World.ticks(self) -> F64 { @seconds * F64(ticks_per_second) }
 
 pub fn World.advance(edit self, seconds: F64) -> ignorable List<Event> {
-  @seconds += seconds
+  if not @settings.is_paused {
+    @seconds += if @settings.is_hurried { seconds * 4 } else { seconds }
+  }
+
   var events = List<Event>()
-  while F64(@grove.now + 1) <= @ticks() { events.append(@grove.tick()) }
+  while F64(@grove.now + 1) <= @ticks() {
+    events.append(@grove.tick())
+    if @settings.has_gardener and gardener.choose(@grove) is some(joint) {
+      _ = @grove.drop_root(joint)
+    }
+  }
+
   @camera.advance(F32(seconds), F32(@grove.crown.east - @grove.crown.west) / 100)
   events
 }

@@ -6,10 +6,11 @@ import extra/gestures { Motion }
 import widgets/toasts
 import ../draw/scene
 import ../report
-import ../world as worlds { World }
+import ../world as worlds { Settings, World }
 
 var world = World(1)
 
+pub live settings = @world.settings
 pub live figures = report.figures(@world.grove)
 pub live hint = report.hint(@world)
 
@@ -32,3 +33,7 @@ pub fn pan(motion: Motion, width: F64) {
 pub fn point(at: Vec2?) { @world.pointer = at }
 
 pub fn drop_root() { @world.drop_root() }
+
+pub fn choose(chosen: Settings) { @world.settings = chosen }
+
+pub fn plant(seed: Int) { @world = World(seed) }

@@ -64,9 +64,11 @@ fn lift_pointer(event: PointerEvent) {
 // The keys aim at the ground in the middle of the window, and slide the land under that place.
 const keyboard_aim = vec2(0.5, 0.9)
 
-fn steer(event: KeyEvent) {
-  motion = gestures.key(event, 1000.0, 1000.0) else return
+pub fn steer(event: KeyEvent) {
+  // No button uses the arrows, so they steer wherever the focus is.
+  motion = gestures.key(KeyEvent { ..event, target_is_self: true }, 1000.0, 1000.0) else return
   event.prevent_default()
+  Window.focus("stage")
   game.point(keyboard_aim)
 
   // A full step could jump right over a narrow strip of soil.
@@ -80,6 +82,7 @@ fn drop_by_key() {
 
 pub view Stage() {
   <canvas
+    id="stage"
     role="img"
     aria-label="A banyan in a meadow, with ponds, paths and a tea stall"
     tabindex="0"
@@ -90,7 +93,7 @@ pub view Stage() {
     on.pointerleave={game.point(none)}
     on.pointercancel={@pointers.cancel(event)}
     on.wheel={turn_wheel(event)}
-    on.keydown={if event.key == "Enter" { drop_by_key() } else { steer(event) }}
+    on.keydown.enter={drop_by_key()}
     autofocus
   ></canvas>
 }

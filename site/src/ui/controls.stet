@@ -1,0 +1,93 @@
+// The buttons, their keys, and the page of help.
+import icons { Icon }
+import widgets/dialog
+import widgets/shortcuts
+import ../life/aging
+import ../world { Settings }
+import ./game
+
+table Command | label: Str                | keys: Str {
+  pause       | "Pause"                   | "p"
+  hurry       | "Hurry"                   | "f"
+  garden      | "Let the gardener choose" | "g"
+  replant     | "Plant again"             | "n"
+  help        | "How to play"             | "?"
+}
+
+live commands = Command.all.map(id => shortcuts.Command { id, label: id.label, keys: id.keys })
+var listener = shortcuts.Listener()
+var shows_help = false
+
+pub fn press(event: KeyEvent) {
+  if @listener.press(event, @commands) is some(command) { run(command) }
+}
+
+fn run(command: Command) {
+  settings = game.settings
+  match command {
+    :pause => game.choose(Settings { ..settings, is_paused: not settings.is_paused })
+    :hurry => game.choose(Settings { ..settings, is_hurried: not settings.is_hurried })
+    :garden => game.choose(Settings { ..settings, has_gardener: not settings.has_gardener })
+    :replant => replant()
+    :help => @shows_help = true
+  }
+}
+
+action replant() {
+  skip if running
+
+  if await dialog.confirm(
+    "Plant a new seedling?",
+    detail: "This grove will be gone.",
+    accept: "Plant",
+  ) {
+    game.plant(Random.below(1_000_000))
+  }
+}
+
+pub view Controls() {
+  <div class="panel controls" role="group" aria-label="Controls">
+    <Control command={:pause} icon={icons.pause} is_on={game.settings.is_paused}/>
+    <Control command={:hurry} icon={icons.fast_forward} is_on={game.settings.is_hurried}/>
+    <Control command={:garden} icon={icons.shovel} is_on={game.settings.has_gardener}/>
+    <Control command={:replant} icon={icons.sprout}/>
+    <Control command={:help} icon={icons.info}/>
+  </div>
+  <dialog.ConfirmDialog/>
+  if @shows_help { <Help/> }
+}
+
+view Control(command: Command, icon: icons.Drawing, is_on: Bool? = none) {
+  <button
+    class="ghost icon"
+    aria-label={command.label}
+    aria-pressed={is_on}
+    data-tip={command.label}
+    data-tip-keys={command.keys.upper_ascii()}
+    on.click={run(command)}
+  >
+    <Icon name={icon}/>
+  </button>
+}
+
+view Help() {
+  <dialog.Dialog aria-label="How a banyan walks" on.close={@shows_help = false}>
+    <div class="stack">
+      <h2>"How a banyan walks"</h2>
+      <p>
+        "A limb grows until its trunk can bear no more, and its tip then glows. Click or tap under it to drop a root. If that finds soil, it becomes a pillar, and the limb walks on."
+      </p>
+      <p>
+        "To cross a pond or a roof, root right at its edge. A pillar grows stout while a limb strains it."
+      </p>
+      <p>
+        "The first trunk dies in year {aging.death_year}. Only what stands on its own pillars will live on."
+      </p>
+      <p>
+        "Drag, scroll or use the arrow keys to travel. Pinch, or press + and −, to zoom. Enter drops a root in the middle of the window."
+      </p>
+      <shortcuts.Sheet commands={@commands}/>
+      <button class="primary" on.click={@shows_help = false}>"Back to the tree"</button>
+    </div>
+  </dialog.Dialog>
+}
