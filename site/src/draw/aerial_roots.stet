@@ -20,7 +20,7 @@ pub fn add_hanging(edit pen: Sketch, grove: Grove, root: Hanging, top: Vec2, lea
       meters * (1 - F32(k) * 0.13),
       0.028 - F32(k) * 0.004,
       F32(root.joint + k * 2),
-      0xa8552e,
+      0x9a5532,
     )
   }
 }
@@ -28,13 +28,13 @@ pub fn add_hanging(edit pen: Sketch, grove: Grove, root: Hanging, top: Vec2, lea
 // The short beards on old limbs are only decoration, and never come near the ground.
 pub fn add_beard(edit pen: Sketch, piece: Piece) {
   luck = random(piece.id *% 7)
-  if piece.id <= stem_top or piece.mass < 20 or not (-7 < piece.to.y < -3.8) or luck > 0.6 {
+  if piece.id <= stem_top or piece.mass < 20 or not (-8 < piece.to.y < -3.8) or luck > 0.75 {
     return
   }
 
   pen.begin(piece.to, exposure: 0.35)
   for k in 0..2 {
-    length = (0.6 + luck * 1.9 - F32(k) * 0.3) * smoothstep(20, 70, piece.mass)
+    length = -piece.to.y * (0.2 + luck * 0.36 - F32(k) * 0.07) * smoothstep(20, 70, piece.mass)
     add_thread(edit pen, length, 0.011, luck * 70 + F32(k) * 2, 0x7a5a3c)
   }
 }

@@ -80,5 +80,6 @@ fn fields(x: F32, near: F32, slide: F32, light: Light) -> Rgb {
   plot = vec2((x * depth + slide) * 1.7 + floor(row) * 0.37, row)
   crop = rgb(0.16, 0.34, 0.05).mix(rgb(0.62, 0.5, 0.07), noise(plot.map(floor) * 3).powi(2))
   bank = max(smoothstep(0.16, 0.04, fract(plot.y)), smoothstep(0.02, 0.005, fract(plot.x)))
-  light.on(crop.mix(rgb(0.1, 0.19, 0.05), bank * 0.6), 0.75).mix(light.horizon, 0.26 - near * 0.16)
+  haze = 0.26 - near * 0.16 + light.night * 0.3
+  light.on(crop.mix(rgb(0.1, 0.19, 0.05), bank * 0.6), 0.75).mix(light.horizon * 0.7, haze)
 }

@@ -8,7 +8,8 @@ test "a seedling spreads both ways, and its leaders then wait at the limit of it
 
   // The trunk is 660 mm wide by now, and bears 649 cm. The stem uses 126 of those.
   expect grove.tree.joints[0].root == :trunk(660)
-  expect -523 <= grove.crown.west < -430 and 430 < grove.crown.east <= 523
+  fork = grove.tree.joints[crown.stem_top].at.x
+  expect 430 < fork - grove.crown.west <= 523 and 430 < grove.crown.east - fork <= 523
   leaders = grove.crown.shoots.filter(shoot => shoot.habit == :leader)
   expect leaders.size == 2 and leaders.all(shoot => grove.tree.spare(shoot.tip) < 50)
 }

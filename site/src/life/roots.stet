@@ -74,6 +74,7 @@ pub fn site_near(joints: [Joint], x: Int, height: Int) -> Size? {
 // a leader strains it, and otherwise stays slender.
 pub fn gains(tree: Tree, straining_tips: [Size]) -> List<Girth> {
   strained = straining_tips.filter_map(tip => tree.trunk_under(tip))
+    + straining_tips.filter_map(tip => nearest_pillar(tree.joints, tip))
   List.filled_by(tree.joints.size, id => {
     joint = tree.joints[id]
     :trunk(girth) = joint.root else return 0
@@ -83,6 +84,18 @@ pub fn gains(tree: Tree, straining_tips: [Size]) -> List<Girth> {
     pace = (700 / max(girth, 1)).clamp(1, 4) + (if land.is_damp(joint.at.x) { 1 } else { 0 })
     (goal - girth).clamp(0, pace)
   })
+}
+
+// This one has to thicken too. If a stouter pillar behind it kept all the load, a limb could be
+// stranded over a pond for good.
+fn nearest_pillar(joints: [Joint], tip: Size) -> Size? {
+  var id = tip
+  while id > 0 and joints[id].is_standing() {
+    if joints[id].has_trunk() { return id }
+    id = joints[id].parent
+  }
+
+  none
 }
 
 fn resting_girth(id: Size) -> Int { (170.0 + random(id).powi(2) * 330.0).to_int_clamped() }

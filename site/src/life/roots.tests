@@ -13,3 +13,16 @@ test "pointing at the ground chooses the lowest limb above, and pointing at a li
   joints[9].root = :hanging(10)
   expect site_near(joints, 300, -50) == 8
 }
+
+test "the pillar nearest a waiting tip thickens, though a stouter trunk bears the load" {
+  var frame = Tree()
+  frame.thicken([1900])
+  for id in 0..10 {
+    expect frame.extend(id, Point { x: (id + 1) * 40, height: 400 })
+  }
+
+  expect frame.drop_root(9) and frame.lower_root(9, 400) == :rooted
+  frame.thicken(List.filled(11, 500))
+  expect frame.trunk_under(10) == 0
+  expect gains(frame, [10])[9] > 0 and gains(frame, [])[9] == 0
+}

@@ -30,7 +30,7 @@ pub fn Shoot.choose_heading(self, at: Point, sky: Sky, seed: Int) -> F32 {
   (preferred, resolve) = if @habit == :leader {
     (leader_heading(at, @heading.sign(), seed), F32(7.0))
   } else {
-    (@heading.sign() * 0.6, F32(0.5))
+    (@heading.sign() * 0.85, F32(0.7))
   }
 
   turns: [F32; _] = [0.0, -0.15, 0.15, -0.3, 0.3]
@@ -43,7 +43,7 @@ pub fn Shoot.choose_heading(self, at: Point, sky: Sky, seed: Int) -> F32 {
 
 // A leader rises and dips as it goes, but stays well above the roofs.
 fn leader_heading(at: Point, side: F32, seed: Int) -> F32 {
-  cruising = 430.0 + noise(vec2(F32(at.x) / 330.0, random(seed) * 90.0)) * 210.0
+  cruising = 440.0 + noise(vec2(F32(at.x) / 380.0, random(seed) * 90.0)).powi(2) * 400.0
   gnarl = (F32(at.x) / 48.0 + cruising / 25.0).sin() * 0.3
   side * (F32(150.0).atan2(cruising - F32(at.height)) + gnarl).clamp(0.7, 2.3)
 }
