@@ -1,5 +1,5 @@
 import test_tabs { css, open_tab }
-import ./visits { Visit, is_bark, is_blue, is_green }
+import ./visits { Visit, is_bark, is_blue, is_green, is_sky }
 
 with test_tabs
 
@@ -137,4 +137,28 @@ test "Enter drops a root, and the grove outlives a lost GPU" {
   visit.pass(10)
   visit.look()
   expect visit.figure("Pillars") == "1" and is_bark(visit.color_at(0, 1.5))
+}
+
+test "limbs with no pillar turn gold, go bare and fall with the first trunk, and the rest stay green" {
+  set_time_limit(5m)
+  var visit = Visit()
+  visit.pass(40)
+  visit.click_at(3.5, 0)
+  visit.point_at(12, 9)
+  visit.pass(130)
+  visit.look()
+  expect visit.colors_along(-6, -3, 6.5).count(leaf => leaf.r > leaf.g > leaf.b + 40) >= 12
+  expect visit.colors_along(6, 8, 6).count(is_green) >= 12
+
+  visit.pass(45)
+  visit.look()
+  expect visit.colors_along(-6, -3, 6.5).count(is_sky) >= 14
+  trunk = visit.color_at(0.5, 1.5)
+  expect (trunk.r - trunk.b).abs() < 15 and (trunk.r - trunk.g).abs() < 15
+
+  visit.pass(5)
+  expect visit.tab.is_visible("The first trunk has fallen. One tree lives on, on its own pillars.")
+  visit.look()
+  expect is_blue(visit.color_at(0, 3)) and visit.colors_along(-6, -3, 6.5).all(is_sky)
+  expect visit.colors_along(6, 8, 6).count(is_green) >= 12
 }

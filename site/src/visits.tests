@@ -83,4 +83,7 @@ pub fn is_green(color: TestColor) -> Bool { color.g > color.r + 8 and color.g > 
 
 pub fn is_blue(color: TestColor) -> Bool { color.b > color.r + 20 }
 
+// By day, the sky runs from blue to nearly white.
+pub fn is_sky(color: TestColor) -> Bool { color.b > 200 }
+
 pub fn is_bark(color: TestColor) -> Bool { color.r > color.g > color.b - 8 and color.r < 170 }

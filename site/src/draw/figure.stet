@@ -1,10 +1,13 @@
 // The tree as it looks at one moment. The Tree changes in jumps, and this smooths them out.
-import shading { Vec2, saturate, sin, smoothstep, vec2 }
-import ../life/grove { Grove }
+import shading { Vec2, noise, saturate, sin, smoothstep, vec2 }
+import ../life/aging { ailing_year, death_year, fall_year }
+import ../life/crown { stem_top }
+import ../life/grove { Grove, fatal_thirst }
 import ../rules/wood { Point }
+import ./collapse
 
 // The piece of limb that ends at joint `id`. `mass` counts the joints from there outward, and
-// `exposure` is the share of the sky that it sees.
+// `exposure` is the share of the sky that it sees. `risk` and `dryness` run from 0 to 1.
 pub data Piece {
   id: u32,
   from: Vec2,
@@ -13,6 +16,8 @@ pub data Piece {
   radius: F32,
   mass: F32,
   exposure: F32,
+  risk: F32,
+  dryness: F32,
 }
 
 pub fn place_of(at: Point) -> Vec2 { vec2(F32(at.x), -F32(at.height)) / 100 }
@@ -20,23 +25,41 @@ pub fn place_of(at: Point) -> Vec2 { vec2(F32(at.x), -F32(at.height)) / 100 }
 // There's a piece for each joint, in the same order. `now` is in ticks.
 pub fn pieces(grove: Grove, now: F64, wind_time: F32) -> List<Piece> {
   masses = masses_of(grove, now)
+  autumn = saturate(collapse.seconds_since(ailing_year, now) / 6)
   var all = List<Piece>()
   for id, joint in grove.tree.joints {
-    place = swayed(place_of(joint.at), wind_time)
-    from = if id == 0 { place } else { all[joint.parent].to }
-    grown = saturate(F32(now - F64(grove.histories[id].born)) / 9)
+    place = if joint.is_standing() {
+      swayed(place_of(joint.at), wind_time)
+    } else {
+      collapse.tumbled(place_of(joint.at), now)
+    }
+
+    // A piece whose parent has gone the other way in the fall is just a broken end.
+    is_attached = id > 0 and joint.is_standing() == grove.tree.joints[joint.parent].is_standing()
+    from = if is_attached { all[joint.parent].to } else { place }
+    radius = radius_for(masses[id], place_of(joint.at))
+      * (if joint.is_standing() { 1 } else { collapse.remaining(now) })
     all.push(Piece {
       id: u32(id),
       from,
-      to: from.mix(place, grown),
-      from_radius: min(radius_for(masses[joint.parent]), radius_for(masses[id]) * 1.4),
-      radius: radius_for(masses[id]),
+      to: from.mix(place, saturate(F32(now - F64(grove.histories[id].born)) / 9)),
+      from_radius: if is_attached { min(all[joint.parent].radius, radius * 1.4) } else { radius },
+      radius,
       mass: masses[id],
       exposure: 1 / (1 + grove.crown.sky.at(joint.at.x, joint.at.height).shade * 0.22),
+      risk: if grove.at_risk.get(id) == true or not joint.is_standing() { autumn } else { 0 },
+      dryness: dryness_of(grove, id, now),
     })
   }
 
   all
+}
+
+fn dryness_of(grove: Grove, id: Size, now: F64) -> F32 {
+  thirst = F32(grove.histories[id].thirst) / F32(fatal_thirst)
+  if grove.tree.joints[id].is_living() { return thirst }
+  if id <= stem_top { return saturate(collapse.seconds_since(death_year, now) / 6) }
+  max(thirst, saturate(collapse.seconds_since(fall_year, now) / 8))
 }
 
 // A new joint takes four seconds to count in full, so the limbs thicken smoothly.
@@ -46,7 +69,10 @@ fn masses_of(grove: Grove, now: F64) -> List<F32> {
   masses
 }
 
-fn radius_for(mass: F32) -> F32 { 0.006 + 0.36 * (mass / (mass + 55)).pow(0.8) }
+// A long limb swells and narrows along the way.
+fn radius_for(mass: F32, at: Vec2) -> F32 {
+  0.006 + (0.22 + noise(at * 0.45) * 0.26) * (mass / (mass + 45)).pow(0.8)
+}
 
 // The breeze moves the top of the canopy, and leaves the low limbs still.
 fn swayed(at: Vec2, time: F32) -> Vec2 {

@@ -9,7 +9,15 @@ import ./light { Light }
 const leaves_per_clump = 36
 
 // `fullness` is the share of its leaves that have opened.
-pub data Clump { at: Vec2, seed: u32, radius: F32, fullness: F32, exposure: F32 }
+pub data Clump {
+  at: Vec2,
+  seed: u32,
+  radius: F32,
+  fullness: F32,
+  exposure: F32,
+  risk: F32,
+  dryness: F32,
+}
 
 // Dark leaves behind the wood give the canopy its depth.
 pub fn far_clump(piece: Piece, maturity: F32) -> Clump? {
@@ -21,6 +29,8 @@ pub fn far_clump(piece: Piece, maturity: F32) -> Clump? {
     radius: 0.2 + 0.8 * maturity,
     fullness,
     exposure: piece.exposure * 0.42,
+    risk: piece.risk,
+    dryness: piece.dryness,
   }
 }
 
@@ -34,6 +44,8 @@ pub fn near_clump(piece: Piece, maturity: F32) -> Clump? {
     radius: 0.05 + 0.65 * maturity,
     fullness,
     exposure: piece.exposure,
+    risk: piece.risk,
+    dryness: piece.dryness,
   }
 }
 
@@ -62,9 +74,17 @@ fn corner(clump: Clump, number: u32, light: Light) -> (Vec2, Leaf) {
   seed = (clump.seed *% leaves_per_clump +% index) *% 4
   (turn, out, luck) = (random(seed), random(seed +% 1).sqrt(), random(seed +% 2))
   offset = s.direction(turn * tau) * out
-  stalk = clump.at + offset * vec2(1.15, 0.72) * clump.radius
+  var stalk = clump.at + offset * vec2(1.15, 0.72) * clump.radius
+  kept = clump.fullness * (1 - clump.dryness.powi(3))
+  var opened = saturate((kept * F32(leaves_per_clump) - F32(index)) / 2)
 
-  opened = saturate((clump.fullness * F32(leaves_per_clump) - F32(index)) / 2)
+  // A few leaves are always drifting down, and a thirsty limb sheds many.
+  if out < 0.02 + clump.dryness * 0.3 {
+    fallen = s.fract(light.time * (0.09 + luck * 0.06) + turn * 9)
+    stalk = vec2(stalk.x - fallen * 1.5 + s.sin(fallen * 22) * 0.3, s.mix(stalk.y, luck, fallen))
+    opened *= smoothstep(1, 0.94, fallen) * 0.8
+  }
+
   half_length = (0.13 + luck * 0.06) * opened
   gust = noise(vec2(stalk.x * 0.15 - light.time * 0.4, 0))
   flutter = s.sin(light.time * (1.5 + luck * 2) + turn * 40) * gust * 0.4
@@ -79,7 +99,11 @@ fn leaf_color(clump: Clump, offset: Vec2, luck: F32, light: Light) -> Rgb {
   facing = saturate(0.5 + offset.dot(light.sunward) * 0.5 + (luck - 0.5) * 0.3)
   lit = clump.exposure * facing * billow
   green = rgb(0.018, 0.095, 0.05).mix(rgb(0.16, 0.31, 0.03), saturate(lit + luck * 0.1))
-  light.on(green, 0.12 + lit)
+  gold = rgb(0.4, 0.22, 0.02).mix(rgb(0.75, 0.5, 0.04), saturate(lit + luck * 0.4))
+  color = green
+    .mix(gold, clump.risk * (0.6 + luck * 0.4))
+    .mix(rgb(0.3, 0.08, 0.02) * (0.6 + luck), clump.dryness)
+  light.on(color, 0.12 + lit)
 }
 
 fn Leaf.color_in(self, light: Light) -> s.Rgba {

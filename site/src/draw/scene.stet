@@ -5,6 +5,7 @@ import shading { Rgb, Vec2, black, exp, transparent, vec2 }
 import ../scenery/buildings
 import ../world { World }
 import ./banyan { Banyan }
+import ./collapse
 import ./ground
 import ./light { Light }
 import ./markers
@@ -40,6 +41,7 @@ fn draw_layers(
   sketch.draw(edit pass, light, (edit pen) => buildings.add_all(edit pen, world.grove.crown.sky))
   tree.draw(edit pass, light)
   sketch.draw(edit pass, light, (edit pen) => {
+    collapse.add_signs(edit pen, world.ticks())
     markers.add_waiting_tips(edit pen, world.grove)
     if world.aim() is some(aim) {
       markers.add_aim(edit pen, aim, world.grove.roots.ready() > 0)

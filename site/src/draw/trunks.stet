@@ -8,14 +8,22 @@ import ./light { Light }
 import ./limbs { bark }
 
 // `offset` is its distance from the middle of its bundle, and `tone` darkens those at the back.
-pub data Strand { top: Vec2, foot: Vec2, radius: F32, offset: F32, phase: F32, tone: F32 }
+pub data Strand {
+  top: Vec2,
+  foot: Vec2,
+  radius: F32,
+  offset: F32,
+  phase: F32,
+  tone: F32,
+  dryness: F32,
+}
 
 pub fn strands(grove: Grove, pieces: [Piece]) -> List<Strand> {
   var all = List<Strand>()
   for id, joint in grove.tree.joints {
     :trunk(girth) = joint.root else continue
-    top = pieces[if id == 0 { min(stem_top, pieces.size - 1) } else { id }].to
-    add_trunk(edit all, top, foot_of(id, joint), girth, id)
+    head = pieces[if id == 0 { min(stem_top, pieces.size - 1) } else { id }]
+    add_trunk(edit all, head, foot_of(id, joint), girth, id)
   }
 
   all.sorted_by(strand => strand.foot.y)
@@ -26,19 +34,25 @@ pub fn foot_of(id: Int, joint: Joint) -> Vec2 {
   vec2(F32(joint.at.x) / 100, if id == 0 { 0.1 } else { random(id * 3) * 0.6 - 0.35 })
 }
 
-fn add_trunk(edit all: List<Strand>, top: Vec2, foot: Vec2, girth: Int, id: Int) {
+fn add_trunk(edit all: List<Strand>, head: Piece, foot: Vec2, girth: Int, id: Int) {
+  // The dead trunk crumbles as its head falls, and leaves a stump.
+  top = if head.dryness == 1 { vec2(0, min(head.to.y, -0.72)) } else { head.to }
   (width, count) = (F32(girth) / 1000, if id == 0 { 13 } else { 7 })
+
+  // The first trunk's outer strands climb a little higher, to meet its limbs.
+  shoulder = if id == 0 { width * 0.22 * smoothstep(-0.72, -3, top.y) } else { 0 }
   for k in 0..count {
     // The outer strands come first, so that the middle ones are in front.
     out = 1 - F32(k) / F32(count)
     luck = random(id * 31 + k)
     all.push(Strand {
-      top,
+      top: top - vec2(0, out * shoulder),
       foot: foot + vec2(0, (1 - out) * width * 0.2),
       radius: width * (0.8 + luck * 0.6) / F32(count) + 0.008,
       offset: width * 0.38 * (if k % 2 == 0 { out } else { -out }),
       phase: luck * 60,
       tone: 1.15 - out * 0.4,
+      dryness: head.dryness * smoothstep(-0.72, -2, top.y),
     })
   }
 }
@@ -63,6 +77,6 @@ pub fn Strand.color_at(self, at: Vec2, light: Light) -> Rgba? {
   if coverage == 0 { return none }
 
   grain = noise(vec2(across * 2.2 + @phase, at.y * 1.3))
-  color = bark(vec2(across, -flare * 0.4), grain, at, light) * @tone
-  color.with_alpha(coverage * smoothstep(0, @radius * 2, down))
+  color = bark(vec2(across, -flare * 0.4), grain, @dryness, at, light) * @tone
+  color.with_alpha(coverage * smoothstep(0, @radius, down))
 }
