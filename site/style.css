@@ -25,3 +25,23 @@ h1 { margin: 0 0 0.2rem; font-size: 1.2rem; font-weight: 500; color: #f6d98e; }
 .controls button { color: inherit; }
 .controls button[aria-pressed="true"] { color: #22300f; background: #f0cb78; }
 dialog { pointer-events: auto; user-select: text; }
+
+.overview { width: min(100%, 46rem); padding: 0.2rem 0.6rem; }
+.overview svg { display: block; width: 100%; cursor: pointer; touch-action: none; }
+.window { fill: rgb(255 255 255 / 0.14); stroke: rgb(255 255 255 / 0.55); stroke-width: 14; }
+.ground-soil { fill: #55793a; }
+.ground-pond { fill: #5ab4dc; }
+.ground-path { fill: #d9ab74; }
+.ground-tea_stall { fill: #dd6a3a; }
+.ground-well { fill: #b98a6a; }
+.ground-shrine { fill: #f1e6d0; }
+.trunk { fill: #c2a078; }
+.canopy { stroke: #6fae4a; stroke-width: 210; stroke-linecap: round; }
+.waiting { fill: #ffc23d; stroke: #3a2408; stroke-width: 20; }
+
+@media (max-width: 32rem) {
+  main > header { justify-content: center; }
+  .title { flex: 1 1 100%; }
+  .readout { justify-content: space-between; gap: 0.4rem; }
+  .toasts { --toasts-inset: 9.5rem 0.75rem auto auto; }
+}

@@ -3,6 +3,7 @@ import widgets/toasts
 import widgets/tooltips
 import ./ui/controls { Controls }
 import ./ui/game
+import ./ui/overview { Overview }
 import ./ui/readout { Readout }
 import ./ui/stage { Stage }
 
@@ -26,6 +27,7 @@ view Page() {
       <p class="panel hint">
         if stage.has_gpu == false { "This page needs WebGPU." } else { {game.hint} }
       </p>
+      <Overview/>
     </footer>
     <toasts.ToastList/>
     <tooltips.Tooltips/>

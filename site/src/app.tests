@@ -162,3 +162,19 @@ test "limbs with no pillar turn gold, go bare and fall with the first trunk, and
   expect is_blue(visit.color_at(0, 3)) and visit.colors_along(-6, -3, 6.5).all(is_sky)
   expect visit.colors_along(6, 8, 6).count(is_green) >= 12
 }
+
+test "the map shows the trunks and the waiting tips, and leads to the well and the shrine" {
+  set_time_limit(3m)
+  var visit = Visit()
+  visit.pass(40)
+  expect visit.tab.count(css(".waiting")) == 2 and visit.tab.count(css(".ground-pond")) == 4
+  expect visit.tab.attribute(css(".trunk"), "x") == "-14"
+  expect visit.tab.count(css(".canopy")) is 5..=7
+
+  visit.travel_to(-21)
+  visit.look()
+  expect visit.colors_along(-21.8, -20.2, 0.45).all(brick => brick.r > brick.g + 20)
+  visit.travel_to(47)
+  visit.look()
+  expect visit.colors_along(45.5, 49.5, 2.35).all(roof => roof.r > roof.g > roof.b + 30)
+}

@@ -80,3 +80,23 @@ pub fn news(event: Event, grove: Grove) -> Text? {
     :root(:rooted(_)) | :aged(:thriving) => none
   }
 }
+
+// The tree as the map shows it. `treetops` has the highest wood in each meter and a half.
+pub data Profile { treetops: List<Treetop>, trunks: List<Int>, waiting: List<Int> }
+
+pub data Treetop { x: Int, height: Int }
+
+pub fn profile(grove: Grove) -> Profile {
+  var heights = Map<Int, Int>()
+  for joint in grove.tree.joints {
+    if not joint.is_standing() { continue }
+    edit height = heights.get_or_insert((joint.at.x + 75).round_down(150), 0)
+    height = max(height, joint.at.height)
+  }
+
+  Profile {
+    treetops: heights.map((x, height) => Treetop { x, height }),
+    trunks: grove.tree.joints.filter(joint => joint.has_trunk()).map(joint => Int(joint.at.x)),
+    waiting: grove.straining_tips().map(tip => Int(tip.x)),
+  }
+}

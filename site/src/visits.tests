@@ -79,6 +79,14 @@ pub fn Visit.click_at(edit self, x: F32, up: F32) {
   @twin.drop_root()
 }
 
+pub fn Visit.travel_to(edit self, x: F32) {
+  @tab.point_at(css(".overview svg"), F64(x * 100), 0.0)
+  @tab.pointer_down()
+  @tab.pointer_up()
+  @twin.camera.glide_to(x)
+  @pass(3)
+}
+
 pub fn is_green(color: TestColor) -> Bool { color.g > color.r + 8 and color.g > color.b + 20 }
 
 pub fn is_blue(color: TestColor) -> Bool { color.b > color.r + 20 }

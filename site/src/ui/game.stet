@@ -13,6 +13,11 @@ var world = World(1)
 pub live settings = @world.settings
 pub live figures = report.figures(@world.grove)
 pub live hint = report.hint(@world)
+pub live profile = report.profile(@world.grove)
+
+// The window's western edge and its width, in centimeters.
+pub live window_span =
+  (F64(@world.camera.view().top_left.x * 100), F64(@world.camera.view().size.x * 100))
 
 pub fn show_frame(canvas: HTMLCanvasElement, seconds: F64) {
   graphics.resize_to_display(canvas, most_pixels: 3_000_000)
@@ -28,6 +33,8 @@ pub fn show_frame(canvas: HTMLCanvasElement, seconds: F64) {
 pub fn pan(motion: Motion, width: F64) {
   @world.camera.drag(F32((motion.x - motion.dx) / width), F32(motion.x / width), F32(motion.scale))
 }
+
+pub fn glide_to(x: F32) { @world.camera.glide_to(x) }
 
 // `at` runs from (0, 0) to (1, 1) across the window.
 pub fn point(at: Vec2?) { @world.pointer = at }
