@@ -55,7 +55,7 @@ test "a waiting tip is marked, and the pointer shows whether a root would find s
   tips = visit.twin.grove.straining_tips()
   expect tips.size == 2
   for tip in tips {
-    mark = visit.color_at(F32(tip.x) / 100, F32(tip.height) / 100)
+    mark = visit.color_of(tip)
     expect mark.r > 230 and mark.b < 150
   }
 
@@ -177,4 +177,26 @@ test "the map shows the trunks and the waiting tips, and leads to the well and t
   visit.travel_to(47)
   visit.look()
   expect visit.colors_along(45.5, 49.5, 2.35).all(roof => roof.r > roof.g > roof.b + 30)
+}
+
+test "the lenses show which wood is at its limit, and which has water" {
+  set_time_limit(5m)
+  var visit = Visit()
+  visit.pass(60)
+  visit.tab.click("Show the load")
+  visit.look()
+  tree = visit.twin.grove.tree
+  expect is_green(visit.color_of(tree.joints[8].at))
+  strained = List.filled_by(tree.joints.size, id => id).filter(id => tree.spare(id) < 30)
+  expect strained
+    .map(id => visit.color_of(tree.joints[id].at))
+    .any(wood => wood.r > 220 and wood.g < 100)
+
+  limb = tree.joints[8].at
+  visit.tab.click("Show the water")
+  visit.look()
+  expect visit.color_of(limb).b > 220
+  visit.pass(130)
+  visit.look()
+  expect visit.figure("Shared") == "0 L" and visit.color_of(limb).b < 130
 }

@@ -30,6 +30,14 @@ pub fn hint(world: World) -> Text {
     }
   }
 
+  match world.settings.lens {
+    some(:load) => "Green wood could reach much further. Red wood is at the limit of its supports."
+    some(:water) => "Each part of the tree shares what its own trunks draw. Brown wood gets none."
+    none => advice(grove)
+  }
+}
+
+fn advice(grove: Grove) -> Text {
   if not grove.tree.joints.any(joint => joint.is_standing()) {
     return "Nothing could stand without the first trunk. Plant again, and drop roots early."
   }

@@ -2,6 +2,7 @@
 // Places are in meters east of the seedling, and above the line that the trunks stand on.
 import shading { vec2 }
 import test_tabs { BrowserTab, TestColor, css, open_blank_tab, wait }
+import ./rules/wood { Point }
 import ./world { World }
 
 const width = 640
@@ -52,6 +53,10 @@ fn Visit.pixel_of(self, x: F32, up: F32) -> (F64, F64) {
 pub fn Visit.color_at(self, x: F32, up: F32) -> TestColor {
   (column, row) = @pixel_of(x, up)
   @tab.color_at(css("canvas"), column, row)
+}
+
+pub fn Visit.color_of(self, joint: Point) -> TestColor {
+  @color_at(F32(joint.x) / 100, F32(joint.height) / 100)
 }
 
 // The colors at even steps along a level line, for things that are thin or have gaps.

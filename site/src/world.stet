@@ -7,7 +7,14 @@ import ./life/roots
 import ./rules/land { Ground }
 import ./rules/wood { Point }
 
-pub data Settings { is_paused: Bool = false, is_hurried: Bool = false, has_gardener: Bool = false }
+pub type Lens = load | water
+
+pub data Settings {
+  is_paused: Bool = false,
+  is_hurried: Bool = false,
+  has_gardener: Bool = false,
+  lens: Lens? = none,
+}
 
 // `seconds` is how long the grove has lived, which the grove itself only counts in whole ticks.
 // `pointer` runs from (0, 0) to (1, 1) across the window.

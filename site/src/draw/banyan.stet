@@ -23,9 +23,7 @@ pub type Banyan {
 // `now` is in ticks.
 pub fn Banyan.new(grove: Grove, now: F64, light: Light) -> Banyan {
   pieces = figure.pieces(grove, now, light.time)
-  seen = pieces.filter(
-    piece => piece.radius > 0 and (piece.to.x - light.middle()).abs() < light.view.size.x / 2 + 6
-  )
+  seen = pieces.filter(piece => piece.radius > 0 and light.shows(piece.to.x, 6))
 
   var pen = Sketch(light)
   for piece in seen { aerial_roots.add_beard(edit pen, piece) }

@@ -62,6 +62,11 @@ pub fn Light.coverage(self, outside: F32) -> F32 { saturate(0.5 - outside / @pix
 
 pub fn Light.middle(self) -> F32 { @view.top_left.x + @view.size.x / 2 }
 
+// Whether the window shows any of the land within `margin` of x.
+pub fn Light.shows(self, x: F32, margin: F32) -> Bool {
+  (x - @middle()).abs() < @view.size.x / 2 + margin
+}
+
 // Noise at three scales, from 0 to 1. Each is turned a little, which hides the noise's grid.
 pub fn rough(at: Vec2) -> F32 {
   noise(at) * 0.58

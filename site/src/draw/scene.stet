@@ -7,6 +7,7 @@ import ../world { World }
 import ./banyan { Banyan }
 import ./collapse
 import ./ground
+import ./lenses
 import ./light { Light }
 import ./markers
 import ./meadow
@@ -42,6 +43,7 @@ fn draw_layers(
   tree.draw(edit pass, light)
   sketch.draw(edit pass, light, (edit pen) => {
     collapse.add_signs(edit pen, world.ticks())
+    if world.settings.lens is some(lens) { lenses.add(edit pen, lens, world.grove) }
     markers.add_waiting_tips(edit pen, world.grove)
     if world.aim() is some(aim) {
       markers.add_aim(edit pen, aim, world.grove.roots.ready() > 0)

@@ -3,10 +3,12 @@ import icons { Icon }
 import widgets/dialog
 import widgets/shortcuts
 import ../life/aging
-import ../world { Settings }
+import ../world { Lens, Settings }
 import ./game
 
 table Command | label: Str                | keys: Str {
+  load        | "Show the load"           | "l"
+  water       | "Show the water"          | "w"
   pause       | "Pause"                   | "p"
   hurry       | "Hurry"                   | "f"
   garden      | "Let the gardener choose" | "g"
@@ -25,12 +27,21 @@ pub fn press(event: KeyEvent) {
 fn run(command: Command) {
   settings = game.settings
   match command {
+    :load => toggle_lens(:load)
+    :water => toggle_lens(:water)
     :pause => game.choose(Settings { ..settings, is_paused: not settings.is_paused })
     :hurry => game.choose(Settings { ..settings, is_hurried: not settings.is_hurried })
     :garden => game.choose(Settings { ..settings, has_gardener: not settings.has_gardener })
     :replant => replant()
     :help => @shows_help = true
   }
+}
+
+fn toggle_lens(lens: Lens) {
+  game.choose(Settings {
+    ..game.settings,
+    lens: if game.settings.lens == lens { none } else { lens },
+  })
 }
 
 action replant() {
@@ -47,6 +58,8 @@ action replant() {
 
 pub view Controls() {
   <div class="panel controls" role="group" aria-label="Controls">
+    <Control command={:load} icon={icons.weight} is_on={game.settings.lens == :load}/>
+    <Control command={:water} icon={icons.droplets} is_on={game.settings.lens == :water}/>
     <Control command={:pause} icon={icons.pause} is_on={game.settings.is_paused}/>
     <Control command={:hurry} icon={icons.fast_forward} is_on={game.settings.is_hurried}/>
     <Control command={:garden} icon={icons.shovel} is_on={game.settings.has_gardener}/>
