@@ -13,7 +13,10 @@ test "the first screen has sky above a meadow, with a pond, a path and the tea s
   visit.look()
   expect is_blue(visit.color_at(-9, 8))
   expect is_green(visit.color_at(1.5, -2.5))
-  expect is_blue(visit.color_at(-8, -0.6))
+
+  // Here and there the water glints white.
+  expect visit.colors_along(-6.3, -5.4, -0.4).count(is_blue) >= 14
+  expect visit.colors_along(-9.5, -6.3, -0.8).any(lotus => is_green(lotus))
   path = visit.color_at(5.9, 0)
   expect path.r > path.g + 20 > path.b + 40
   expect visit.colors_along(9.3, 12.5, 2.6).all(roof => roof.r > roof.g + 40)
@@ -27,6 +30,8 @@ test "the seedling grows into a tree, with a trunk, a canopy and a shadow" {
   visit.look()
   expect is_bark(visit.color_at(0, 1.5))
   expect visit.color_at(-1.6, 0).g < visit.color_at(12, -1.5).g - 20
+  duck = visit.color_at(-10.04, -0.07)
+  expect duck.r > 190 and duck.b > 180
 
   // The sky shows between some of the leaves.
   expect visit.colors_along(-1.6, 1.6, 7.3).count(is_green) >= 14
@@ -42,8 +47,8 @@ test "dragging and the arrow keys slide the land sideways" {
   for _ in 0..12 { visit.tab.press("left") }
   visit.look()
 
-  // The pond began 50 pixels from the left. The drag moves it 200, and each key 16.
-  expect is_blue(visit.tab.color_at(css("canvas"), 442.0, 305.0))
+  // This open water began 104 pixels from the left. The drag moves it 200, and each key 16.
+  expect is_blue(visit.tab.color_at(css("canvas"), 496.0, 299.0))
 }
 
 test "a waiting tip is marked, and the pointer shows whether a root would find soil" {
@@ -199,4 +204,22 @@ test "the lenses show which wood is at its limit, and which has water" {
   visit.pass(130)
   visit.look()
   expect visit.figure("Shared") == "0 L" and visit.color_of(limb).b < 130
+}
+
+test "people come to the tea stall once it's shaded" {
+  set_time_limit(5m)
+  var visit = Visit()
+  visit.call_gardener()
+  visit.travel_to(10)
+  visit.look()
+  expect is_green(visit.color_at(13.4, -0.6))
+
+  while not visit.tab.is_visible("The tea stall is in shade, and people stop for a cup.") {
+    visit.pass(2)
+    expect visit.twin.grove.year() < 45
+  }
+
+  visit.pass(2)
+  visit.look()
+  expect not is_green(visit.color_at(13.4, -0.6)) and is_blue(visit.color_at(13.48, 0))
 }

@@ -78,6 +78,8 @@ table name_of(ground: Ground) -> Str {
 pub fn news(event: Event, grove: Grove) -> Text? {
   match event {
     :root(:blocked(ground)) => "A root met {name_of(ground)}, and will wither."
+    :shaded(:tea_stall) => "The tea stall is in shade, and people stop for a cup."
+    :shaded(ground) => "Your shade has reached {name_of(ground)}, and someone comes to linger."
     :aged(:ailing) => "The first trunk is growing hollow."
     :aged(:dead) => "The first trunk has died. Each limb now drinks only from its own pillars."
     :aged(:fallen) => match grove.flow.tree_count(grove.tree.joints) {

@@ -92,6 +92,11 @@ pub fn Visit.travel_to(edit self, x: F32) {
   @pass(3)
 }
 
+pub fn Visit.call_gardener(edit self) {
+  @tab.press("g")
+  @twin.settings.has_gardener = true
+}
+
 pub fn is_green(color: TestColor) -> Bool { color.g > color.r + 8 and color.g > color.b + 20 }
 
 pub fn is_blue(color: TestColor) -> Bool { color.b > color.r + 20 }

@@ -11,29 +11,43 @@ import ./silhouette { Silhouette }
 // In meters.
 pub data Stretch { middle: F32, half_width: F32 }
 
-pub fn stretches(ground: Ground) -> List<Stretch> {
+pub const ponds = stretches(:pond)
+pub const paths = stretches(:path)
+
+fn stretches(ground: Ground) -> List<Stretch> {
   land.obstacles.filter(obstacle => obstacle.ground == ground).map(obstacle => Stretch {
     middle: F32(obstacle.middle()) / 100,
     half_width: F32(obstacle.east - obstacle.west) / 200,
   })
 }
 
-pub fn draw(edit pass: RenderPass, tree: Silhouette, light: Light) {
+pub fn is_grass(at: Vec2) -> Bool {
+  paths.all(path => abs(at.x - path.path_middle(at.y)) > path.path_half_width(at.y))
+    and ponds.all(pond => pond.place_in_pond(at).length() > 1.05)
+}
+
+pub fn draw_paths(edit pass: RenderPass, light: Light) {
   bottom = light.view.top_left.y + light.view.size.y
   pass.draw_quads(
-    gpu.Buffer.of(stretches(:path)),
+    gpu.Buffer.of(paths),
     :alpha,
     path => upright(path.middle, path.half_width * 3 + 2, meadow_edge - 0.2, bottom),
     (pixel, path) => path_at(path, pixel.position_2d(), light),
   )
+}
+
+pub fn draw_shade(edit pass: RenderPass, tree: Silhouette, light: Light) {
   pass.draw_quads(
     gpu.Buffer.of([light.view]),
     :multiply,
     view => upright(light.middle(), view.size.x / 2, meadow_edge, 4),
     (pixel, _) => tree.shade_at(pixel.position_2d(), light).opaque(),
   )
+}
+
+pub fn draw_ponds(edit pass: RenderPass, tree: Silhouette, light: Light) {
   pass.draw_quads(
-    gpu.Buffer.of(stretches(:pond)),
+    gpu.Buffer.of(ponds),
     :alpha,
     pond => upright(pond.middle, pond.half_width + 1.5, -1.2, 2.8),
     (pixel, pond) => pond_at(pond, pixel.position_2d(), tree, light),
@@ -49,9 +63,12 @@ pub fn Stretch.path_middle(self, y: F32) -> F32 {
   @middle + (sin(y * 0.7 + @middle) - sin(@middle)) * 0.6
 }
 
+fn Stretch.path_half_width(self, y: F32) -> F32 {
+  @half_width * (1 + (if y < 0 { y * 0.42 } else { (min(y, 5) * 0.8).tanh() * 0.5 }))
+}
+
 fn path_at(path: Stretch, at: Vec2, light: Light) -> Rgba? {
-  half_width =
-    path.half_width * (1 + (if at.y < 0 { at.y * 0.42 } else { (at.y * 0.8).tanh() * 0.5 }))
+  half_width = path.path_half_width(at.y)
   across = (at.x - path.path_middle(at.y)) / half_width
   outside = (abs(across) - 1) * half_width + (rough(at * vec2(3, 9)) - 0.5) * 0.35
   if outside > 0.1 { return none }
@@ -63,8 +80,13 @@ fn path_at(path: Stretch, at: Vec2, light: Light) -> Rgba? {
   light.on(dust * (1 - ruts * 0.25 + pebbles * 0.3), 0.8).with_alpha(coverage)
 }
 
+// The shore is where the result's length is 1.
+fn Stretch.place_in_pond(self, at: Vec2) -> Vec2 {
+  vec2((at.x - @middle) / @half_width * 0.93, (at.y - 0.38) / 1.04)
+}
+
 fn pond_at(pond: Stretch, at: Vec2, tree: Silhouette, light: Light) -> Rgba? {
-  place = vec2((at.x - pond.middle) / pond.half_width * 0.93, (at.y - 0.38) / 1.04)
+  place = pond.place_in_pond(at)
   wobble = (noise(at * vec2(0.7, 1)) - 0.5) * 0.24 * saturate(abs(at.y) * 2)
   outside = (place.length() - 1 + wobble) * 1.5
   if outside > 0.4 { return none }

@@ -4,6 +4,7 @@ import ../life/grove { Grove }
 import ../rules/wood { Joint }
 import ../world { Lens }
 import ./sketch { Sketch, Spot }
+import ./trunks
 
 const sap = 0x2a9fff
 const droplet = 0xe0f6ff
@@ -26,7 +27,8 @@ pub fn add(edit pen: Sketch, lens: Lens, grove: Grove) {
     parent = grove.tree.joints[joint.parent]
     if parent.is_standing() { pen.line(spot_of(parent), spot_of(joint), 0.05, color) }
     if joint.root is :trunk(girth) {
-      pen.line((spot_of(joint).0, 0), spot_of(joint), 0.04 + F32(girth) / 7000, color)
+      head = grove.tree.joints[trunks.head_of(id, grove.tree.joints.size)]
+      pen.line((spot_of(joint).0, 0), spot_of(head), 0.04 + F32(girth) / 7000, color)
     }
   }
 

@@ -3,6 +3,9 @@ import browser
 import graphics { Frame, RenderPass }
 import shading { Rgb, Vec2, black, exp, transparent, vec2 }
 import ../scenery/buildings
+import ../scenery/grasses
+import ../scenery/pond_life
+import ../scenery/villagers
 import ../world { World }
 import ./banyan { Banyan }
 import ./collapse
@@ -11,8 +14,9 @@ import ./lenses
 import ./light { Light }
 import ./markers
 import ./meadow
+import ./shapes { Shape }
 import ./silhouette { Silhouette }
-import ./sketch
+import ./sketch { Sketch }
 
 pub fn draw(canvas: HTMLCanvasElement, world: World) {
   var frame = Frame(canvas)
@@ -38,9 +42,16 @@ fn draw_layers(
   light: Light,
 ) {
   pass.fill(pixel => meadow.color_at(pixel.position_2d(), light))
-  ground.draw(edit pass, outline, light)
-  sketch.draw(edit pass, light, (edit pen) => buildings.add_all(edit pen, world.grove.crown.sky))
+  ground.draw_paths(edit pass, light)
+  grasses.draw(edit pass, light)
+  ground.draw_shade(edit pass, outline, light)
+  ground.draw_ponds(edit pass, outline, light)
+
+  village = sketch_village(world, light)
+  behind_trunks = village.partition_point(shape => shape.nearness < 0.35)
+  shapes.draw(edit pass, village[..behind_trunks], light)
   tree.draw(edit pass, light)
+  shapes.draw(edit pass, village[behind_trunks..], light)
   sketch.draw(edit pass, light, (edit pen) => {
     collapse.add_signs(edit pen, world.ticks())
     if world.settings.lens is some(lens) { lenses.add(edit pen, lens, world.grove) }
@@ -49,6 +60,15 @@ fn draw_layers(
       markers.add_aim(edit pen, aim, world.grove.roots.ready() > 0)
     }
   })
+}
+
+// All that stands on the ground, from far to near.
+fn sketch_village(world: World, light: Light) -> List<Shape> {
+  var pen = Sketch(light)
+  buildings.add_all(edit pen, world.grove.crown.sky)
+  pond_life.add_all(edit pen, world.grove.crown.sky)
+  villagers.add_all(edit pen, world.grove)
+  pen.shapes.sorted_by(shape => shape.nearness)
 }
 
 // Darkens the corners, and lets bright colors fade gently to white.

@@ -7,8 +7,17 @@ import ./light { Light }
 // A stroke has round ends, and a slab has square ones. A ring is the outline of an oval.
 pub type Form = stroke | slab | oval | ring | glow
 
-// Each form lies along the line from `from` to `to`.
-pub data Shape { form: Form, from: Vec2, to: Vec2, from_radius: F32, to_radius: F32, color: Rgba }
+// Each form lies along the line from `from` to `to`. `nearness` is the y of the foot of its
+// drawing.
+pub data Shape {
+  form: Form,
+  from: Vec2,
+  to: Vec2,
+  from_radius: F32,
+  to_radius: F32,
+  color: Rgba,
+  nearness: F32,
+}
 
 pub fn draw(edit pass: RenderPass, shapes: [Shape], light: Light) {
   pass.draw_quads(
@@ -24,8 +33,10 @@ pub fn draw(edit pass: RenderPass, shapes: [Shape], light: Light) {
 }
 
 fn Shape.color_at(self, at: Vec2, light: Light) -> Rgba {
-  half = max((@to - @from).length() / 2, 0.00001)
-  (axis, offset) = ((@to - @from) / (half * 2), at - @from.mix(@to, 0.5))
+  // The nudge gives a direction to a shape that has no length.
+  span = @to - @from + vec2(0.00001, 0)
+  half = span.length() / 2
+  (axis, offset) = (span.normalize_or_zero(), at - @from.mix(@to, 0.5))
   place = vec2(offset.dot(axis), offset.cross(axis))
   radius = max(mix(@from_radius, @to_radius, saturate(place.x / half * 0.5 + 0.5)), 0.00001)
   size = vec2(half, radius)

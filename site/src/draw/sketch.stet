@@ -14,6 +14,7 @@ pub type Sketch {
   origin: Vec2 = Vec2.zero(),
   scale: Vec2 = vec2(1, -1),
   lighting: Rgb = white,
+  nearness: F32 = 0.0,
 }
 
 pub fn Sketch.new(light: Light) -> Sketch { Sketch { light } }
@@ -33,7 +34,12 @@ pub fn Sketch.begin(
   facing: F32 = 1.0,
 ) {
   (@origin, @scale, @opacity) = (origin, vec2(size * facing, -size), 1)
-  @lighting = @light.on(white, exposure)
+  (@lighting, @nearness) = (@light.on(white, exposure), origin.y)
+}
+
+// Goes on with the same drawing in another frame, as for a part of it that's off the ground.
+pub fn Sketch.move_to(edit self, origin: Vec2, size: F32 = 1.0) {
+  (@origin, @scale) = (origin, vec2(size, -size))
 }
 
 // Begins a drawing that's just as bright by night.
@@ -50,6 +56,7 @@ pub fn Sketch.add_lamplight(edit self, amount: F32) {
 }
 
 fn Sketch.add(edit self, form: Form, from: Spot, to: Spot, radii: Spot, color: Rgb) {
+  if @opacity == 0 { return }
   @shapes.push(Shape {
     form,
     from: @origin + vec2(from.0, from.1) * @scale,
@@ -57,6 +64,7 @@ fn Sketch.add(edit self, form: Form, from: Spot, to: Spot, radii: Spot, color: R
     from_radius: radii.0 * -@scale.y,
     to_radius: radii.1 * -@scale.y,
     color: color.with_alpha(@opacity),
+    nearness: @nearness,
   })
 }
 

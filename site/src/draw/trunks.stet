@@ -22,15 +22,20 @@ pub fn strands(grove: Grove, pieces: [Piece]) -> List<Strand> {
   var all = List<Strand>()
   for id, joint in grove.tree.joints {
     :trunk(girth) = joint.root else continue
-    head = pieces[if id == 0 { min(stem_top, pieces.size - 1) } else { id }]
+    head = pieces[head_of(id, pieces.size)]
     add_trunk(edit all, head, foot_of(id, joint), girth, id)
   }
 
   all.sorted_by(strand => strand.foot.y)
 }
 
+// The joint at the top of a trunk. A pillar goes down from its joint, but the first trunk goes up.
+pub fn head_of(id: Size, joint_count: Size) -> Size {
+  if id == 0 { min(stem_top, joint_count - 1) } else { id }
+}
+
 // Pillars stand a little before or behind one another, so that the grove doesn't look like a fence.
-pub fn foot_of(id: Int, joint: Joint) -> Vec2 {
+fn foot_of(id: Int, joint: Joint) -> Vec2 {
   vec2(F32(joint.at.x) / 100, if id == 0 { 0.1 } else { random(id * 3) * 0.6 - 0.35 })
 }
 

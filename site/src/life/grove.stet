@@ -1,10 +1,12 @@
 // The life of one banyan, a tick at a time. It's the same for the same seed and the same choices.
+import ../rules/land { Ground }
 import ../rules/tree { Tree }
 import ../rules/water { Flow }
 import ../rules/wood { Point }
 import ./aging { Stage }
 import ./crown { Crown }
 import ./roots { Roots }
+import ./shade
 
 pub const ticks_per_second = 10
 pub const ticks_per_year = 20
@@ -15,7 +17,7 @@ pub const fatal_thirst = 260
 // What has happened to a joint. Times are in ticks.
 pub data History { born: Int, thirst: Int = 0 }
 
-pub type Event = root(roots.Outcome) | aged(Stage)
+pub type Event = root(roots.Outcome) | aged(Stage) | shaded(Ground)
 
 // While the first trunk is ailing or dead, `at_risk` says which joints would fall with it.
 pub type Grove {
@@ -65,6 +67,9 @@ pub fn Grove.tick(edit self) -> ignorable List<Event> {
   @crown.grow(edit @tree, @flow.shares)
   @histories.grow_to(@tree.joints.size, History { born: @now })
   @at_risk = if stage is :ailing | :dead { aging.forecast(@tree) } else { [] }
+  for building in [land.tea_stall, land.well, land.shrine] {
+    if shade.duration(self, building.middle()) == 0 { events.push(:shaded(building.ground)) }
+  }
 
   // This comes last, so that the flow always describes the tree as it stands.
   @flow = water.flow(@tree.joints, false)

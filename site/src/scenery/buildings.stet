@@ -3,6 +3,7 @@ import shading { Vec2, fract, sin, vec2 }
 import ../draw/sketch { Sketch }
 import ../life/sky { Sky }
 import ../rules/land { Obstacle }
+import ./people
 
 const timber = 0x6b452b
 const stone = 0xa79c8c
@@ -42,11 +43,22 @@ fn add_tea_stall(edit pen: Sketch) {
   }
 
   for x in [F32(-2.2), -0.7, 2.15] { pen.box((x, 0.16), 2.3, 0.05, timber) }
+  add_keeper(edit pen)
   add_counter(edit pen)
   add_awning(edit pen)
   pen.line((-1.4, 2.3), (-1.4, 2), 0.01, 0x222222)
   pen.block((-1.4, 1.82), 0.2, (0.08, 0.05), 0xffe9b0)
   pen.lamp((-1.4, 1.9), 3.6)
+}
+
+// He pours the tea from a height, to froth it.
+fn add_keeper(edit pen: Sketch) {
+  pen.move_to(foot_of(land.tea_stall) + vec2(0.6, 0))
+  hand = (F32(0.45), 1.55 + sin(pen.light.time * 1.6) * 0.18)
+  pen.line((0.52, hand.1), (0.52, 1.1), 0.012, 0xe8b070)
+  people.add_upper_body(edit pen, people.dresses[1], 1.02, hand)
+  pen.dot(hand, 0.07, brass)
+  pen.move_to(foot_of(land.tea_stall))
 }
 
 fn add_counter(edit pen: Sketch) {
