@@ -1,4 +1,8 @@
 import test_tabs { css, open_tab }
+import ./draw/light { Light }
+import ./draw/sketch { Sketch }
+import ./life/shade
+import ./scenery/canopy_life
 import ./visits { Visit, is_bark, is_blue, is_green, is_sky }
 
 with test_tabs
@@ -222,4 +226,26 @@ test "people come to the tea stall once it's shaded" {
   visit.pass(2)
   visit.look()
   expect not is_green(visit.color_at(13.4, -0.6)) and is_blue(visit.color_at(13.48, 0))
+}
+
+test "at night the sky is dark, and the lanterns and the fireflies are alight" {
+  set_time_limit(5m)
+  var visit = Visit()
+  visit.call_gardener()
+  visit.pass(112)
+  visit.look()
+  expect visit.color_at(-12, 14).b < 110
+
+  limb = shade.limb_over(visit.twin.grove, 600) else panic("the path has no limb over it")
+  above = visit.twin.grove.tree.joints[limb].at
+  lantern = visit.color_at(F32(above.x) / 100, F32(above.height) / 100 - 0.95)
+  expect lantern.r > 220 and lantern.b < 140
+
+  var pen = Sketch(Light(visit.twin.seconds, visit.twin.camera.view(), 0.05))
+  canopy_life.add_all(edit pen, visit.twin.grove)
+  brightest = pen.shapes
+      .filter(shape => pen.light.shows(shape.from.x, -1))
+      .max_by(shape => shape.color.g)
+    else panic("there are no fireflies")
+  expect visit.color_at((brightest.from.x + brightest.to.x) / 2, -brightest.from.y).g > 200
 }

@@ -18,8 +18,8 @@ pub fn Visit.new() -> Visit {
   tab.set_gpu_drawing(false)
   tab.visit("/")
 
-  // The page's first frame only starts its clock.
-  wait(260ms)
+  // From here on, the test always acts just after a frame.
+  wait(10ms)
   var visit = Visit { tab, twin: World(1) }
   visit.next_frame()
   visit

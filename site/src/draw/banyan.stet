@@ -18,6 +18,7 @@ pub type Banyan {
   strands: List<Strand>,
   limbs: List<Piece>,
   near_leaves: List<Clump>,
+  figs: List<Shape>,
 }
 
 // `now` is in ticks.
@@ -45,6 +46,7 @@ pub fn Banyan.new(grove: Grove, now: F64, light: Light) -> Banyan {
     strands: trunks.strands(grove, pieces),
     limbs: seen.reversed(),
     near_leaves: seen.filter_map(piece => leaves.near_clump(piece, maturity)),
+    figs: leaves.figs(seen, light),
   }
 }
 
@@ -64,4 +66,5 @@ pub fn Banyan.draw(self, edit pass: RenderPass, light: Light) {
     (pixel, strand) => strand.color_at(pixel.position_2d(), light),
   )
   leaves.draw(edit pass, @near_leaves, light)
+  shapes.draw(edit pass, @figs, light)
 }

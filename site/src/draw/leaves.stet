@@ -5,6 +5,8 @@ import math { tau }
 import shading as s { Rgb, Vec2, noise, random, rgb, saturate, smoothstep, vec2 }
 import ./figure { Piece }
 import ./light { Light }
+import ./shapes { Shape }
+import ./sketch { Sketch }
 
 const leaves_per_clump = 36
 
@@ -47,6 +49,23 @@ pub fn near_clump(piece: Piece, maturity: F32) -> Clump? {
     risk: piece.risk,
     dryness: piece.dryness,
   }
+}
+
+// Figs ripen in one part of the canopy after another.
+pub fn figs(pieces: [Piece], light: Light) -> List<Shape> {
+  var pen = Sketch(light)
+  for piece in pieces {
+    if piece.id < 60 or piece.mass > 7 or piece.risk > 0 { continue }
+    ripeness = smoothstep(0.5, 0.7, noise(piece.to * 0.25 + vec2(0, light.time * 0.02)))
+    if ripeness == 0 { continue }
+    pen.begin(piece.to, exposure: 0.3 + piece.exposure * 0.6)
+    for k in 0..3 {
+      at = (random(Int(piece.id) * 6 + k) - 0.5, random(Int(piece.id) * 6 + k + 3) * 0.7 - 0.3)
+      pen.dot(at, 0.065 * ripeness * saturate(piece.mass), if k == 0 { 0xf08a30 } else { 0xe0402a })
+    }
+  }
+
+  pen.shapes
 }
 
 // `place` runs from -1 to 1 along the leaf and across it.

@@ -2,7 +2,9 @@
 import browser
 import graphics { Frame, RenderPass }
 import shading { Rgb, Vec2, black, exp, transparent, vec2 }
+import ../scenery/animals
 import ../scenery/buildings
+import ../scenery/canopy_life
 import ../scenery/grasses
 import ../scenery/pond_life
 import ../scenery/villagers
@@ -53,6 +55,7 @@ fn draw_layers(
   tree.draw(edit pass, light)
   shapes.draw(edit pass, village[behind_trunks..], light)
   sketch.draw(edit pass, light, (edit pen) => {
+    canopy_life.add_all(edit pen, world.grove)
     collapse.add_signs(edit pen, world.ticks())
     if world.settings.lens is some(lens) { lenses.add(edit pen, lens, world.grove) }
     markers.add_waiting_tips(edit pen, world.grove)
@@ -68,6 +71,7 @@ fn sketch_village(world: World, light: Light) -> List<Shape> {
   buildings.add_all(edit pen, world.grove.crown.sky)
   pond_life.add_all(edit pen, world.grove.crown.sky)
   villagers.add_all(edit pen, world.grove)
+  animals.add_all(edit pen, world.grove)
   pen.shapes.sorted_by(shape => shape.nearness)
 }
 
