@@ -249,3 +249,20 @@ test "at night the sky is dark, and the lanterns and the fireflies are alight" {
     else panic("there are no fireflies")
   expect visit.color_at((brightest.from.x + brightest.to.x) / 2, -brightest.from.y).g > 200
 }
+
+test "the monsoon grays the sky, and doubles what the trunk draws" {
+  set_time_limit(3m)
+  var visit = Visit()
+  visit.pass(133)
+  expect visit.figure("Drawn") == "156 L"
+  visit.pass(10)
+  visit.look()
+  expect visit.figure("Drawn") == "333 L" and visit.figure("Shared") == "333 L"
+  expect visit.colors_along(-12, 14, 12.5)
+    .all(sky => (sky.b - sky.r).abs() < 40 and (sky.g - sky.r).abs() < 20)
+
+  // A few of the pixels along this strip of grass have a pale streak of rain on them.
+  grass =
+    List.filled_by(200, k => visit.tab.color_at(css("canvas"), F64(k) + 100.0, 380.0).b).sorted()
+  expect grass[199] > grass[100] + 25
+}

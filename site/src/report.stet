@@ -80,6 +80,7 @@ pub fn news(event: Event, grove: Grove) -> Text? {
     :root(:blocked(ground)) => "A root met {name_of(ground)}, and will wither."
     :shaded(:tea_stall) => "The tea stall is in shade, and people stop for a cup."
     :shaded(ground) => "Your shade has reached {name_of(ground)}, and someone comes to linger."
+    :rain => "The monsoon has come, and every trunk draws more water."
     :aged(:ailing) => "The first trunk is growing hollow."
     :aged(:dead) => "The first trunk has died. Each limb now drinks only from its own pillars."
     :aged(:fallen) => match grove.flow.tree_count(grove.tree.joints) {

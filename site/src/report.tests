@@ -9,7 +9,7 @@ test "the hint follows an untended tree through its life" {
   expect hint(world) == "There's no soil there, only a pond."
 
   world.pointer = none
-  expect world.advance(100) == [:aged(:ailing)]
+  expect world.advance(100) == [:rain, :aged(:ailing)]
   expect hint(world).starts_with("The first trunk is failing, and 100% of the tree would fall")
   world.advance(60)
   expect hint(world).starts_with("Nothing could stand")

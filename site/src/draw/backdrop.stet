@@ -36,7 +36,9 @@ fn sky(at: Vec2, place: Vec2, scale: F32, light: Light) -> Rgb {
   craters = 1 - light.night * smoothstep(0.4, 0.7, rough(from_sun * 70)) * 0.45
   disc =
     (light.sun * 2.2 + rgb(0.9, 0.8, 0.5)) * smoothstep(0.03, 0.028, from_sun.length()) * craters
-  clear = light.zenith.mix(light.horizon, exp(place.y * -4.2)) + glow + disc + stars(place, light)
+  clear = light.zenith.mix(light.horizon, exp(place.y * -4.2))
+    + glow
+    + (disc + stars(place, light)) * (1 - light.rain)
 
   // A cloud is bright on the side where it thins out toward the sun.
   drift = vec2(place.x * 2.2 + light.time * 0.012, place.y * 7.5)
@@ -45,7 +47,18 @@ fn sky(at: Vec2, place: Vec2, scale: F32, light: Light) -> Rgb {
   color = light.horizon.mix(light.zenith, 0.42) * 0.85
     + light.sun * (lit * 0.9 * (1 - light.night * 0.7))
     + glow
-  clear.mix(color, smoothstep(0.56, 0.66, density) * smoothstep(0.06, 0.24, place.y) * 0.92)
+  cover = smoothstep(0.56, 0.66, density + light.rain * 0.2) * smoothstep(0.06, 0.24, place.y)
+  with_rainbow(clear.mix(color, cover * 0.92), place, light)
+}
+
+fn with_rainbow(color: Rgb, place: Vec2, light: Light) -> Rgb {
+  band = ((place - vec2(-0.25, -0.1)).length() - 0.66) / 0.035
+  hue = rgb(
+    smoothstep(-0.1, 0.5, band),
+    smoothstep(0.8, 0.1, abs(band)),
+    smoothstep(0.1, -0.5, band),
+  )
+  color.mix(hue * 1.8, smoothstep(1, 0.5, abs(band)) * light.rainbow * 0.3)
 }
 
 fn cloud(at: Vec2) -> F32 { rough(at) * 0.88 + rough(at * vec2(9, 5)) * 0.12 }

@@ -3,7 +3,7 @@ import shading { Vec2, noise, saturate, sin, smoothstep, vec2 }
 import ../life/aging { ailing_year, death_year, fall_year }
 import ../life/crown { stem_top }
 import ../life/grove { Grove, fatal_thirst }
-import ../rules/wood { Point }
+import ../rules/wood { Joint, Point }
 import ./collapse
 
 // The piece of limb that ends at joint `id`. `mass` counts the joints from there outward, and
@@ -28,22 +28,24 @@ pub fn pieces(grove: Grove, now: F64, wind_time: F32) -> List<Piece> {
   autumn = saturate(collapse.seconds_since(ailing_year, now) / 6)
   var all = List<Piece>()
   for id, joint in grove.tree.joints {
-    place = if joint.is_standing() {
-      swayed(place_of(joint.at), wind_time)
+    (place, full_radius) = pose(joint, masses[id], now, wind_time)
+
+    // Where a limb has parted from its parent in the fall, it tapers to a splinter.
+    is_broken = joint.is_standing() != grove.tree.joints[joint.parent].is_standing()
+    (from, parent_radius) = if id == 0 {
+      (place, full_radius)
+    } else if is_broken {
+      (place, F32(0))
     } else {
-      collapse.tumbled(place_of(joint.at), now)
+      (all[joint.parent].to, all[joint.parent].radius)
     }
 
-    // A piece whose parent has gone the other way in the fall is just a broken end.
-    is_attached = id > 0 and joint.is_standing() == grove.tree.joints[joint.parent].is_standing()
-    from = if is_attached { all[joint.parent].to } else { place }
-    radius = radius_for(masses[id], place_of(joint.at))
-      * (if joint.is_standing() { 1 } else { collapse.remaining(now) })
+    radius = min(full_radius, parent_radius + 0.06)
     all.push(Piece {
       id: u32(id),
       from,
       to: from.mix(place, saturate(F32(now - F64(grove.histories[id].born)) / 9)),
-      from_radius: if is_attached { min(all[joint.parent].radius, radius * 1.4) } else { radius },
+      from_radius: min(parent_radius, radius * 1.4),
       radius,
       mass: masses[id],
       exposure: 1 / (1 + grove.crown.sky.at(joint.at.x, joint.at.height).shade * 0.22),
@@ -53,6 +55,13 @@ pub fn pieces(grove: Grove, now: F64, wind_time: F32) -> List<Piece> {
   }
 
   all
+}
+
+// A joint's place in the picture, and its radius.
+fn pose(joint: Joint, mass: F32, now: F64, wind_time: F32) -> (Vec2, F32) {
+  at = place_of(joint.at)
+  if joint.is_standing() { return (swayed(at, wind_time), radius_for(mass, at)) }
+  (collapse.tumbled(at, now), radius_for(mass, at) * collapse.remaining(now))
 }
 
 fn dryness_of(grove: Grove, id: Size, now: F64) -> F32 {

@@ -1,14 +1,16 @@
 // The light at one moment. Everything is colored by it, which makes the parts look like one place.
 import math { pi }
 import shading { Camera2d, Rgb, Vec2, cos, fract, noise, rgb, saturate, sin, smoothstep, vec2 }
+import ../life/grove { ticks_per_second }
+import ../life/weather
 
 const day_seconds = 150.0
 
 // The sun is up for this much of each day.
 const daytime: F32 = 0.76
 
-// `pixel` is the size of one pixel in meters. `night` and `dusk` run from 0 to 1. At night, `sun`
-// and `sun_at` describe the moon.
+// `pixel` is the size of one pixel in meters. `night`, `dusk`, `rain` and `rainbow` run from 0
+// to 1. At night, `sun` and `sun_at` describe the moon.
 pub data Light {
   time: F32,
   view: Camera2d,
@@ -21,9 +23,28 @@ pub data Light {
   ambient: Rgb,
   zenith: Rgb,
   horizon: Rgb,
+  rain: F32 = 0.0,
+  rainbow: F32 = 0.0,
 }
 
 pub fn Light.new(seconds: F64, view: Camera2d, pixel: F32) -> Light {
+  fair = in_fair_weather(seconds, view, pixel)
+  ticks = seconds * F64(ticks_per_second)
+  progress = (F32(weather.since_rain_began(ticks.to_int_clamped())) + F32(ticks.floor_mod(1.0)))
+    / F32(weather.length)
+  rain = smoothstep(0, 0.12, progress) * smoothstep(1, 0.85, progress)
+  overcast = rgb(0.2, 0.27, 0.34) * (1 - fair.night * 0.88)
+  Light {
+    ..fair,
+    rain,
+    rainbow: smoothstep(0.85, 1.05, progress) * smoothstep(1.9, 1.4, progress) * (1 - fair.night),
+    sun: fair.sun.mix(overcast * 1.2, rain * 0.85),
+    zenith: fair.zenith.mix(overcast * 0.6, rain * 0.9),
+    horizon: fair.horizon.mix(overcast * 1.7, rain * 0.8),
+  }
+}
+
+fn in_fair_weather(seconds: F64, view: Camera2d, pixel: F32) -> Light {
   hour = F32((seconds / day_seconds + 0.1).floor_mod(1.0))
   is_day = hour < daytime
   arc = pi * (if is_day { hour / daytime } else { (hour - daytime) / (1 - daytime) })

@@ -10,7 +10,7 @@ pub fn quad(piece: Piece, light: Light) -> Quad {
 pub fn color_at(piece: Piece, at: Vec2, light: Light) -> Rgba {
   span = piece.to - piece.from
   along = saturate((at - piece.from).dot(span) / max(span.length_squared(), 0.000001))
-  radius = mix(piece.from_radius, piece.radius, along)
+  radius = max(mix(piece.from_radius, piece.radius, along), 0.001)
   outside = (at - piece.from - span * along).length() - radius
 
   // It's shaded as a cylinder right to its ends, so that no seam shows between two pieces.

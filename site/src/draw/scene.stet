@@ -9,6 +9,7 @@ import ../scenery/grasses
 import ../scenery/pond_life
 import ../scenery/villagers
 import ../world { World }
+import ./air
 import ./banyan { Banyan }
 import ./collapse
 import ./ground
@@ -32,7 +33,11 @@ pub fn draw(canvas: HTMLCanvasElement, world: World) {
   })
 
   frame.render_to_screen(black, (edit pass) => {
-    pass.fill(pixel => develop(pixel.sample(picture, pixel.uv).rgb(), pixel.uv))
+    pass.camera = view
+    pass.fill(pixel => {
+      color = pixel.sample(picture, pixel.uv).rgb()
+      develop(color + air.glow_at(pixel.position_2d(), outline, light), pixel.uv)
+    })
   })
 }
 

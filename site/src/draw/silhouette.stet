@@ -30,12 +30,13 @@ pub fn Silhouette.at(self, x: F32, height: F32) -> Rgba {
 // What the tree's shade multiplies the ground's color by. The canopy shades what's under it, and
 // the sun behind throws the trunks' shadows toward the viewer.
 pub fn Silhouette.shade_at(self, at: Vec2, light: Light) -> Rgb {
-  overhead = @blurred(at.x + light.sunward.x * 0.8, 5 + at.y.abs() * 3)
+  overhead =
+    max(@blurred(at.x + light.sunward.x, 5 + at.y.abs() * 3), @blurred(at.x, 8.5 + at.y.abs() * 3))
   height = max(at.y, 0) * 4.2
   thrown = @blurred(at.x + light.sunward.x * height * 0.5, height) * smoothstep(0, 0.25, at.y)
   flecks = smoothstep(0.56, 0.8, rough(at * vec2(1.8, 6.5) + noise(at + light.time * 0.5) * 0.4))
   shade = max(overhead, thrown) * (1 - flecks * 0.75) * smoothstep(0, 0.5, at.y - meadow_edge)
-  white.mix(rgb(0.27, 0.34, 0.72), shade * (1 - light.night * 0.5))
+  white.mix(rgb(0.27, 0.34, 0.72), shade * (1 - max(light.night, light.rain) * 0.5))
 }
 
 fn Silhouette.blurred(self, x: F32, height: F32) -> F32 {

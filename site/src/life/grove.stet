@@ -7,6 +7,7 @@ import ./aging { Stage }
 import ./crown { Crown }
 import ./roots { Roots }
 import ./shade
+import ./weather
 
 pub const ticks_per_second = 10
 pub const ticks_per_year = 20
@@ -17,7 +18,7 @@ pub const fatal_thirst = 260
 // What has happened to a joint. Times are in ticks.
 pub data History { born: Int, thirst: Int = 0 }
 
-pub type Event = root(roots.Outcome) | aged(Stage) | shaded(Ground)
+pub type Event = root(roots.Outcome) | aged(Stage) | shaded(Ground) | rain
 
 // While the first trunk is ailing or dead, `at_risk` says which joints would fall with it.
 pub type Grove {
@@ -51,29 +52,35 @@ pub fn Grove.straining_tips(self) -> List<Point> {
 pub fn Grove.drop_root(edit self, joint: Size) -> Bool { @roots.drop(edit @tree, joint) }
 
 pub fn Grove.tick(edit self) -> ignorable List<Event> {
-  before = @stage()
-  @now += 1
-  stage = @stage()
   var events = List<Event>()
-  if stage != before {
-    aging.enter(stage, edit @tree)
-    if stage == :fallen { @crown.recover(@tree) }
-    events.push(:aged(stage))
-  }
-
+  if @grow_older() is some(stage) { events.push(:aged(stage)) }
   wither(edit @tree, edit @histories, @flow.shares)
   for outcome in @roots.lower(edit @tree) { events.push(:root(outcome)) }
   @tree.thicken(roots.gains(@tree, @crown.straining(@tree)))
   @crown.grow(edit @tree, @flow.shares)
   @histories.grow_to(@tree.joints.size, History { born: @now })
-  @at_risk = if stage is :ailing | :dead { aging.forecast(@tree) } else { [] }
+
+  // These come after every change, so that they always describe the tree as it stands.
+  @flow = water.flow(@tree.joints, weather.is_raining(@now))
+  @at_risk = if @stage() is :ailing | :dead { aging.forecast(@tree) } else { [] }
+
+  if weather.since_rain_began(@now) == 0 { events.push(:rain) }
   for building in [land.tea_stall, land.well, land.shrine] {
     if shade.duration(self, building.middle()) == 0 { events.push(:shaded(building.ground)) }
   }
 
-  // This comes last, so that the flow always describes the tree as it stands.
-  @flow = water.flow(@tree.joints, false)
   events
+}
+
+// Returns the stage that the first trunk has just entered, if any.
+fn Grove.grow_older(edit self) -> Stage? {
+  before = @stage()
+  @now += 1
+  stage = @stage()
+  if stage == before { return none }
+  aging.enter(stage, edit @tree)
+  if stage == :fallen { @crown.recover(@tree) }
+  stage
 }
 
 fn wither(edit tree: Tree, edit histories: List<History>, shares: [Int]) {

@@ -68,7 +68,7 @@ test "a pillar that a leader strains grows stout, and one that's idle stays slen
 
 test "with no pillars, the whole tree dries out, dies and falls" {
   var grove = Grove(1)
-  expect events_in(edit grove, 1879) == [:aged(:ailing)]
+  expect events_in(edit grove, 1879) == [:rain, :aged(:ailing)]
   expect grove.at_risk.all(is_lost => is_lost) and grove.flow.shares.all(share => share > 0)
   expect grove.tick() == [:aged(:dead)]
   expect grove.flow.shares.all(share => share == 0)
