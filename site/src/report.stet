@@ -1,5 +1,6 @@
 // What the page says about the world.
-import ./life/crown { last_place }
+import ./camera { Camera }
+import ./life/crown { last_place, stem_top }
 import ./life/grove { Event, Grove }
 import ./rules/land { Ground }
 import ./world { World }
@@ -33,21 +34,30 @@ pub fn hint(world: World) -> Text {
   match world.settings.lens {
     some(:load) => "Green wood could reach much further. Red wood is at the limit of its supports."
     some(:water) => "Each part of the tree shares what its own trunks draw. Brown wood gets none."
-    none => advice(grove)
+    none => advice(grove, world.camera)
   }
 }
 
-fn advice(grove: Grove) -> Text {
-  if not grove.tree.joints.any(joint => joint.is_standing()) {
+fn advice(grove: Grove, camera: Camera) -> Text {
+  if not grove.tree.joints.any(joint => joint.is_living()) {
     return "Nothing could stand without the first trunk. Plant again, and drop roots early."
   }
 
-  if not grove.at_risk.is_empty() { return warning(grove) }
+  if warning(grove) is some(text) { return text }
   if min(-grove.crown.west, grove.crown.east) >= last_place {
-    return "One seedling now shades the whole land."
+    return "One seedling has walked to both ends of the land."
   }
 
-  if grove.straining_tips().is_empty() { return "The limbs are reaching for open sky." }
+  nearest = grove.straining_tips()
+      .map(tip => F32(tip.x) / 100 - camera.x)
+      .min_by(offset => offset.abs())
+    else return "The limbs are reaching for open sky."
+
+  if nearest.abs() > camera.view().size.x / 2 {
+    side = if nearest < 0 { "left" } else { "right" }
+    return "A limb is waiting off to the {side}. Drag the land, or use the map."
+  }
+
   if not grove.roots.hanging.is_empty() {
     return "A hanging root bears nothing until it reaches soil."
   }
@@ -59,9 +69,16 @@ fn advice(grove: Grove) -> Text {
   "A limb is waiting. Drop a root near its tip, or give its pillar time to thicken."
 }
 
-fn warning(grove: Grove) -> Text {
+// It only counts the limbs that a root could still save.
+fn warning(grove: Grove) -> Text? {
+  var count = 0
+  for id, is_at_risk in grove.at_risk {
+    if is_at_risk and id > stem_top and grove.tree.joints[id].is_living() { count += 1 }
+  }
+
+  if count == 0 { return none }
   state = if grove.stage() == :dead { "dead" } else { "failing" }
-  percent = (grove.at_risk.count(is_lost => is_lost) * 100).ceil_div(grove.at_risk.size)
+  percent = (count * 100).ceil_div(grove.at_risk.size - stem_top - 1)
   "The first trunk is {state}, and {percent}% of the tree would fall with it. Give the golden limbs roots."
 }
 

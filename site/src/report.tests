@@ -18,3 +18,10 @@ test "the hint follows an untended tree through its life" {
   expect figures(world.grove)
     == Figures { year: 116, spread: 0, pillars: 0, roots_ready: 3, drawn: 0, shared: 0 }
 }
+
+test "the hint points the way to a limb that's waiting out of sight" {
+  var world = World(1)
+  world.camera.glide_to(40)
+  world.advance(40)
+  expect hint(world).starts_with("A limb is waiting off to the left.")
+}
