@@ -3,7 +3,7 @@ import ./draw/light { Light }
 import ./draw/sketch { Sketch }
 import ./life/shade
 import ./scenery/canopy_life
-import ./visits { Visit, is_bark, is_blue, is_green, is_sky }
+import ./visits { Visit, is_bark, is_blue, is_green, is_pale, is_sky }
 
 with test_tabs
 
@@ -169,6 +169,8 @@ test "limbs with no pillar turn gold, go bare and fall with the first trunk, and
   expect visit.tab.is_visible("The first trunk has fallen. One tree lives on, on its own pillars.")
   visit.look()
   expect is_blue(visit.color_at(0, 3)) and visit.colors_along(-6, -3, 6.5).all(is_sky)
+  stump = visit.color_at(0.3, 0.1)
+  expect stump.r > stump.g > stump.b
   expect visit.colors_along(6, 8, 6).count(is_green) >= 12
 }
 
@@ -265,4 +267,22 @@ test "the monsoon grays the sky, and doubles what the trunk draws" {
   grass =
     List.filled_by(200, k => visit.tab.color_at(css("canvas"), F64(k) + 100.0, 380.0).b).sorted()
   expect grass[199] > grass[100] + 25
+}
+
+test "a wide grove has figs, langurs, a peacock and a cow" {
+  set_time_limit(5m)
+  var visit = Visit()
+  visit.call_gardener()
+  visit.travel_to(33)
+  visit.pass(195)
+  visit.look()
+  expect is_blue(visit.color_at(30.83, -0.78))
+  expect is_pale(visit.color_at(41.5, -0.75))
+
+  limb = shade.limb_over(visit.twin.grove, 2380) else panic("the pond has no limb over it")
+  perch = visit.twin.grove.tree.joints[limb].at
+  expect is_pale(visit.color_at(F32(perch.x) / 100, F32(perch.height) / 100 + 0.45))
+
+  canopy = List.filled_by(12, k => visit.colors_along(33, 40, 9.5 + F32(k) * 0.2)).flatten()
+  expect canopy.any(fig => fig.r > fig.g + 30)
 }

@@ -105,3 +105,5 @@ pub fn is_blue(color: TestColor) -> Bool { color.b > color.r + 20 }
 pub fn is_sky(color: TestColor) -> Bool { color.b > 200 }
 
 pub fn is_bark(color: TestColor) -> Bool { color.r > color.g > color.b - 8 and color.r < 170 }
+
+pub fn is_pale(color: TestColor) -> Bool { color.r > 170 and color.r >= color.b > 150 }

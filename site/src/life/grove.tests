@@ -97,3 +97,24 @@ test "a root dropped after the trunk's death saves its own limb, just as the for
   run_until(edit grove, 150)
   expect grove.straining_tips().size == 2
 }
+
+data Choice { joint: u16, ticks: u8 }
+
+test "however roots are dropped, the grove's records keep up with its tree" (
+  seed: u16,
+  choices: [Choice; 12],
+) {
+  set_time_limit(2m)
+  var grove = Grove(seed)
+  for choice in choices {
+    for _ in 0..Int(choice.ticks) + 150 { grove.tick() }
+    joints = copy grove.tree.joints
+    expect grove.flow == water.flow(grove.tree.joints, weather.is_raining(grove.now))
+    expect grove.roots.hanging.size == joints.count(joint => joint.root is :hanging(_))
+    if grove.stage() == :fallen {
+      for id, joint in joints { expect joint.is_standing() == (grove.flow.shares[id] > 0) }
+    }
+
+    _ = grove.drop_root(joints.size - 1 - Int(choice.joint) % joints.size)
+  }
+}
