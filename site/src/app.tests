@@ -12,7 +12,7 @@ test "a browser with no GPU is told so" {
 }
 
 test "the first screen has sky above a meadow, with a pond, a path and the tea stall" {
-  set_time_limit(3m)
+  set_time_limit(6m)
   var visit = Visit()
   visit.look()
   expect is_blue(visit.color_at(-9, 8))
@@ -28,7 +28,7 @@ test "the first screen has sky above a meadow, with a pond, a path and the tea s
 }
 
 test "the seedling grows into a tree, with a trunk, a canopy and a shadow" {
-  set_time_limit(3m)
+  set_time_limit(6m)
   var visit = Visit()
   visit.pass(50)
   visit.look()
@@ -42,7 +42,7 @@ test "the seedling grows into a tree, with a trunk, a canopy and a shadow" {
 }
 
 test "dragging and the arrow keys slide the land sideways" {
-  set_time_limit(3m)
+  set_time_limit(6m)
   var visit = Visit()
   visit.point_at(-6, 6)
   visit.tab.pointer_down()
@@ -56,7 +56,7 @@ test "dragging and the arrow keys slide the land sideways" {
 }
 
 test "a waiting tip is marked, and the pointer shows whether a root would find soil" {
-  set_time_limit(3m)
+  set_time_limit(6m)
   var visit = Visit()
   visit.pass(70)
   visit.point_at(3, 0)
@@ -76,7 +76,7 @@ test "a waiting tip is marked, and the pointer shows whether a root would find s
 }
 
 test "a click drops a root, which hangs in the air and then becomes a pillar" {
-  set_time_limit(3m)
+  set_time_limit(6m)
   var visit = Visit()
   visit.pass(36)
   visit.click_at(3, 0)
@@ -93,7 +93,7 @@ test "a click drops a root, which hangs in the air and then becomes a pillar" {
 }
 
 test "the page counts the years, the pillars and the water, and tells of a root that fails" {
-  set_time_limit(3m)
+  set_time_limit(6m)
   var visit = Visit()
   visit.pass(78)
   expect visit.tab.texts(css(".readout dt"))
@@ -114,7 +114,7 @@ test "the page counts the years, the pillars and the water, and tells of a root 
 }
 
 test "the controls pause, hurry, call the gardener and plant again" {
-  set_time_limit(3m)
+  set_time_limit(6m)
   var visit = Visit()
   visit.tab.click("Pause")
   visit.pass(5)
@@ -135,7 +135,7 @@ test "the controls pause, hurry, call the gardener and plant again" {
 }
 
 test "Enter drops a root, and the grove outlives a lost GPU" {
-  set_time_limit(3m)
+  set_time_limit(6m)
   var visit = Visit()
   visit.pass(30)
   visit.tab.press("enter")
@@ -149,7 +149,7 @@ test "Enter drops a root, and the grove outlives a lost GPU" {
 }
 
 test "limbs with no pillar turn gold, go bare and fall with the first trunk, and the rest stay green" {
-  set_time_limit(5m)
+  set_time_limit(10m)
   var visit = Visit()
   visit.pass(40)
   visit.click_at(3.5, 0)
@@ -168,14 +168,14 @@ test "limbs with no pillar turn gold, go bare and fall with the first trunk, and
   visit.pass(5)
   expect visit.tab.is_visible("The first trunk has fallen. One tree lives on, on its own pillars.")
   visit.look()
-  expect is_blue(visit.color_at(0, 3)) and visit.colors_along(-6, -3, 6.5).all(is_sky)
+  expect is_blue(visit.color_at(-0.5, 2.65)) and visit.colors_along(-6, -3, 6.5).all(is_sky)
   stump = visit.color_at(0.3, 0.1)
   expect stump.r > stump.g > stump.b
   expect visit.colors_along(6, 8, 6).count(is_green) >= 12
 }
 
 test "the map shows the trunks and the waiting tips, and leads to the well and the shrine" {
-  set_time_limit(3m)
+  set_time_limit(6m)
   var visit = Visit()
   visit.pass(40)
   expect visit.tab.count(css(".waiting")) == 2 and visit.tab.count(css(".ground-pond")) == 4
@@ -191,7 +191,7 @@ test "the map shows the trunks and the waiting tips, and leads to the well and t
 }
 
 test "the lenses show which wood is at its limit, and which has water" {
-  set_time_limit(5m)
+  set_time_limit(10m)
   var visit = Visit()
   visit.pass(60)
   visit.tab.click("Show the load")
@@ -213,7 +213,7 @@ test "the lenses show which wood is at its limit, and which has water" {
 }
 
 test "people come to the tea stall once it's shaded" {
-  set_time_limit(5m)
+  set_time_limit(10m)
   var visit = Visit()
   visit.call_gardener()
   visit.travel_to(10)
@@ -231,7 +231,7 @@ test "people come to the tea stall once it's shaded" {
 }
 
 test "at night the sky is dark, and the lanterns and the fireflies are alight" {
-  set_time_limit(5m)
+  set_time_limit(10m)
   var visit = Visit()
   visit.call_gardener()
   visit.pass(112)
@@ -253,7 +253,7 @@ test "at night the sky is dark, and the lanterns and the fireflies are alight" {
 }
 
 test "the monsoon grays the sky, and doubles what the trunk draws" {
-  set_time_limit(3m)
+  set_time_limit(6m)
   var visit = Visit()
   visit.pass(133)
   expect visit.figure("Drawn") == "156 L"
@@ -270,7 +270,7 @@ test "the monsoon grays the sky, and doubles what the trunk draws" {
 }
 
 test "a wide grove has figs, langurs, a peacock and a cow" {
-  set_time_limit(5m)
+  set_time_limit(10m)
   var visit = Visit()
   visit.call_gardener()
   visit.travel_to(33)

@@ -30,14 +30,11 @@ pub fn draw(canvas: HTMLCanvasElement, world: World) {
   picture = frame.render_to_texture(frame.width, frame.height, transparent, (edit pass) => {
     pass.camera = view
     draw_layers(edit pass, world, tree, outline, light)
+    draw_overlays(edit pass, world, light)
   })
 
   frame.render_to_screen(black, (edit pass) => {
-    pass.camera = view
-    pass.fill(pixel => {
-      color = pixel.sample(picture, pixel.uv).rgb()
-      develop(color + air.glow_at(pixel.position_2d(), outline, light), pixel.uv)
-    })
+    pass.fill(pixel => develop(pixel.sample(picture, pixel.uv).rgb(), pixel.uv))
   })
 }
 
@@ -62,6 +59,13 @@ fn draw_layers(
   sketch.draw(edit pass, light, (edit pen) => {
     canopy_life.add_all(edit pen, world.grove)
     collapse.add_signs(edit pen, world.ticks())
+  })
+
+  pass.fill_with_alpha(:add, pixel => air.glow_at(pixel.position_2d(), outline, light).opaque())
+}
+
+fn draw_overlays(edit pass: RenderPass, world: World, light: Light) {
+  sketch.draw(edit pass, light, (edit pen) => {
     if world.settings.lens is some(lens) { lenses.add(edit pen, lens, world.grove) }
     markers.add_waiting_tips(edit pen, world.grove)
     if world.aim() is some(aim) {
