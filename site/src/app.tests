@@ -286,3 +286,13 @@ test "a wide grove has figs, langurs, a peacock and a cow" {
   canopy = List.filled_by(12, k => visit.colors_along(33, 40, 9.5 + F32(k) * 0.2)).flatten()
   expect canopy.any(fig => fig.r > fig.g + 30)
 }
+
+test "a fourth root is refused, and the page says why" {
+  set_time_limit(6m)
+  var visit = Visit()
+  visit.pass(40)
+  for x in [F32(-3), -2, 2, 3] { visit.click_at(x, 1) }
+  expect visit.tab.has_text(css(".toast"), "Three roots are hanging.")
+  visit.pass(12)
+  expect visit.figure("Pillars") == "3"
+}

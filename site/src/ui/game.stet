@@ -39,7 +39,11 @@ pub fn glide_to(x: F32) { @world.camera.glide_to(x) }
 // `at` runs from (0, 0) to (1, 1) across the window.
 pub fn point(at: Vec2?) { @world.pointer = at }
 
-pub fn drop_root() { @world.drop_root() }
+pub fn drop_root() {
+  // A finger doesn't hover, so it would never see the hint that says why nothing happened.
+  if @figures.roots_ready == 0 and @world.aim() is not none { toasts.show(@hint, duration: 3s) }
+  @world.drop_root()
+}
 
 pub fn choose(chosen: Settings) { @world.settings = chosen }
 
