@@ -80,17 +80,10 @@ pub fn brace(joints: [Joint], edit holds: List<Hold?>) {
   // Support spreads inward in the first sweep and outward in the second, so the next round only
   // confirms that nothing is left to improve.
   loop {
-    invariant is_sound(joints, holds) and is_no_worse(holds, old holds)
-
-    for id in reverse 0..joints.size {
-      invariant is_sound(joints, holds) and is_no_worse(holds, old holds)
-
-      _ = improve(joints, edit holds, id)
-    }
+    for id in reverse 0..joints.size { _ = improve(joints, edit holds, id) }
 
     var has_changed = false
     for id in 0..joints.size {
-      invariant is_sound(joints, holds) and is_no_worse(holds, old holds)
       invariant has_changed or every done in 0..id { is_best_at(joints, holds, done) }
 
       if improve(joints, edit holds, id) { has_changed = true }

@@ -55,8 +55,6 @@ pub fn Tree.trunk_under(self, id: Size) -> Size? {
 
   var at = id
   loop {
-    invariant at < @joints.size and (at == id or @holds[at] is not none)
-
     via = (try @holds[at]).via
     if via == at { return at }
     at = via

@@ -82,6 +82,7 @@ pub fn flow(joints: [Joint], is_raining: Bool) -> Flow {
   Flow { drawn, shares }
 }
 
+// Both sweeps keep this true, since they only ever pour water between two linked joints.
 spec fn is_shared_out(joints: [Joint], shares: [Int], total: Int) -> Bool {
   shares.size == joints.size
     and shares.sum() == total
