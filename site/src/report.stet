@@ -43,6 +43,10 @@ fn advice(grove: Grove, camera: Camera) -> Text {
     return "Nothing could stand without the first trunk. Plant again, and drop roots early."
   }
 
+  if grove.year() < 5 {
+    return "A banyan has sprouted. Once it has limbs, click or tap under one to drop a root."
+  }
+
   if warning(grove) is some(text) { return text }
   if min(-grove.crown.west, grove.crown.east) >= last_place {
     return "One seedling has walked to both ends of the land."

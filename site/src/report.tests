@@ -2,7 +2,7 @@ import shading { vec2 }
 
 test "the hint follows an untended tree through its life" {
   var world = World(1)
-  expect hint(world) == "The limbs are reaching for open sky."
+  expect hint(world).starts_with("A banyan has sprouted.")
   world.advance(70)
   expect hint(world).starts_with("The glowing tips")
   world.pointer = vec2(0.25, 0.8)

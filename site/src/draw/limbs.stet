@@ -17,7 +17,10 @@ pub fn color_at(piece: Piece, at: Vec2, light: Light) -> Rgba {
   sideways = span.normalize_or_zero().perpendicular()
   across = clamp((at - piece.from).dot(sideways) / radius, -1, 1)
   grain = noise(vec2(across * 3.5 + noise(at * 1.6) * 2.5, (at.x + at.y) * 0.9))
-  bark(sideways * across, grain, piece.dryness, at, light).with_alpha(light.coverage(outside))
+
+  // Wood that's thinner than a pixel fades, or a rotted limb would leave a hairline.
+  coverage = light.coverage(outside) * saturate(radius * 2 / light.pixel)
+  bark(sideways * across, grain, piece.dryness, at, light).with_alpha(coverage)
 }
 
 // `facing` is the part of the surface's normal that lies in the picture.
