@@ -1,6 +1,6 @@
 // The banyan's frame. Other modules can only change it through these methods, so its rules hold
 // whatever they ask of it.
-import ./bearing { Hold, brace, is_best, is_sound, lever, spare_of }
+import ./bearing { Hold, brace, is_best, is_no_worse, is_sound, lever, spare_of }
 import ./land { ground_at, surface_height }
 import ./load_path { held_is_supported, is_supported }
 import ./wood { Girth, Height, Joint, Point, is_tree, thickest, thinnest }
@@ -107,6 +107,14 @@ pub fn Tree.lower_root(edit self, id: Size, by: Height) -> Descent {
   claim result == :rooted or @holds == old @holds
   claim @joints == (old @joints).with_item_at(id, Joint { ..joint, root: @joints[id].root })
 
+  // A new trunk starts thin. Any other root still hangs, and stops at whatever is below it.
+  spec gap = max(joint.at.height - surface_height(ground_at(joint.at.x)), 0)
+  claim joint.root is :hanging(was) and match result {
+    :in_air => was + by < gap and @joints[id].root is :hanging(now) and now == was + by
+    :blocked => was + by >= gap and @joints[id].root is :hanging(now) and now == gap
+    :rooted => @joints[id].root == :trunk(thinnest)
+  }
+
   :hanging(length) = @joints[id].root else panic("only a hanging root can be lowered")
   ground = ground_at(@joints[id].at.x)
   drop = max(@joints[id].at.height - surface_height(ground), 0)
@@ -136,11 +144,22 @@ pub fn Tree.shed_root(edit self, id: Size) {
   if @joints[id].root is :hanging(_) { @joints[id].root = :bare }
 }
 
-// Widens each trunk by its joint's gain. It can't make a trunk out of a hanging root.
+// Widens each trunk by its joint's gain, up to the thickest, and changes no other wood.
 pub fn Tree.thicken(edit self, gains: [Girth]) {
   require gains.size == @joints.size
   claim @joints.size == old @joints.size
   claim every id in 0..@joints.size { @joints[id].has_trunk() == (old @joints)[id].has_trunk() }
+  claim every id, joint in old @joints {
+    @joints[id]
+      == if joint.root is :trunk(girth) {
+        Joint { ..joint, root: :trunk(min(girth + gains[id], thickest)) }
+      } else {
+        joint
+      }
+  }
+
+  // No limb loses any of its reach.
+  claim is_no_worse(@holds, old @holds)
 
   @joints = List.filled_by(@joints.size, id => thickened(@joints[id], gains[id]))
   brace(@joints, edit @holds)

@@ -40,6 +40,13 @@ test "a root over a path or the tea stall stops there, and never becomes a trunk
   }
 }
 
+test "each trunk widens by its own gain, up to two meters, and other joints ignore theirs" {
+  var tree = young_tree()
+  expect tree.drop_root(2) and tree.drop_root(3) and tree.lower_root(3, 400) == :rooted
+  tree.thicken([1800, 5, 6, 7, 0, 0, 0, 0, 0])
+  expect tree.joints[..4].map(joint => joint.root) == [:trunk(2000), :bare, :hanging(0), :trunk(37)]
+}
+
 test "a joint has only one root, and a trunk can't be shed" {
   var tree = young_tree()
   expect tree.drop_root(3) and not tree.drop_root(3) and not tree.drop_root(0)
