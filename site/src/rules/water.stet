@@ -1,6 +1,7 @@
 // Trunks draw water, and each connected part of the tree shares what its own trunks draw. Amounts
 // are in milliliters a day.
 import ./land
+import ./sap_path { is_fed, part_of, total_in, total_with }
 import ./wood { Joint, is_tree }
 
 // For each joint, what its trunk draws and what it receives.
@@ -20,25 +21,10 @@ fn is_linked(joints: [Joint], id: Size) -> Bool {
   id > 0 and joints[id].is_living() and joints[joints[id].parent].is_living()
 }
 
-// The oldest joint that sap can reach from this one. Two joints are connected if they share it.
-pub spec fn part_of(joints: [Joint], id: Int) -> Int {
-  decreases max(id, 0)
-
-  if not (0 < id < joints.size and joints[id].parent < id) { return id }
-  parent = joints[id].parent
-  if joints[id].state == :living and joints[parent].state == :living {
-    part_of(joints, parent)
-  } else {
-    id
-  }
-}
-
-// Whether a joint is connected, through living wood, to a living trunk.
-pub spec fn is_fed(joints: [Joint], id: Int) -> Bool {
-  joints[id].state == :living and any trunk in 0..joints.size {
-    joints[trunk].state == :living
-      and joints[trunk].root is :trunk(_)
-      and part_of(joints, trunk) == part_of(joints, id)
+// Whether each connected part has the same total in both lists.
+pub spec fn is_balanced(joints: [Joint], shares: [Int], drawn: [Int]) -> Bool {
+  every part in 0..joints.size {
+    total_in(joints, shares, part) == total_in(joints, drawn, part)
   }
 }
 
@@ -55,27 +41,30 @@ pub fn flow(joints: [Joint], is_raining: Bool) -> Flow {
     result.shares[id] >= 0 and (is_fed(joints, id) or result.shares[id] == 0)
   }
 
+  // No water passes from one part to another.
+  claim is_balanced(joints, result.shares, result.drawn)
+
   drawn = joints.map(joint => drawn_by(joint, is_raining))
   var shares = copy drawn
 
   // All of a part's water is gathered at its oldest joint, along with a count of the thirsty.
   var thirsty = List.filled(joints.size, 1)
   for id in reverse 0..joints.size {
-    invariant is_shared_out(joints, shares, drawn.sum())
+    invariant is_shared_out(joints, shares, drawn.sum()) and is_balanced(joints, shares, drawn)
 
     if not is_linked(joints, id) { continue }
     parent = joints[id].parent
-    pour(edit shares, id, parent, shares[id])
+    pour(joints, edit shares, id, parent, shares[id])
     thirsty[parent] += thirsty[id]
   }
 
   // It then flows back out, and each fork takes its portion.
   for id in 0..joints.size {
-    invariant is_shared_out(joints, shares, drawn.sum())
+    invariant is_shared_out(joints, shares, drawn.sum()) and is_balanced(joints, shares, drawn)
 
     if not is_linked(joints, id) { continue }
     parent = joints[id].parent
-    pour(edit shares, parent, id, portion(shares[parent], thirsty[id], thirsty[parent]))
+    pour(joints, edit shares, parent, id, portion(shares[parent], thirsty[id], thirsty[parent]))
     thirsty[parent] -= thirsty[id]
   }
 
@@ -96,9 +85,19 @@ fn portion(water: Int, takers: Int, everyone: Int) -> Int {
   water * takers / everyone
 }
 
-fn pour(edit shares: List<Int>, from: Size, to: Size, amount: Int) {
+fn pour(joints: [Joint], edit shares: List<Int>, from: Size, to: Size, amount: Int) {
+  proved require shares.size == joints.size and part_of(joints, from) == part_of(joints, to)
+  claim is_balanced(joints, shares, old shares)
+
   shares[from] -= amount
+  spec halfway = shares
   shares[to] += amount
+  prove every part in 0..joints.size {
+    total_in(joints, shares, part) == total_in(joints, old shares, part)
+  } by {
+    total_with(joints, old shares, from, halfway[from], part)
+    total_with(joints, halfway, to, shares[to], part)
+  }
 }
 
 // How many separate trees there are, each living on its own trunks.

@@ -35,6 +35,7 @@ test "each joint gets an even share of its own part's water, to the milliliter" 
 ) {
   joints = assemble(pieces)
   water = flow(joints, is_raining)
+  var trees = 0
   for id in 0..joints.size {
     var part = List<Int>()
     flood(joints, id, edit part)
@@ -42,5 +43,8 @@ test "each joint gets an even share of its own part's water, to the milliliter" 
     expect part.sum(other => water.shares[other]) == drawn
     expect water.shares[id] - drawn / max(part.size, 1) is 0 | 1
     expect (water.shares[id] > 0) == (drawn > 0)
+    if drawn > 0 and part.all(other => other >= id) { trees += 1 }
   }
+
+  expect water.tree_count(joints) == trees
 }
