@@ -4,6 +4,7 @@ import ./wood { Joint }
 // The oldest joint that sap can reach from this one. Two joints are connected if they share it.
 pub spec fn part_of(joints: [Joint], id: Int) -> Int {
   decreases max(id, 0)
+  claim if id >= 0 { 0 <= result <= id }
 
   if not (0 < id < joints.size and joints[id].parent < id) { return id }
   parent = joints[id].parent
@@ -20,6 +21,21 @@ pub spec fn is_fed(joints: [Joint], id: Int) -> Bool {
     joints[trunk].state == :living
       and joints[trunk].root is :trunk(_)
       and part_of(joints, trunk) == part_of(joints, id)
+  }
+}
+
+// Counts a joint, and all the wood that sap reaches through those of its children that are numbered
+// `from` or higher.
+pub spec fn count_beyond(joints: [Joint], id: Int, from: Int) -> Int {
+  decreases max(joints.size - from, 0)
+  claim result >= 1
+
+  if from >= joints.size { return 1 }
+  rest = count_beyond(joints, id, from + 1)
+  if 0 <= id < from and joints[from].parent == id and joints[from].state == :living and joints[id].state == :living {
+    rest + count_beyond(joints, from, from + 1)
+  } else {
+    rest
   }
 }
 
@@ -41,4 +57,16 @@ pub proof fn total_with(joints: [Joint], amounts: [Int], at: Int, amount: Int, p
     id => if part_of(joints, id) == part { amounts[id] } else { 0 },
     id => if part_of(joints, id) == part { changed[id] } else { 0 },
   )
+}
+
+pub proof fn total_covers(joints: [Joint], amounts: [Int], at: Int) {
+  require amounts.size == joints.size and 0 <= at < joints.size
+  require every id in 0..joints.size { amounts[id] >= 0 }
+  claim total_in(joints, amounts, part_of(joints, at)) >= amounts[at]
+}
+
+pub proof fn total_of_drops(joints: [Joint], amounts: [Int], part: Int) {
+  require amounts.size == joints.size
+  require every id in 0..joints.size { if part_of(joints, id) == part { amounts[id] <= 1 } }
+  claim total_in(joints, amounts, part) <= joints.size
 }
