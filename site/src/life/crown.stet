@@ -2,8 +2,9 @@
 import random { Rng }
 import ../rules/bearing { lever }
 import ../rules/land
+import ../rules/sap_path { is_fed, stays_fed }
 import ../rules/tree { Tree }
-import ../rules/wood { Point }
+import ../rules/wood { Joint, Point, has_only_grown }
 import ./shoots { Shoot, has_room, step_from }
 import ./sky { Sky }
 
@@ -40,15 +41,31 @@ pub fn Crown.straining(self, tree: Tree) -> List<Size> {
     .map(shoot => shoot.tip)
 }
 
+// Whether the only change is new wood, all of which has water.
+spec fn has_sprouted(before: [Joint], after: [Joint]) -> Bool {
+  before.size <= after.size
+    and (every id in 0..before.size { after[id] == before[id] })
+    and (every id in before.size..after.size { after[id].root == :bare and is_fed(after, id) })
+}
+
 // `shares` has the water for each joint that the tree has at the start.
 pub fn Crown.grow(edit self, edit tree: Tree, shares: [Int]) {
+  proved require shares.size == tree.joints.size
+  proved require every id in 0..shares.size { shares[id] == 0 or is_fed(tree.joints, id) }
+  claim has_sprouted(old tree.joints, tree.joints)
+
   for shoot in @shoots.take() {
+    invariant has_sprouted(old tree.joints, tree.joints)
+    invariant every id in 0..shares.size { shares[id] == 0 or is_fed(tree.joints, id) }
+
     if not tree.joints[shoot.tip].is_living() { continue }
     progress = min(shoot.progress + pace(shares[shoot.tip]), progress_per_step)
     if progress < progress_per_step or shares[shoot.tip] == 0 or is_waiting(shoot, tree) {
       @shoots.push(Shoot { ..shoot, progress })
     } else {
+      spec before = tree.joints
       @lengthen(edit tree, Shoot { ..shoot, progress })
+      proof stays_fed(before, tree.joints)
     }
   }
 
@@ -63,6 +80,9 @@ fn pace(share: Int) -> Int {
 }
 
 fn Crown.lengthen(edit self, edit tree: Tree, shoot: Shoot) {
+  proved require shoot.tip < tree.joints.size and is_fed(tree.joints, shoot.tip)
+  claim has_sprouted(old tree.joints, tree.joints)
+
   from = tree.joints[shoot.tip].at
   heading = shoot.choose_heading(from, @sky, @seed)
   if shoot.habit == :branch and not @is_open(from, heading, 1.15) { return }
@@ -73,6 +93,7 @@ fn Crown.lengthen(edit self, edit tree: Tree, shoot: Shoot) {
     return
   }
 
+  proof stays_fed(old tree.joints, tree.joints)
   @sky.add(to)
   (@west, @east) = (min(@west, to.x), max(@east, to.x))
   tip = tree.joints.size - 1

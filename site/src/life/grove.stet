@@ -1,7 +1,8 @@
 // The life of one banyan, a tick at a time. It's the same for the same seed and the same choices.
 import ../rules/land { Ground }
+import ../rules/sap_path { is_fed, stays_fed }
 import ../rules/tree { Tree }
-import ../rules/water { Flow }
+import ../rules/water { Flow, is_flow_of }
 import ../rules/wood { Point }
 import ./aging { Stage }
 import ./crown { Crown }
@@ -28,8 +29,10 @@ pub type Grove {
   pub readonly flow: Flow,
   pub readonly histories: List<History>,
   pub readonly at_risk: List<Bool> = [],
-  pub readonly now: Int = 0,
+  pub readonly now: Size = 0,
 }
+  // The water is never out of date.
+  claim is_flow_of(@flow, @tree.joints, weather.is_raining(@now))
 
 // A seedling, with its first few leaves.
 pub fn Grove.new(seed: Int) -> Grove {
@@ -42,21 +45,33 @@ pub fn Grove.new(seed: Int) -> Grove {
 
 pub fn Grove.year(self) -> Int { @now / ticks_per_year }
 
-pub fn Grove.stage(self) -> Stage { aging.stage_in(@year()) }
+pub fn Grove.stage(self) -> Stage { stage_at(@now) }
+
+fn stage_at(tick: Int) -> Stage { aging.stage_in(tick / ticks_per_year) }
 
 pub fn Grove.straining_tips(self) -> List<Point> {
   @crown.straining(@tree).map(tip => @tree.joints[tip].at)
 }
 
 // Returns false if the joint can't have a root, or if too many are hanging already.
-pub fn Grove.drop_root(edit self, joint: Size) -> Bool { @roots.drop(edit @tree, joint) }
+pub fn Grove.drop_root(edit self, joint: Size) -> Bool {
+  has_dropped = @roots.drop(edit @tree, joint)
+  proof water.ignores_hanging_roots(@flow, old @tree.joints, @tree.joints, weather.is_raining(@now))
+  has_dropped
+}
 
 pub fn Grove.tick(edit self) -> ignorable List<Event> {
+  // Nothing grows unless it has a living connection to a living trunk.
+  claim every id in (old @tree.joints.size)..@tree.joints.size { is_fed(@tree.joints, id) }
+
   var events = List<Event>()
   if @grow_older() is some(stage) { events.push(:aged(stage)) }
-  wither(edit @tree, edit @histories, @flow.shares)
+
+  // From here on nothing dies, so the tree has at least the water in @flow.
+  spec watered = @tree.joints
   for outcome in @roots.lower(edit @tree) { events.push(:root(outcome)) }
   @tree.thicken(roots.gains(@tree, @crown.straining(@tree)))
+  proof stays_fed(watered, @tree.joints)
   @crown.grow(edit @tree, @flow.shares)
   @histories.grow_to(@tree.joints.size, History { born: @now })
 
@@ -72,22 +87,40 @@ pub fn Grove.tick(edit self) -> ignorable List<Event> {
   events
 }
 
-// Returns the stage that the first trunk has just entered, if any.
+// Moves the clock on, with all the deaths that this brings. Returns the stage that the first trunk
+// has just entered, if any.
 fn Grove.grow_older(edit self) -> Stage? {
-  before = @stage()
+  (before, was_raining) = (@stage(), weather.is_raining(@now))
   @now += 1
-  stage = @stage()
-  if stage == before { return none }
-  aging.enter(stage, edit @tree)
-  if stage == :fallen { @crown.recover(@tree) }
-  stage
+  (stage, is_raining) = (stage_at(@now), weather.is_raining(@now))
+  if stage != before {
+    aging.enter(stage, edit @tree)
+    if stage == :fallen { @crown.recover(@tree) }
+  }
+
+  has_withered = wither(edit @tree, edit @histories, @flow.shares)
+  if stage != before or has_withered or is_raining != was_raining {
+    @flow = water.flow(@tree.joints, is_raining)
+  }
+
+  if stage == before { none } else { stage }
 }
 
-fn wither(edit tree: Tree, edit histories: List<History>, shares: [Int]) {
+// `shares` is the water of the tick that has just passed. Returns whether any wood died.
+fn wither(edit tree: Tree, edit histories: List<History>, shares: [Int]) -> Bool {
+  claim result or tree == old tree
+  claim tree.joints.size == old tree.joints.size
+
+  var has_killed = false
   for id, share in shares {
     if not tree.joints[id].is_living() { continue }
     edit thirst = histories[id].thirst
     thirst = if share == 0 { thirst + 1 } else { max(thirst - 4, 0) }
-    if thirst == fatal_thirst { tree.kill(id) }
+    if thirst == fatal_thirst {
+      tree.kill(id)
+      has_killed = true
+    }
   }
+
+  has_killed
 }

@@ -80,6 +80,15 @@ test "with no pillars, the whole tree dries out, dies and falls" {
   expect not grove.tree.joints.any(joint => joint.is_standing())
 }
 
+// Each of these seeds has a shoot that's due to lengthen in that very tick.
+test "nothing grows in the tick in which its only trunk dies" {
+  var grove = Grove(each(4, 31, 57, 58, 62, 73, 93))
+  _ = events_in(edit grove, 1879)
+  size = grove.tree.joints.size
+  expect grove.tick() == [:aged(:dead)]
+  expect grove.tree.joints.size == size
+}
+
 test "a root dropped after the trunk's death saves its own limb, just as the forecast says" {
   var grove = Grove(1)
   run_until(edit grove, 100)

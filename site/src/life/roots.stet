@@ -2,7 +2,7 @@
 import shading { random }
 import ../rules/land { Ground }
 import ../rules/tree { Tree }
-import ../rules/wood { Girth, Joint }
+import ../rules/wood { Girth, Joint, has_only_grown }
 import ./crown { stem_top }
 
 pub const most_hanging = 3
@@ -33,6 +33,8 @@ pub fn Roots.drop(edit self, edit tree: Tree, joint: Size) -> Bool {
 
 // Returns what the roots have just met.
 pub fn Roots.lower(edit self, edit tree: Tree) -> List<Outcome> {
+  claim has_only_grown(old tree.joints, tree.joints) and tree.joints.size == old tree.joints.size
+
   var outcomes = List<Outcome>()
   for root in @hanging.take() {
     joint = tree.joints[root.joint]

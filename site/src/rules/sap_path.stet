@@ -1,5 +1,5 @@
 // Which wood is connected to which. Dead wood carries no sap, so it cuts the tree into parts.
-import ./wood { Joint }
+import ./wood { Joint, has_only_grown }
 
 // The oldest joint that sap can reach from this one. Two joints are connected if they share it.
 pub spec fn part_of(joints: [Joint], id: Int) -> Int {
@@ -24,6 +24,26 @@ pub spec fn is_fed(joints: [Joint], id: Int) -> Bool {
   }
 }
 
+// Growth never cuts any wood off from its water.
+pub proof fn stays_fed(before: [Joint], after: [Joint]) {
+  require has_only_grown(before, after)
+  claim every id in 0..before.size { part_of(after, id) == part_of(before, id) } by {
+    stays_in_part(before, after, id)
+  }
+
+  claim every id in 0..before.size {
+    if is_fed(before, id) { is_fed(after, id) }
+  }
+}
+
+proof fn stays_in_part(before: [Joint], after: [Joint], id: Int) {
+  require has_only_grown(before, after) and 0 <= id < before.size
+  claim part_of(after, id) == part_of(before, id)
+  decreases id
+
+  if before[id].parent < id { stays_in_part(before, after, before[id].parent) }
+}
+
 // Counts a joint, and all the wood that sap reaches through those of its children that are numbered
 // `from` or higher.
 pub spec fn count_beyond(joints: [Joint], id: Int, from: Int) -> Int {
@@ -32,7 +52,10 @@ pub spec fn count_beyond(joints: [Joint], id: Int, from: Int) -> Int {
 
   if from >= joints.size { return 1 }
   rest = count_beyond(joints, id, from + 1)
-  if 0 <= id < from and joints[from].parent == id and joints[from].state == :living and joints[id].state == :living {
+  if 0 <= id < from
+      and joints[from].parent == id
+      and joints[from].state == :living
+      and joints[id].state == :living {
     rest + count_beyond(joints, from, from + 1)
   } else {
     rest
@@ -48,7 +71,8 @@ pub spec fn total_in(joints: [Joint], amounts: [Int], part: Int) -> Int {
 pub proof fn total_with(joints: [Joint], amounts: [Int], at: Int, amount: Int, part: Int) {
   require amounts.size == joints.size and 0 <= at < joints.size
   claim total_in(joints, amounts.with_item_at(at, amount), part)
-    == total_in(joints, amounts, part) + (if part_of(joints, at) == part { amount - amounts[at] } else { 0 })
+    == total_in(joints, amounts, part)
+      + (if part_of(joints, at) == part { amount - amounts[at] } else { 0 })
 
   changed = amounts.with_item_at(at, amount)
   sum_differs_at(
@@ -67,6 +91,9 @@ pub proof fn total_covers(joints: [Joint], amounts: [Int], at: Int) {
 
 pub proof fn total_of_drops(joints: [Joint], amounts: [Int], part: Int) {
   require amounts.size == joints.size
-  require every id in 0..joints.size { if part_of(joints, id) == part { amounts[id] <= 1 } }
+  require every id in 0..joints.size {
+    if part_of(joints, id) == part { amounts[id] <= 1 }
+  }
+
   claim total_in(joints, amounts, part) <= joints.size
 }

@@ -3,6 +3,7 @@
 import ./bearing { Hold, brace, is_best, is_no_worse, is_sound, lever, spare_of }
 import ./land { ground_at, surface_height }
 import ./load_path { held_is_supported, is_supported }
+import ./sap_path { is_fed }
 import ./wood { Girth, Height, Joint, Point, is_tree, thickest, thinnest }
 
 pub type Tree { pub readonly joints: List<Joint>, pub readonly holds: List<Hold?> }
@@ -64,6 +65,9 @@ pub fn Tree.trunk_under(self, id: Size) -> Size? {
 // Grows a limb on to `at`, unless the wood is dead or the leverage would be too great.
 pub fn Tree.extend(edit self, parent: Size, at: Point) -> Bool {
   require parent < @joints.size
+
+  // Whoever asks for growth has to prove that there's water for it.
+  proved require is_fed(@joints, parent) or not @joints[parent].is_living()
   spec from = old @joints[parent]
   claim result == (from.is_living() and lever(from.at, at) <= spare_of(old @holds[parent]))
   claim @joints == if result { old @joints + [Joint { at, parent }] } else { old @joints }

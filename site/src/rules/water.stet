@@ -2,9 +2,9 @@
 // are in milliliters a day.
 import ./land
 import ./sap_path {
-  count_beyond, is_fed, part_of, total_covers, total_in, total_of_drops, total_with,
+  count_beyond, is_fed, part_of, stays_fed, total_covers, total_in, total_of_drops, total_with,
 }
-import ./wood { Joint, is_tree }
+import ./wood { Joint, has_only_grown, is_tree }
 
 // For each joint, what its trunk draws and what it receives.
 pub data Flow { drawn: List<Int>, shares: List<Int> }
@@ -166,6 +166,15 @@ pub proof fn fed_wood_drinks(water: Flow, joints: [Joint], is_raining: Bool, id:
   }
 
   if water.shares[id] == 0 { total_of_drops(joints, water.shares, part) }
+}
+
+// Two trees that have each only grown from the other can differ only in their hanging roots.
+pub proof fn ignores_hanging_roots(water: Flow, before: [Joint], after: [Joint], is_raining: Bool) {
+  require has_only_grown(before, after) and has_only_grown(after, before)
+  require is_flow_of(water, before, is_raining)
+  claim is_flow_of(water, after, is_raining)
+
+  stays_fed(before, after)
 }
 
 // How many separate trees there are, each living on its own trunks.

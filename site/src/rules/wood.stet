@@ -42,3 +42,12 @@ pub spec fn are_joined(joints: [Joint], a: Int, b: Int) -> Bool {
     and 0 <= b < joints.size
     and (if a < b { joints[b].parent == a } else { b < a and joints[a].parent == b })
 }
+
+// Whether all the wood in `before` is still as it was, but for roots that have come, gone or grown.
+// A trunk can only have widened.
+pub spec fn has_only_grown(before: [Joint], after: [Joint]) -> Bool {
+  before.size <= after.size and every id in 0..before.size {
+    after[id] == Joint { ..before[id], root: after[id].root }
+      and (if before[id].root is :trunk(was) { after[id].root is :trunk(girth) and girth >= was })
+  }
+}
