@@ -1,5 +1,7 @@
 // The first trunk's old age, and what becomes of the limbs that depend on it.
+import ../rules/load_path { is_supported, stays_supported }
 import ../rules/tree { Tree }
+import ../rules/wood { Joint, keeps_frame }
 import ./crown { stem_top }
 
 pub const ailing_year = 75
@@ -15,7 +17,36 @@ pub fn stage_in(year: Int) -> Stage {
   if year >= ailing_year { :ailing } else { :thriving }
 }
 
+pub spec fn has_lost_stem(joints: [Joint]) -> Bool {
+  joints.size > stem_top and every id in 0..=stem_top { joints[id].state != :living }
+}
+
+// Whether living pillars bear this joint, with no help from the first trunk or from dead wood.
+pub spec fn is_safe(joints: [Joint], id: Int) -> Bool { is_supported(living_limbs(joints), id) }
+
+spec fn living_limbs(joints: [Joint]) -> [Joint] {
+  range_list(0, joints.size).map(id => if id > stem_top and joints[id].state == :living {
+    joints[id]
+  } else {
+    Joint { ..joints[id], state: :fallen }
+  })
+}
+
 pub fn enter(stage: Stage, edit tree: Tree) {
+  proved require stage != :fallen or has_lost_stem(tree.joints)
+  claim stage != :dead or has_lost_stem(tree.joints)
+  claim tree.joints.size == old tree.joints.size
+  claim every id, joint in old tree.joints {
+    tree.joints[id] == Joint {
+      ..joint,
+      state: match stage {
+        :thriving | :ailing => joint.state
+        :dead => if id <= stem_top and joint.state == :living { :dead } else { joint.state }
+        :fallen => if is_safe(old tree.joints, id) { :living } else { :fallen }
+      },
+    }
+  }
+
   match stage {
     :thriving | :ailing => {}
     :dead => for id in 0..=stem_top { tree.kill(id) }
@@ -25,8 +56,30 @@ pub fn enter(stage: Stage, edit tree: Tree) {
 
 // For each joint, whether it would be lost if the first trunk fell today.
 pub fn forecast(tree: Tree) -> List<Bool> {
+  claim is_forecast_of(result, tree.joints)
+
   var future = copy tree
   enter(:dead, edit future)
   enter(:fallen, edit future)
   future.joints.map(joint => not joint.is_standing())
+}
+
+pub spec fn is_forecast_of(at_risk: [Bool], joints: [Joint]) -> Bool {
+  at_risk.size == joints.size and every id in 0..joints.size { at_risk[id] != is_safe(joints, id) }
+}
+
+// Safe wood stays safe for as long as none of it dies.
+pub proof fn stays_safe(before: [Joint], after: [Joint]) {
+  require spares_safe_wood(before, after)
+  claim every id in 0..before.size {
+    if is_safe(before, id) { is_safe(after, id) }
+  }
+
+  stays_supported(living_limbs(before), living_limbs(after))
+}
+
+pub spec fn spares_safe_wood(before: [Joint], after: [Joint]) -> Bool {
+  keeps_frame(before, after) and every id in 0..before.size {
+    if is_safe(before, id) { after[id].state == :living }
+  }
 }

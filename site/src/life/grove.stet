@@ -3,8 +3,8 @@ import ../rules/land { Ground }
 import ../rules/sap_path { is_fed, stays_fed }
 import ../rules/tree { Tree }
 import ../rules/water { Flow, is_flow_of }
-import ../rules/wood { Point }
-import ./aging { Stage }
+import ../rules/wood { Joint, Point, has_only_grown }
+import ./aging { Stage, has_lost_stem, is_forecast_of, stays_safe }
 import ./crown { Crown }
 import ./roots { Roots }
 import ./shade
@@ -31,8 +31,14 @@ pub type Grove {
   pub readonly at_risk: List<Bool> = [],
   pub readonly now: Size = 0,
 }
-  // The water is never out of date.
+  // The water and the forecast are never out of date.
   claim is_flow_of(@flow, @tree.joints, weather.is_raining(@now))
+  claim if stage_at(@now) is :ailing | :dead {
+    is_forecast_of(@at_risk, @tree.joints)
+  } else {
+    @at_risk.is_empty()
+  }
+  claim if stage_at(@now) is :dead | :fallen { has_lost_stem(@tree.joints) }
 
 // A seedling, with its first few leaves.
 pub fn Grove.new(seed: Int) -> Grove {
@@ -57,6 +63,8 @@ pub fn Grove.straining_tips(self) -> List<Point> {
 pub fn Grove.drop_root(edit self, joint: Size) -> Bool {
   has_dropped = @roots.drop(edit @tree, joint)
   proof water.ignores_hanging_roots(@flow, old @tree.joints, @tree.joints, weather.is_raining(@now))
+  proof stays_safe(old @tree.joints, @tree.joints)
+  proof stays_safe(@tree.joints, old @tree.joints)
   has_dropped
 }
 
@@ -64,20 +72,31 @@ pub fn Grove.tick(edit self) -> ignorable List<Event> {
   // Nothing grows unless it has a living connection to a living trunk.
   claim every id in (old @tree.joints.size)..@tree.joints.size { is_fed(@tree.joints, id) }
 
+  // The last forecast before the fall comes true, and no wood falls at any other time.
+  spec is_the_fall = old @now + 1 == aging.fall_year * ticks_per_year
+  claim @now == old @now + 1
+  claim every id, joint in old @tree.joints {
+    @tree.joints[id].is_standing()
+      == if is_the_fall { not (old @at_risk)[id] } else { joint.is_standing() }
+  }
+
   var events = List<Event>()
   if @grow_older() is some(stage) { events.push(:aged(stage)) }
 
   // From here on nothing dies, so the tree has at least the water in @flow.
   spec watered = @tree.joints
+  prove if stage_at(@now) is :dead | :fallen { has_lost_stem(watered) }
   for outcome in @roots.lower(edit @tree) { events.push(:root(outcome)) }
   @tree.thicken(roots.gains(@tree, @crown.straining(@tree)))
   proof stays_fed(watered, @tree.joints)
   @crown.grow(edit @tree, @flow.shares)
+  prove has_only_grown(watered, @tree.joints)
+  prove if has_lost_stem(watered) { has_lost_stem(@tree.joints) }
   @histories.grow_to(@tree.joints.size, History { born: @now })
 
   // These come after every change, so that they always describe the tree as it stands.
   @flow = water.flow(@tree.joints, weather.is_raining(@now))
-  @at_risk = if @stage() is :ailing | :dead { aging.forecast(@tree) } else { [] }
+  @at_risk = forecast_in(stage_at(@now), @tree)
 
   if weather.since_rain_began(@now) == 0 { events.push(:rain) }
   for building in [land.tea_stall, land.well, land.shrine] {
@@ -90,6 +109,8 @@ pub fn Grove.tick(edit self) -> ignorable List<Event> {
 // Moves the clock on, with all the deaths that this brings. Returns the stage that the first trunk
 // has just entered, if any.
 fn Grove.grow_older(edit self) -> Stage? {
+  claim @now == old @now + 1
+
   (before, was_raining) = (@stage(), weather.is_raining(@now))
   @now += 1
   (stage, is_raining) = (stage_at(@now), weather.is_raining(@now))
@@ -101,26 +122,43 @@ fn Grove.grow_older(edit self) -> Stage? {
   has_withered = wither(edit @tree, edit @histories, @flow.shares)
   if stage != before or has_withered or is_raining != was_raining {
     @flow = water.flow(@tree.joints, is_raining)
+    @at_risk = forecast_in(stage, @tree)
   }
 
   if stage == before { none } else { stage }
 }
 
+fn forecast_in(stage: Stage, tree: Tree) -> List<Bool> {
+  if stage is :ailing | :dead { aging.forecast(tree) } else { [] }
+}
+
 // `shares` is the water of the tick that has just passed. Returns whether any wood died.
 fn wither(edit tree: Tree, edit histories: List<History>, shares: [Int]) -> Bool {
   claim result or tree == old tree
-  claim tree.joints.size == old tree.joints.size
+  claim has_only_withered(old tree.joints, tree.joints, shares)
 
   var has_killed = false
   for id, share in shares {
+    invariant has_only_withered(old tree.joints, tree.joints, shares)
+
     if not tree.joints[id].is_living() { continue }
     edit thirst = histories[id].thirst
     thirst = if share == 0 { thirst + 1 } else { max(thirst - 4, 0) }
-    if thirst == fatal_thirst {
+    if share == 0 and thirst == fatal_thirst {
       tree.kill(id)
       has_killed = true
     }
   }
 
   has_killed
+}
+
+// Whether the only change is that some wood with no water has died.
+spec fn has_only_withered(before: [Joint], after: [Joint], shares: [Int]) -> Bool {
+  after.size == before.size and every id in 0..before.size {
+    after[id] == before[id]
+      or (shares.get(id) == 0
+        and before[id].state == :living
+        and after[id] == Joint { ..before[id], state: :dead })
+  }
 }

@@ -1,7 +1,7 @@
 // What sound holds mean for the tree: each joint's weight has an unbroken path to a trunk that's
 // strong enough for it.
 import ./bearing { Hold, is_best, is_sound, lever, leverage, longest_reach, spare_of, strength }
-import ./wood { Joint, are_joined, is_tree }
+import ./wood { Joint, are_joined, is_tree, keeps_frame }
 
 // Whether a trunk bears this joint, along with a limb that overhangs it by `beyond`. The trunk is
 // at most `steps` joints away, through standing wood.
@@ -61,5 +61,59 @@ pub proof fn held_is_supported(joints: [Joint], holds: [Hold?]) {
   claim every id in 0..joints.size { is_supported(joints, id) == (holds[id] is not none) } by {
     if holds[id] is not none { held_is_borne(joints, holds, id, 0, longest_reach) }
     if is_supported(joints, id) { borne_is_held(joints, holds, id, 0, longest_reach) }
+  }
+}
+
+// Supported wood relies only on other supported wood, so it doesn't matter what else falls.
+pub proof fn stays_supported(before: [Joint], after: [Joint]) {
+  require keeps_supported_wood(before, after)
+  claim every id in 0..before.size {
+    if is_supported(before, id) { is_supported(after, id) }
+  } by {
+    stays_borne(before, after, id, 0, longest_reach)
+  }
+}
+
+pub spec fn keeps_supported_wood(before: [Joint], after: [Joint]) -> Bool {
+  keeps_frame(before, after) and every id in 0..before.size {
+    if is_supported(before, id) { after[id].is_standing() }
+  }
+}
+
+proof fn stays_borne(before: [Joint], after: [Joint], id: Int, beyond: Int, steps: Int) {
+  require keeps_supported_wood(before, after)
+  require beyond >= 0 and steps <= longest_reach and is_borne(before, id, beyond, steps)
+  claim is_borne(after, id, beyond, steps)
+  decreases max(steps, 0)
+
+  bears_less(before, id, beyond, steps, 0, longest_reach)
+  prove every next in 0..before.size {
+    further = beyond + lever(before[id].at, before[next].at)
+    if steps > 0 and is_borne(before, next, further, steps - 1) {
+      is_borne(after, next, further, steps - 1)
+    }
+  } by {
+    further = beyond + lever(before[id].at, before[next].at)
+    if steps > 0 and is_borne(before, next, further, steps - 1) {
+      stays_borne(before, after, next, further, steps - 1)
+    }
+  }
+}
+
+proof fn bears_less(joints: [Joint], id: Int, beyond: Int, steps: Int, less: Int, more_steps: Int) {
+  require is_borne(joints, id, beyond, steps) and 0 <= less <= beyond and more_steps >= steps
+  claim is_borne(joints, id, less, more_steps)
+  decreases max(steps, 0)
+
+  prove every next in 0..joints.size {
+    gap = lever(joints[id].at, joints[next].at)
+    if steps > 0 and is_borne(joints, next, beyond + gap, steps - 1) {
+      is_borne(joints, next, less + gap, more_steps - 1)
+    }
+  } by {
+    gap = lever(joints[id].at, joints[next].at)
+    if steps > 0 and is_borne(joints, next, beyond + gap, steps - 1) {
+      bears_less(joints, next, beyond + gap, steps - 1, less + gap, more_steps - 1)
+    }
   }
 }

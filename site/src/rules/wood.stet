@@ -43,11 +43,16 @@ pub spec fn are_joined(joints: [Joint], a: Int, b: Int) -> Bool {
     and (if a < b { joints[b].parent == a } else { b < a and joints[a].parent == b })
 }
 
-// Whether all the wood in `before` is still as it was, but for roots that have come, gone or grown.
-// A trunk can only have widened.
-pub spec fn has_only_grown(before: [Joint], after: [Joint]) -> Bool {
+// Whether every joint in `before` is still in its place, and every trunk is at least as wide.
+pub spec fn keeps_frame(before: [Joint], after: [Joint]) -> Bool {
   before.size <= after.size and every id in 0..before.size {
-    after[id] == Joint { ..before[id], root: after[id].root }
+    after[id].at == before[id].at
+      and after[id].parent == before[id].parent
       and (if before[id].root is :trunk(was) { after[id].root is :trunk(girth) and girth >= was })
   }
+}
+
+// The same, and none of those joints has died, fallen or come back to life.
+pub spec fn has_only_grown(before: [Joint], after: [Joint]) -> Bool {
+  keeps_frame(before, after) and every id in 0..before.size { after[id].state == before[id].state }
 }
