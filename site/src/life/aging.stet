@@ -1,5 +1,7 @@
 // The first trunk's old age, and what becomes of the limbs that depend on it.
-import ../rules/load_path { is_supported, stays_supported }
+import ../rules/bearing { lever, longest_reach }
+import ../rules/load_path { is_borne, is_supported, stays_supported }
+import ../rules/sap_path { is_fed }
 import ../rules/tree { Tree }
 import ../rules/wood { Joint, keeps_frame }
 import ./crown { stem_top }
@@ -81,5 +83,30 @@ pub proof fn stays_safe(before: [Joint], after: [Joint]) {
 pub spec fn spares_safe_wood(before: [Joint], after: [Joint]) -> Bool {
   keeps_frame(before, after) and every id in 0..before.size {
     if is_safe(before, id) { after[id].state == :living }
+  }
+}
+
+// The pillar that bears a safe joint waters it too.
+pub proof fn safe_is_fed(joints: [Joint], id: Int) {
+  require is_safe(joints, id)
+  claim is_fed(joints, id)
+
+  borne_is_fed(joints, id, 0, longest_reach)
+}
+
+proof fn borne_is_fed(joints: [Joint], id: Int, beyond: Int, steps: Int) {
+  require is_borne(living_limbs(joints), id, beyond, steps)
+  claim is_fed(joints, id)
+  decreases max(steps, 0)
+
+  limbs = living_limbs(joints)
+  prove every next in 0..limbs.size {
+    further = beyond + lever(limbs[id].at, limbs[next].at)
+    if steps > 0 and is_borne(limbs, next, further, steps - 1) { is_fed(joints, next) }
+  } by {
+    further = beyond + lever(limbs[id].at, limbs[next].at)
+    if steps > 0 and is_borne(limbs, next, further, steps - 1) {
+      borne_is_fed(joints, next, further, steps - 1)
+    }
   }
 }

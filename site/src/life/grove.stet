@@ -2,9 +2,9 @@
 import ../rules/land { Ground }
 import ../rules/sap_path { is_fed, stays_fed }
 import ../rules/tree { Tree }
-import ../rules/water { Flow, is_flow_of }
-import ../rules/wood { Joint, Point, has_only_grown }
-import ./aging { Stage, has_lost_stem, is_forecast_of, stays_safe }
+import ../rules/water { Flow, is_flow_of, most_joints_watered }
+import ../rules/wood { Joint, Point, has_only_grown, keeps_frame }
+import ./aging { Stage, has_lost_stem, is_forecast_of, is_safe, spares_safe_wood, stays_safe }
 import ./crown { Crown }
 import ./roots { Roots }
 import ./shade
@@ -80,6 +80,19 @@ pub fn Grove.tick(edit self) -> ignorable List<Event> {
       == if is_the_fall { not (old @at_risk)[id] } else { joint.is_standing() }
   }
 
+  // A limb that has been saved is saved for good. It never turns gold, dies or falls.
+  claim if old @tree.joints.size < most_joints_watered {
+    every id in 0..(old @tree.joints.size) {
+      if is_safe(old @tree.joints, id) { is_safe(@tree.joints, id) }
+    }
+  }
+
+  // No joint moves, no trunk narrows, and no dead wood comes back to life.
+  claim keeps_frame(old @tree.joints, @tree.joints)
+  claim every id, joint in old @tree.joints {
+    joint.state == :living or @tree.joints[id].state != :living
+  }
+
   var events = List<Event>()
   if @grow_older() is some(stage) { events.push(:aged(stage)) }
 
@@ -92,6 +105,15 @@ pub fn Grove.tick(edit self) -> ignorable List<Event> {
   @crown.grow(edit @tree, @flow.shares)
   prove has_only_grown(watered, @tree.joints)
   prove if has_lost_stem(watered) { has_lost_stem(@tree.joints) }
+  prove if watered.size < most_joints_watered { spares_safe_wood(old @tree.joints, @tree.joints) }
+  prove if watered.size < most_joints_watered {
+    every id in 0..watered.size {
+      if is_safe(old @tree.joints, id) { is_safe(@tree.joints, id) }
+    }
+  } by {
+    stays_safe(old @tree.joints, @tree.joints)
+  }
+
   @histories.grow_to(@tree.joints.size, History { born: @now })
 
   // These come after every change, so that they always describe the tree as it stands.
@@ -110,6 +132,18 @@ pub fn Grove.tick(edit self) -> ignorable List<Event> {
 // has just entered, if any.
 fn Grove.grow_older(edit self) -> Stage? {
   claim @now == old @now + 1
+  claim if @tree.joints.size < most_joints_watered {
+    spares_safe_wood(old @tree.joints, @tree.joints)
+  }
+
+  prove every id in 0..@tree.joints.size {
+    if @tree.joints.size < most_joints_watered and is_safe(@tree.joints, id) {
+      @flow.shares[id] > 0 and id > crown.stem_top
+    }
+  } by {
+    aging.safe_is_fed(@tree.joints, id)
+    water.fed_wood_drinks(@flow, @tree.joints, weather.is_raining(@now), id)
+  }
 
   (before, was_raining) = (@stage(), weather.is_raining(@now))
   @now += 1
