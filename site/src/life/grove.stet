@@ -6,7 +6,7 @@ import ../rules/water { Flow, is_flow_of, most_joints_watered }
 import ../rules/wood { Joint, Point, has_only_grown, keeps_frame }
 import ./aging { Stage, has_lost_stem, is_forecast_of, is_safe, spares_safe_wood, stays_safe }
 import ./crown { Crown }
-import ./roots { Roots }
+import ./roots { Roots, lists_all }
 import ./shade
 import ./weather
 
@@ -39,6 +39,7 @@ pub type Grove {
     @at_risk.is_empty()
   }
   claim if stage_at(@now) is :dead | :fallen { has_lost_stem(@tree.joints) }
+  claim lists_all(@roots.hanging, @tree.joints)
 
 // A seedling, with its first few leaves.
 pub fn Grove.new(seed: Int) -> Grove {

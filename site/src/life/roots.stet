@@ -20,12 +20,33 @@ pub data Hanging { joint: Size, blocked_for: Int = 0 }
 pub type Outcome = rooted(joint: Size) | blocked(by: Ground)
 
 pub type Roots { pub readonly hanging: List<Hanging> = [] }
+  claim @hanging.size <= most_hanging
+
+// Whether every root that hangs from the tree is listed. One that wasn't would hang for ever.
+pub spec fn lists_all(hanging: [Hanging], joints: [Joint]) -> Bool {
+  every id in 0..joints.size {
+    if joints[id].root is :hanging(_) {
+      any root in hanging { root.joint == id }
+    }
+  }
+}
 
 pub fn Roots.new() -> Roots { Roots {} }
 
 pub fn Roots.ready(self) -> Int { most_hanging - @hanging.size }
 
 pub fn Roots.drop(edit self, edit tree: Tree, joint: Size) -> Bool {
+  claim result
+    == (old @hanging.size < most_hanging
+      and joint > stem_top
+      and (old tree.joints)[joint].state == :living
+      and (old tree.joints)[joint].root == :bare)
+  claim if result {
+    tree.joints[joint].root == :hanging(0)
+  } else {
+    tree == old tree and self == old self
+  }
+
   if @ready() == 0 or joint <= stem_top or not tree.drop_root(joint) { return false }
   @hanging.push(Hanging { joint })
   true
@@ -33,10 +54,14 @@ pub fn Roots.drop(edit self, edit tree: Tree, joint: Size) -> Bool {
 
 // Returns what the roots have just met.
 pub fn Roots.lower(edit self, edit tree: Tree) -> List<Outcome> {
+  proved require lists_all(@hanging, tree.joints)
+  claim lists_all(@hanging, tree.joints)
   claim has_only_grown(old tree.joints, tree.joints) and tree.joints.size == old tree.joints.size
 
   var outcomes = List<Outcome>()
-  for root in @hanging.take() {
+  for done, root in @hanging.take() {
+    invariant @hanging.size <= done and lists_all(@hanging + (old @hanging)[done..], tree.joints)
+
     joint = tree.joints[root.joint]
     if not joint.is_living() or root.blocked_for == patience {
       tree.shed_root(root.joint)
