@@ -1,3 +1,4 @@
+import ../rules/water { most_joints_watered }
 import ./crown { last_place }
 
 test "the land can be crossed: a tended seedling outlives its first trunk and reaches both ends" {
@@ -12,4 +13,7 @@ test "the land can be crossed: a tended seedling outlives its first trunk and re
   expect grove.crown.west <= -last_place and grove.crown.east >= last_place
   expect not grove.tree.joints[0].is_standing()
   expect grove.flow.tree_count(grove.tree.joints) >= 2
+
+  // Two of the proofs only cover trees below this size.
+  expect grove.tree.joints.size * 5 < most_joints_watered
 }

@@ -8,6 +8,23 @@ fn spares(joints: [Joint]) -> List<Int> {
 
 expect reach(0) == 0 and reach(250) == 400 and reach(1000) == 800
 
+test "a piece adds its sideways run to the overhang, and an upright one adds 18 cm" {
+  from = Point { x: 100, height: 400 }
+  expect [56, 81, 83, 100, 117, 119, 144].map(x => lever(from, Point { x, height: 440 }))
+    == [44, 19, 18, 18, 18, 19, 44]
+}
+
+test "dead wood bears as living wood does, and fallen wood bears nothing" {
+  var joints = level_limb([:trunk(250), :bare, :bare, :bare])
+  joints[0].state = :dead
+  joints[1].state = :dead
+  expect spares(joints) == [400, 300, 200, 100]
+  joints[2].state = :fallen
+  expect spares(joints) == [400, 300, -1, -1]
+  joints[0].state = :fallen
+  expect spares(joints) == [-1, -1, -1, -1]
+}
+
 test "a trunk bears a limb out to its reach, and no further" {
   expect spares(level_limb([:trunk(250), :bare, :bare, :bare, :bare, :bare]))
     == [400, 300, 200, 100, 0, -1]

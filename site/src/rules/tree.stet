@@ -189,7 +189,11 @@ pub fn Tree.kill(edit self, id: Size) {
 
 // The dead wood falls, and takes with it exactly the limbs that no living trunk can bear.
 pub fn Tree.drop_dead_wood(edit self) {
-  spec alive = (old @joints).map(without_dead_wood)
+  spec alive = (old @joints).map(joint => Joint {
+    ..joint,
+    state: if joint.state == :living { :living } else { :fallen },
+  })
+
   claim @joints.size == alive.size
   claim every id in 0..alive.size {
     @joints[id]
