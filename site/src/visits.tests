@@ -70,6 +70,19 @@ pub fn Visit.figure(self, name: Str) -> Text {
   @tab.texts(css(".readout dd"))[position]
 }
 
+// The window's western edge and its width, in centimeters, as the map shows them.
+pub fn Visit.span(self) -> (Int, Int) { (@map_figure(".window", "x"), @map_figure(".window", "width")) }
+
+fn Visit.map_figure(self, selector: Str, name: Str) -> Int {
+  figure = @tab.attribute(css(selector), name)?.to_float() else panic("the map has no such figure")
+  figure.round().to_int_clamped()
+}
+
+// Where the map shows trunks, in centimeters.
+pub fn Visit.trunks(self) -> List<Int> {
+  List.filled_by(@tab.count(css(".trunk")), k => @map_figure(":nth-child({k + 1} of .trunk)", "x") + 14)
+}
+
 pub fn Visit.point_at(self, x: F32, up: F32) {
   (column, row) = @pixel_of(x, up)
   @tab.point_at(css("canvas"), column, row)
