@@ -21,10 +21,11 @@ h1 { margin: 0 0 0.2rem; font-size: 1.2rem; font-weight: 500; color: #f6d98e; }
 .toasts { --toasts-inset: 4.5rem 0.75rem auto auto; }
 .toast { border: 0; color: #fbf3df; background: rgb(14 30 22 / 0.9); }
 
-.controls { display: flex; gap: 2px; padding: 4px; }
-.controls button { color: inherit; }
+.controls { display: flex; gap: 2px; max-width: 100%; padding: 4px; }
+.controls button { flex-shrink: 1; min-width: 0; color: inherit; }
 .controls button[aria-pressed="true"] { color: #22300f; background: #f0cb78; }
 dialog { pointer-events: auto; user-select: text; }
+dialog h2 { outline: none; }
 
 .overview { width: min(100%, 46rem); padding: 0.2rem 0.6rem; }
 .overview svg { display: block; width: 100%; cursor: pointer; touch-action: none; }
@@ -39,9 +40,18 @@ dialog { pointer-events: auto; user-select: text; }
 .canopy { stroke: #6fae4a; stroke-width: 210; stroke-linecap: round; }
 .waiting { fill: #ffc23d; stroke: #3a2408; stroke-width: 20; }
 
+/* Below this width the controls may wrap onto a second row, which the news has to clear. */
+@media (max-width: 48rem) {
+  .toasts { --toasts-inset: 9.5rem 0.75rem auto auto; }
+}
+
 @media (max-width: 32rem) {
   main > header { justify-content: center; }
   .title { flex: 1 1 100%; }
   .readout { justify-content: space-between; gap: 0.4rem; }
-  .toasts { --toasts-inset: 9.5rem 0.75rem auto auto; }
+}
+
+@media (max-width: 22rem) {
+  .title { padding-inline: 0.5rem; }
+  .readout dd { font-size: 0.8rem; }
 }

@@ -5,13 +5,11 @@ import test_tabs { BrowserTab, TestColor, css, open_blank_tab, wait }
 import ./rules/wood { Point }
 import ./world { World }
 
-const width = 640
-const height = 400
+pub data Visit { tab: BrowserTab, twin: World, width: Int, height: Int }
 
-pub data Visit { tab: BrowserTab, twin: World }
-
-pub fn Visit.new() -> Visit {
+pub fn Visit.new(width: Int = 640, height: Int = 400, has_touch: Bool = false) -> Visit {
   tab = open_blank_tab()
+  if has_touch { tab.add_touch_screen() }
   tab.add_gpu()
   tab.resize(width, height)
   tab.set_frame_rate(4)
@@ -20,7 +18,8 @@ pub fn Visit.new() -> Visit {
 
   // From here on, the test always acts just after a frame.
   wait(10ms)
-  var visit = Visit { tab, twin: World(1) }
+  var visit = Visit { tab, twin: World(1), width, height }
+  visit.twin.camera.resize(F32(width) / F32(height))
   visit.next_frame()
   visit
 }
@@ -45,8 +44,8 @@ pub fn Visit.look(edit self) {
 fn Visit.pixel_of(self, x: F32, up: F32) -> (F64, F64) {
   view = @twin.camera.view()
   (
-    F64((x - view.top_left.x) / view.size.x) * F64(width),
-    F64((-up - view.top_left.y) / view.size.y) * F64(height),
+    F64((x - view.top_left.x) / view.size.x) * F64(@width),
+    F64((-up - view.top_left.y) / view.size.y) * F64(@height),
   )
 }
 
@@ -71,7 +70,9 @@ pub fn Visit.figure(self, name: Str) -> Text {
 }
 
 // The window's western edge and its width, in centimeters, as the map shows them.
-pub fn Visit.span(self) -> (Int, Int) { (@map_figure(".window", "x"), @map_figure(".window", "width")) }
+pub fn Visit.span(self) -> (Int, Int) {
+  (@map_figure(".window", "x"), @map_figure(".window", "width"))
+}
 
 fn Visit.map_figure(self, selector: Str, name: Str) -> Int {
   figure = @tab.attribute(css(selector), name)?.to_float() else panic("the map has no such figure")
@@ -80,7 +81,10 @@ fn Visit.map_figure(self, selector: Str, name: Str) -> Int {
 
 // Where the map shows trunks, in centimeters.
 pub fn Visit.trunks(self) -> List<Int> {
-  List.filled_by(@tab.count(css(".trunk")), k => @map_figure(":nth-child({k + 1} of .trunk)", "x") + 14)
+  List.filled_by(
+    @tab.count(css(".trunk")),
+    k => @map_figure(":nth-child({k + 1} of .trunk)", "x") + 14,
+  )
 }
 
 pub fn Visit.point_at(self, x: F32, up: F32) {
@@ -92,8 +96,19 @@ pub fn Visit.click_at(edit self, x: F32, up: F32) {
   @point_at(x, up)
   @tab.pointer_down()
   @tab.pointer_up()
+  @drop_in_twin(x, up)
+}
+
+pub fn Visit.tap_at(edit self, x: F32, up: F32) {
   (column, row) = @pixel_of(x, up)
-  @twin.pointer = vec2(F32(column) / F32(width), F32(row) / F32(height))
+  @tab.finger_down(css("canvas"), column, row)
+  @tab.finger_up()
+  @drop_in_twin(x, up)
+}
+
+fn Visit.drop_in_twin(edit self, x: F32, up: F32) {
+  (column, row) = @pixel_of(x, up)
+  @twin.pointer = vec2(F32(column) / F32(@width), F32(row) / F32(@height))
   @twin.drop_root()
 }
 

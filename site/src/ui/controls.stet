@@ -86,7 +86,8 @@ view Control(command: Command, icon: icons.Drawing, is_on: Bool? = none) {
 view Help() {
   <dialog.Dialog aria-label="How a banyan walks" on.close={@shows_help = false}>
     <div class="stack">
-      <h2>"How a banyan walks"</h2>
+      // Otherwise the button takes the focus, and a short window opens at the end.
+      <h2 tabindex="-1" autofocus>"How a banyan walks"</h2>
       <p>
         "A limb grows until its trunk can bear no more, and its tip then glows. Click or tap under it to drop a root. If that finds soil, it becomes a pillar, and the limb walks on."
       </p>

@@ -1,0 +1,58 @@
+// The page in small windows that have a touch screen.
+import test_tabs { css }
+import ./visits { Visit, is_bark, is_green }
+
+with test_tabs
+
+test "the panels and the news fit a phone, upright or sideways, and none covers another" {
+  set_time_limit(10m)
+  (width, height) = each((320, 568), (390, 800), (568, 320), (667, 375), (740, 360))
+  var visit = Visit(width: width, height: height, has_touch: true)
+
+  // A tended grove in the monsoon has long figures.
+  visit.call_gardener()
+  visit.pass(136)
+  expect visit.tab.has_text(css(".toast"), "The monsoon has come")
+  expect not visit.tab.overflows_horizontally(css(".panel"))
+  boxes = visit.tab.bounding_boxes(css(".panel, .toast"))
+  expect boxes.size == 5
+  for k, box in boxes {
+    expect 0.0 <= box.x and box.x + box.width <= F64(width)
+    expect 0.0 <= box.y and box.y + box.height <= F64(height)
+    for other in boxes[..k] { expect not box.overlaps(other) }
+  }
+}
+
+test "an upright phone shows both waiting tips, and a tap under one grows a pillar" {
+  set_time_limit(6m)
+  var visit = Visit(width: 390, height: 700, has_touch: true)
+  expect visit.span() == (150 - 595, 1190)
+  visit.pass(36)
+  (west, width) = visit.span()
+  expect visit.twin.grove.straining_tips().count(tip => west < tip.x < west + width) == 2
+
+  visit.tap_at(4, 0)
+  visit.pass(25)
+  [_, pillar] = visit.trunks() else panic("there should be one pillar")
+  expect pillar is 370..=430
+  visit.look()
+  expect is_bark(visit.color_at(F32(pillar) / 100, 1)) and is_green(visit.color_at(2, 1))
+}
+
+test "the help opens at its top, and the arrow keys scroll it and leave the land alone" {
+  set_time_limit(6m)
+  var visit = Visit(width: 320, height: 568, has_touch: true)
+  span = visit.span()
+  visit.tab.tap("How to play")
+  top = visit.tab.bounding_box(css("dialog h2")).y
+  visit.tab.press("right")
+  expect visit.span() == span
+  expect top > 0.0
+  visit.tab.press("down")
+  visit.pass(1)
+  expect visit.tab.bounding_box(css("dialog h2")).y < top
+
+  visit.tab.tap("Back to the tree")
+  visit.tab.press("right")
+  expect visit.span().0 > span.0
+}
