@@ -38,6 +38,7 @@ pub type Grove {
   } else {
     @at_risk.is_empty()
   }
+  // The first trunk stays dead, and no hanging root is forgotten.
   claim if stage_at(@now) is :dead | :fallen { has_lost_stem(@tree.joints) }
   claim lists_all(@roots.hanging, @tree.joints)
 
@@ -99,14 +100,10 @@ pub fn Grove.tick(edit self) -> ignorable List<Event> {
 
   // From here on nothing dies, so the tree has at least the water in @flow.
   spec watered = @tree.joints
-  prove if stage_at(@now) is :dead | :fallen { has_lost_stem(watered) }
   for outcome in @roots.lower(edit @tree) { events.push(:root(outcome)) }
   @tree.thicken(roots.gains(@tree, @crown.straining(@tree)))
   proof stays_fed(watered, @tree.joints)
   @crown.grow(edit @tree, @flow.shares)
-  prove has_only_grown(watered, @tree.joints)
-  prove if has_lost_stem(watered) { has_lost_stem(@tree.joints) }
-  prove if watered.size < most_joints_watered { spares_safe_wood(old @tree.joints, @tree.joints) }
   prove if watered.size < most_joints_watered {
     every id in 0..watered.size {
       if is_safe(old @tree.joints, id) { is_safe(@tree.joints, id) }
@@ -137,6 +134,7 @@ fn Grove.grow_older(edit self) -> Stage? {
     spares_safe_wood(old @tree.joints, @tree.joints)
   }
 
+  // Safe wood has water and isn't part of the first trunk, so neither kind of death can reach it.
   prove every id in 0..@tree.joints.size {
     if @tree.joints.size < most_joints_watered and is_safe(@tree.joints, id) {
       @flow.shares[id] > 0 and id > crown.stem_top

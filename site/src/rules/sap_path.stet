@@ -27,21 +27,11 @@ pub spec fn is_fed(joints: [Joint], id: Int) -> Bool {
 // Growth never cuts any wood off from its water.
 pub proof fn stays_fed(before: [Joint], after: [Joint]) {
   require has_only_grown(before, after)
-  claim every id in 0..before.size { part_of(after, id) == part_of(before, id) } by {
-    stays_in_part(before, after, id)
-  }
+  claim every id in 0..before.size { part_of(after, id) == part_of(before, id) }
 
   claim every id in 0..before.size {
     if is_fed(before, id) { is_fed(after, id) }
   }
-}
-
-proof fn stays_in_part(before: [Joint], after: [Joint], id: Int) {
-  require has_only_grown(before, after) and 0 <= id < before.size
-  claim part_of(after, id) == part_of(before, id)
-  decreases id
-
-  if before[id].parent < id { stays_in_part(before, after, before[id].parent) }
 }
 
 // Counts a joint, and all the wood that sap reaches through those of its children that are numbered

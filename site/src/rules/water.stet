@@ -141,6 +141,8 @@ fn pour(joints: [Joint], edit shares: List<Int>, from: Size, to: Size, amount: I
   shares[from] -= amount
   spec halfway = shares
   shares[to] += amount
+
+  // The part's total goes down by the amount, and then up again.
   prove every part in 0..joints.size {
     total_in(joints, shares, part) == total_in(joints, old shares, part)
   } by {
