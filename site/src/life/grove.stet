@@ -63,6 +63,8 @@ pub fn Grove.straining_tips(self) -> List<Point> {
 
 // Returns false if the joint can't have a root, or if too many are hanging already.
 pub fn Grove.drop_root(edit self, joint: Size) -> Bool {
+  claim result == roots.can_drop(old @roots, old @tree.joints, joint)
+
   has_dropped = @roots.drop(edit @tree, joint)
   proof water.ignores_hanging_roots(@flow, old @tree.joints, @tree.joints, weather.is_raining(@now))
   proof stays_safe(old @tree.joints, @tree.joints)

@@ -35,12 +35,15 @@ pub fn Roots.new() -> Roots { Roots {} }
 
 pub fn Roots.ready(self) -> Int { most_hanging - @hanging.size }
 
+pub spec fn can_drop(roots: Roots, joints: [Joint], id: Int) -> Bool {
+  roots.hanging.size < most_hanging
+    and id > stem_top
+    and joints[id].state == :living
+    and joints[id].root == :bare
+}
+
 pub fn Roots.drop(edit self, edit tree: Tree, joint: Size) -> Bool {
-  claim result
-    == (old @hanging.size < most_hanging
-      and joint > stem_top
-      and (old tree.joints)[joint].state == :living
-      and (old tree.joints)[joint].root == :bare)
+  claim result == can_drop(old self, old tree.joints, joint)
   claim if result {
     tree.joints[joint].root == :hanging(0)
   } else {
