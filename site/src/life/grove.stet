@@ -105,7 +105,11 @@ pub fn Grove.tick(edit self) -> ignorable List<Event> {
   for outcome in @roots.lower(edit @tree) { events.push(:root(outcome)) }
   @tree.thicken(roots.gains(@tree, @crown.straining(@tree)))
   proof stays_fed(watered, @tree.joints)
+
+  // Only the crown adds wood, and all that it adds has water.
+  prove @tree.joints.size == watered.size == old @tree.joints.size
   @crown.grow(edit @tree, @flow.shares)
+  prove every id in watered.size..@tree.joints.size { is_fed(@tree.joints, id) }
   prove if watered.size < most_joints_watered {
     every id in 0..watered.size {
       if is_safe(old @tree.joints, id) { is_safe(@tree.joints, id) }
