@@ -135,7 +135,7 @@ pub fn Grove.tick(edit self) -> ignorable List<Event> {
 // Moves the clock on, with all the deaths that this brings. Returns the stage that the first trunk
 // has just entered, if any.
 fn Grove.grow_older(edit self) -> Stage? {
-  claim @now == old @now + 1
+  claim @now == old @now + 1 and @tree.joints.size == old @tree.joints.size
   claim if @tree.joints.size < most_joints_watered {
     spares_safe_wood(old @tree.joints, @tree.joints)
   }
