@@ -51,6 +51,15 @@ test "a root over the pond withers, and another can then be dropped" {
   expect grove.tree.joints[joint].root == :bare and grove.roots.ready() == 3
 }
 
+// The pond ends at -520 and the path begins at 480. Over each is a joint that's nearer the click
+// than any on the soil.
+test "a click on the last soil before a pond or a path grows a pillar" {
+  var grove = Grove(1)
+  run_until(edit grove, 50)
+  joint = drop_at(edit grove, each(-515, 472))
+  expect events_in(edit grove, 150) == [:root(:rooted(joint))]
+}
+
 test "only three roots hang at once, and none from the first trunk" {
   var grove = Grove(1)
   run_until(edit grove, 20)
