@@ -35,11 +35,12 @@ pub fn Roots.new() -> Roots { Roots {} }
 
 pub fn Roots.ready(self) -> Int { most_hanging - @hanging.size }
 
+spec fn can_take_root(joints: [Joint], id: Int) -> Bool {
+  id > stem_top and joints[id].state == :living and joints[id].root == :bare
+}
+
 pub spec fn can_drop(roots: Roots, joints: [Joint], id: Int) -> Bool {
-  roots.hanging.size < most_hanging
-    and id > stem_top
-    and joints[id].state == :living
-    and joints[id].root == :bare
+  roots.hanging.size < most_hanging and can_take_root(joints, id)
 }
 
 pub fn Roots.drop(edit self, edit tree: Tree, joint: Size) -> Bool {
@@ -87,6 +88,19 @@ pub fn Roots.lower(edit self, edit tree: Tree) -> List<Outcome> {
 // The joint that someone means by pointing here. Being straight above the place matters most, so
 // pointing at the ground chooses the lowest limb over it.
 pub fn site_near(joints: [Joint], x: Int, height: Int) -> Size? {
+  // Someone who points at soil never gets a root that misses it.
+  claim if result is some(id) and land.ground_at(x) == :soil {
+    land.ground_at(joints[id].at.x) == :soil
+  }
+
+  // The joint can take a root, and one is always found if there's such a joint straight above.
+  claim if result is some(id) { can_take_root(joints, id) }
+  claim every id, joint in joints {
+    if can_take_root(joints, id) and joint.at.x == x and joint.at.height >= height {
+      result is not none
+    }
+  }
+
   var best: Size? = none, least = Int.max_value()
   for id, joint in joints {
     (across, above) = ((joint.at.x - x).abs(), height - joint.at.height)
