@@ -101,14 +101,16 @@ pub fn site_near(joints: [Joint], x: Int, height: Int) -> Size? {
     }
   }
 
-  var best: Size? = none, least = Int.max_value()
+  wants_soil = land.ground_at(x) == :soil
+  var best: Size? = none, least = 0
   for id, joint in joints {
     (across, above) = ((joint.at.x - x).abs(), height - joint.at.height)
     is_free = id > stem_top and joint.is_living() and joint.root == :bare
+    if not is_free or across > 150 or above > 200 { continue }
+    if wants_soil and land.ground_at(joint.at.x) != :soil { continue }
+
     distance = across * 3 + above.abs()
-    if is_free and across <= 150 and above <= 200 and distance < least {
-      (best, least) = (id, distance)
-    }
+    if best is none or distance < least { (best, least) = (id, distance) }
   }
 
   best
