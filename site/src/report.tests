@@ -25,3 +25,17 @@ test "the hint points the way to a limb that's waiting out of sight" {
   world.advance(40)
   expect hint(world).starts_with("A limb is waiting off to the left.")
 }
+
+// The limbs that have no pillar die of thirst in year 108, and fall in year 110.
+test "the warning still counts limbs that have died, and stops asking for roots for them" {
+  var world = World(1)
+  world.advance(40)
+  world.pointer = vec2(0.6, 0.9)
+  world.drop_root()
+  world.pointer = none
+  world.advance(173)
+  warned = "The first trunk is dead, and 67% of the tree would fall with it."
+  expect hint(world) == "{warned} Give the golden limbs roots."
+  world.advance(2)
+  expect hint(world) == warned
+}
