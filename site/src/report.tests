@@ -1,4 +1,5 @@
 import shading { vec2 }
+import ./life/roots
 
 test "the hint follows an untended tree through its life" {
   var world = World(1)
@@ -38,4 +39,35 @@ test "the warning still counts limbs that have died, and stops asking for roots 
   expect hint(world) == "{warned} Give the golden limbs roots."
   world.advance(2)
   expect hint(world) == warned
+}
+
+type Across = Int where -450 <= it <= 450
+type Year = Int where 25 <= it <= 105
+data Click { x: Across, year: Year }
+
+test "the last warning before the fall says how much of the tree then falls" (
+  seed: u16,
+  clicks: [Click; 3],
+) {
+  set_time_limit(2m)
+  var grove = Grove(seed)
+  while grove.now < 2199 {
+    grove.tick()
+    for click in clicks {
+      if grove.now != click.year * 20 { continue }
+      if roots.site_near(grove.tree.joints, click.x, 0) is some(id) { _ = grove.drop_root(id) }
+    }
+  }
+
+  (said, size) = (advice(grove, Camera()), grove.tree.joints.size)
+  expect grove.tick().has(:aged(:fallen))
+  limbs = grove.tree.joints[stem_top + 1..size]
+  lost = limbs.count(joint => not joint.is_standing())
+  if lost == limbs.size {
+    expect said.starts_with("Nothing could stand")
+  } else if lost == 0 {
+    expect not said.contains("would fall")
+  } else {
+    expect said.contains(" {(lost * 100).ceil_div(limbs.size)}% of the tree would fall")
+  }
 }
