@@ -73,17 +73,20 @@ fn advice(grove: Grove, camera: Camera) -> Text {
   "A limb is waiting. Drop a root near its tip, or give its pillar time to thicken."
 }
 
-// It only counts the limbs that a root could still save.
+// A limb that has died of thirst will still fall, but it's too late to give it a root.
 fn warning(grove: Grove) -> Text? {
-  var count = 0
+  var count = 0, any_lives = false
   for id, is_at_risk in grove.at_risk {
-    if is_at_risk and id > stem_top and grove.tree.joints[id].is_living() { count += 1 }
+    if not is_at_risk or id <= stem_top { continue }
+    count += 1
+    if grove.tree.joints[id].is_living() { any_lives = true }
   }
 
   if count == 0 { return none }
   state = if grove.stage() == :dead { "dead" } else { "failing" }
   percent = (count * 100).ceil_div(grove.at_risk.size - stem_top - 1)
-  "The first trunk is {state}, and {percent}% of the tree would fall with it. Give the golden limbs roots."
+  remedy = if any_lives { " Give the golden limbs roots." } else { "" }
+  "The first trunk is {state}, and {percent}% of the tree would fall with it.{remedy}"
 }
 
 table name_of(ground: Ground) -> Str {

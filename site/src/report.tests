@@ -65,9 +65,8 @@ test "the last warning before the fall says how much of the tree then falls" (
   lost = limbs.count(joint => not joint.is_standing())
   if lost == limbs.size {
     expect said.starts_with("Nothing could stand")
-  } else if lost == 0 {
-    expect not said.contains("would fall")
   } else {
-    expect said.contains(" {(lost * 100).ceil_div(limbs.size)}% of the tree would fall")
+    expect said.contains("would fall") == (lost > 0)
+    expect lost == 0 or said.contains(" {(lost * 100).ceil_div(limbs.size)}% of the tree")
   }
 }
