@@ -1,0 +1,21 @@
+// Playing by the keyboard.
+import test_tabs
+import ./visits { Visit }
+
+with test_tabs
+
+// A root descends 90 cm a second. Here the lowest limb is 4 m up, and the highest is 8 m.
+test "the up and down arrows choose which limb Enter drops a root from" {
+  set_time_limit(6m)
+  var visit = Visit()
+  visit.pass(70)
+  for _ in 0..12 { visit.tab.press("up") }
+  visit.tab.press("enter")
+  visit.pass(6)
+  expect visit.figure("Pillars") == "0" and visit.figure("Roots ready") == "2"
+
+  for _ in 0..12 { visit.tab.press("down") }
+  visit.tab.press("enter")
+  visit.pass(6)
+  expect visit.figure("Pillars") == "2"
+}
