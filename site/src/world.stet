@@ -1,5 +1,5 @@
 // The grove, its clock and the camera. It holds nothing on the GPU, so it outlives a lost one.
-import shading { Vec2 }
+import shading { Vec2, vec2 }
 import ./camera { Camera }
 import ./life/gardener
 import ./life/grove { Event, Grove, ticks_per_second }
@@ -63,6 +63,11 @@ pub fn World.aim(self) -> Aim? {
   at = @grove.tree.joints[joint].at
   Aim { joint, at, ground: land.ground_at(at.x) }
 }
+
+pub type Climb = stay | up | down
+
+// The keys aim at the ground in the middle of the window, and slide the land under that place.
+pub fn World.aim_by_keys(edit self, _climb: Climb) { @pointer = vec2(0.5, 0.9) }
 
 pub fn World.drop_root(edit self) {
   if @aim() is some(aim) { _ = @grove.drop_root(aim.joint) }

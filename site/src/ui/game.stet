@@ -6,7 +6,7 @@ import extra/gestures { Motion }
 import widgets/toasts
 import ../draw/scene
 import ../report
-import ../world as worlds { Settings, World }
+import ../world as worlds { Climb, Settings, World }
 
 var world = World(1)
 
@@ -38,6 +38,8 @@ pub fn glide_to(x: F32) { @world.camera.glide_to(x) }
 
 // `at` runs from (0, 0) to (1, 1) across the window.
 pub fn point(at: Vec2?) { @world.pointer = at }
+
+pub fn aim_by_keys(climb: Climb) { @world.aim_by_keys(climb) }
 
 pub fn drop_root() {
   // A finger doesn't hover, so it would never see the hint that says why nothing happened.

@@ -61,22 +61,23 @@ fn lift_pointer(event: PointerEvent) {
   if event.touch { game.point(none) }
 }
 
-// The keys aim at the ground in the middle of the window, and slide the land under that place.
-const keyboard_aim = vec2(0.5, 0.9)
-
 pub fn steer(event: KeyEvent) {
   // No button uses the arrows, so they steer wherever the focus is.
   motion = gestures.key(KeyEvent { ..event, target_is_self: true }, 1000.0, 1000.0) else return
   event.prevent_default()
   Window.focus("stage")
-  game.point(keyboard_aim)
+  game.aim_by_keys(match event.key {
+    "ArrowUp" => :up
+    "ArrowDown" => :down
+    else => :stay
+  })
 
   // A full step could jump right over a narrow strip of soil.
   game.pan(gestures.Motion { ..motion, dx: motion.dx / 4.0 }, 1000.0)
 }
 
 fn drop_by_key() {
-  game.point(keyboard_aim)
+  game.aim_by_keys(:stay)
   game.drop_root()
 }
 
