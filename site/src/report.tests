@@ -6,7 +6,7 @@ test "the hint follows an untended tree through its life" {
   expect hint(world).starts_with("A banyan has sprouted.")
   world.advance(70)
   expect hint(world).starts_with("The glowing tips")
-  world.pointer = vec2(0.25, 0.8)
+  world.pointer = :at(vec2(0.25, 0.8))
   expect hint(world) == "There's no soil there, only a pond."
 
   world.pointer = none
@@ -31,7 +31,7 @@ test "the hint points the way to a limb that's waiting out of sight" {
 test "the warning still counts limbs that have died, and stops asking for roots for them" {
   var world = World(1)
   world.advance(40)
-  world.pointer = vec2(0.6, 0.9)
+  world.pointer = :at(vec2(0.6, 0.9))
   world.drop_root()
   world.pointer = none
   world.advance(173)

@@ -108,7 +108,7 @@ pub fn Visit.tap_at(edit self, x: F32, up: F32) {
 
 fn Visit.drop_in_twin(edit self, x: F32, up: F32) {
   (column, row) = @pixel_of(x, up)
-  @twin.pointer = vec2(F32(column) / F32(@width), F32(row) / F32(@height))
+  @twin.pointer = :at(vec2(F32(column) / F32(@width), F32(row) / F32(@height)))
   @twin.drop_root()
 }
 

@@ -1,5 +1,5 @@
 // The grove, its clock and the camera. It holds nothing on the GPU, so it outlives a lost one.
-import shading { Vec2, vec2 }
+import shading { Vec2 }
 import ./camera { Camera }
 import ./life/gardener
 import ./life/grove { Event, Grove, ticks_per_second }
@@ -16,14 +16,17 @@ pub data Settings {
   lens: Lens? = none,
 }
 
+// A mouse or a finger is `at` a place, which runs from (0, 0) to (1, 1) across the window. The keys
+// point at a height in the middle of the window, and slide the land under it.
+pub type Pointer = at(Vec2) | keys(height: Int)
+
 // `seconds` is how long the grove has lived, which the grove itself only counts in whole ticks.
-// `pointer` runs from (0, 0) to (1, 1) across the window.
 pub type World {
   pub readonly grove: Grove,
   pub readonly seconds: F64,
   pub camera: Camera,
   pub settings: Settings = Settings {},
-  pub pointer: Vec2? = none,
+  pub pointer: Pointer? = none,
 }
 
 // The joint that a root would drop from, and what it would land on.
@@ -54,20 +57,37 @@ pub fn World.advance(edit self, seconds: F64) -> ignorable List<Event> {
 }
 
 pub fn World.aim(self) -> Aim? {
-  place = @camera.place_under(try @pointer) * 100
-  joint = try roots.site_near(
-    @grove.tree.joints,
-    try place.x.round().to_int(),
-    try (-place.y).round().to_int(),
-  )
+  (x, height) = try @pointed_place()
+  joint = try roots.site_near(@grove.tree.joints, x, height)
   at = @grove.tree.joints[joint].at
   Aim { joint, at, ground: land.ground_at(at.x) }
 }
 
+// How far east and how high, in centimeters.
+fn World.pointed_place(self) -> (Int, Int)? {
+  match try @pointer {
+    :at(uv) => {
+      place = @camera.place_under(uv) * 100
+      (try place.x.round().to_int(), try (-place.y).round().to_int())
+    }
+    :keys(height) => (try (@camera.x * 100).round().to_int(), height)
+  }
+}
+
 pub type Climb = stay | up | down
 
-// The keys aim at the ground in the middle of the window, and slide the land under that place.
-pub fn World.aim_by_keys(edit self, _climb: Climb) { @pointer = vec2(0.5, 0.9) }
+// The keys start at the ground, and climb from one limb to the next.
+pub fn World.aim_by_keys(edit self, climb: Climb) {
+  if @pointer is not some(:keys(_)) { @pointer = :keys(0) }
+  (x, height) = @pointed_place() else return
+  chosen = if @aim() is some(aim) { Int(aim.at.height) } else { height }
+  levels = roots.levels_over(@grove.tree.joints, x)
+  @pointer = :keys(match climb {
+    :stay => height
+    :up => levels.first_where(level => level > chosen) else height
+    :down => levels.last_where(level => level < chosen) else 0
+  })
+}
 
 pub fn World.drop_root(edit self) {
   if @aim() is some(aim) { _ = @grove.drop_root(aim.joint) }

@@ -15,6 +15,9 @@ pub const patience = 50
 
 pub const stoutest_pillar = 1100
 
+// Someone may point this many centimeters to the side of the joint that they mean.
+const widest_miss = 150
+
 pub data Hanging { joint: Size, blocked_for: Int = 0 }
 
 pub type Outcome = rooted(joint: Size) | blocked(by: Ground)
@@ -106,7 +109,7 @@ pub fn site_near(joints: [Joint], x: Int, height: Int) -> Size? {
   for id, joint in joints {
     (across, above) = ((joint.at.x - x).abs(), height - joint.at.height)
     is_free = id > stem_top and joint.is_living() and joint.root == :bare
-    if not is_free or across > 150 or above > 200 { continue }
+    if not is_free or across > widest_miss or above > 200 { continue }
     if wants_soil and land.ground_at(joint.at.x) != :soil { continue }
 
     distance = across * 3 + above.abs()
@@ -114,6 +117,18 @@ pub fn site_near(joints: [Joint], x: Int, height: Int) -> Size? {
   }
 
   best
+}
+
+// The heights of the joints that can be pointed at above a place, from the lowest up.
+pub fn levels_over(joints: [Joint], x: Int) -> List<Int> {
+  var levels = List<Int>()
+  for id, joint in joints {
+    if (joint.at.x - x).abs() <= widest_miss and site_near(joints, x, joint.at.height) == id {
+      levels.push(joint.at.height)
+    }
+  }
+
+  levels.sorted()
 }
 
 // How much each trunk widens in a tick. The first trunk always does. A pillar grows stout while

@@ -98,7 +98,7 @@ view Help() {
         "The first trunk dies in year {aging.death_year}. Only what stands on its own pillars will live on."
       </p>
       <p>
-        "Drag, scroll or use the arrow keys to travel. Pinch, or press + and −, to zoom. Enter drops a root in the middle of the window."
+        "Drag, scroll or press ← and → to travel. Pinch, or press + and −, to zoom. Enter drops a root in the middle of the window, and ↑ and ↓ choose its limb."
       </p>
       <shortcuts.Sheet commands={@commands}/>
       <button class="primary" on.click={@shows_help = false}>"Back to the tree"</button>

@@ -6,7 +6,7 @@ import extra/gestures { Motion }
 import widgets/toasts
 import ../draw/scene
 import ../report
-import ../world as worlds { Climb, Settings, World }
+import ../world as worlds { Climb, Pointer, Settings, World }
 
 var world = World(1)
 
@@ -37,7 +37,7 @@ pub fn pan(motion: Motion, width: F64) {
 pub fn glide_to(x: F32) { @world.camera.glide_to(x) }
 
 // `at` runs from (0, 0) to (1, 1) across the window.
-pub fn point(at: Vec2?) { @world.pointer = at }
+pub fn point(at: Vec2?) { @world.pointer = at.map(uv => Pointer.at(uv)) }
 
 pub fn aim_by_keys(climb: Climb) { @world.aim_by_keys(climb) }
 
