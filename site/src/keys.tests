@@ -19,3 +19,12 @@ test "the up and down arrows choose which limb Enter drops a root from" {
   visit.pass(6)
   expect visit.figure("Pillars") == "2"
 }
+
+test "Enter drops a root after a trip by the map" {
+  set_time_limit(6m)
+  var visit = Visit()
+  visit.pass(30)
+  visit.travel_to(3)
+  visit.tab.press("enter")
+  expect visit.figure("Roots ready") == "2"
+}
