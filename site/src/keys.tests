@@ -1,5 +1,5 @@
 // Playing by the keyboard.
-import test_tabs
+import test_tabs { css }
 import ./visits { Visit }
 
 with test_tabs
@@ -27,4 +27,28 @@ test "Enter drops a root after a trip by the map" {
   visit.travel_to(3)
   visit.tab.press("enter")
   expect visit.figure("Roots ready") == "2"
+}
+
+test "Enter presses the button that has the focus, and anywhere else it drops a root" {
+  set_time_limit(6m)
+  var visit = Visit()
+  visit.pass(30)
+  for k, target in [css("h1"), css(".readout dt", text: "Drawn"), css(".overview svg")] {
+    visit.tab.click(target)
+    visit.tab.press("enter")
+    expect visit.figure("Roots ready") == "{2 - k}"
+  }
+
+  // A fourth root brings up some news, which has a button too.
+  visit.tab.press("enter")
+  visit.tab.press_in("Dismiss", "enter")
+  visit.pass(1)
+  expect visit.tab.count(css(".toast")) == 0
+
+  visit.pass(10)
+  visit.tab.press_in("Pause", "enter")
+  expect visit.tab.attribute("Pause", "aria-pressed") == "true"
+  visit.tab.press_in("How to play", "enter")
+  visit.tab.press_in("Back to the tree", "enter")
+  expect visit.figure("Roots ready") == "3"
 }
