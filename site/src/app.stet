@@ -14,6 +14,7 @@ view Page() {
       stage.steer(event)
       controls.press(event)
     }
+    on.keydown.enter={stage.drop_by_key()}
   >
     <Stage/>
     <header>
@@ -29,7 +30,7 @@ view Page() {
       </p>
       <Overview/>
     </footer>
-    <toasts.ToastList/>
+    <toasts.ToastList on.keydown.enter={controls.keep_for_button(event)}/>
     <tooltips.Tooltips/>
   </main>
 }

@@ -46,9 +46,11 @@ test "Enter presses the button that has the focus, and anywhere else it drops a 
   expect visit.tab.count(css(".toast")) == 0
 
   visit.pass(10)
+  visit.tab.press("enter")
+  expect visit.figure("Roots ready") == "2"
   visit.tab.press_in("Pause", "enter")
   expect visit.tab.attribute("Pause", "aria-pressed") == "true"
   visit.tab.press_in("How to play", "enter")
   visit.tab.press_in("Back to the tree", "enter")
-  expect visit.figure("Roots ready") == "3"
+  expect visit.figure("Roots ready") == "2"
 }

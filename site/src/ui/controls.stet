@@ -24,6 +24,12 @@ pub fn press(event: KeyEvent) {
   if @listener.press(event, @commands) is some(command) { run(command) }
 }
 
+// Enter drops a root wherever the focus is, so each box that holds buttons has to call this. The
+// box itself gets the focus when one of its buttons goes away.
+pub fn keep_for_button(event: KeyEvent) {
+  if not event.target_is_self { event.stop_propagation() }
+}
+
 fn run(command: Command) {
   settings = game.settings
   match command {
@@ -57,7 +63,7 @@ action replant() {
 }
 
 pub view Controls() {
-  <div class="panel controls" role="group" aria-label="Controls">
+  <div class="panel controls" role="group" aria-label="Controls" on.keydown.enter={keep_for_button(event)}>
     <Control command={:load} icon={icons.weight} is_on={game.settings.lens == :load}/>
     <Control command={:water} icon={icons.droplets} is_on={game.settings.lens == :water}/>
     <Control command={:pause} icon={icons.pause} is_on={game.settings.is_paused}/>

@@ -76,7 +76,7 @@ pub fn steer(event: KeyEvent) {
   game.pan(gestures.Motion { ..motion, dx: motion.dx / 4.0 }, 1000.0)
 }
 
-fn drop_by_key() {
+pub fn drop_by_key() {
   game.aim_by_keys(:stay)
   game.drop_root()
 }
@@ -94,7 +94,6 @@ pub view Stage() {
     on.pointerleave={game.point(none)}
     on.pointercancel={@pointers.cancel(event)}
     on.wheel={turn_wheel(event)}
-    on.keydown.enter={drop_by_key()}
     autofocus
   ></canvas>
 }
