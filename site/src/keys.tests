@@ -54,3 +54,13 @@ test "Enter presses the button that has the focus, and anywhere else it drops a 
   visit.tab.press_in("Back to the tree", "enter")
   expect visit.figure("Roots ready") == "2"
 }
+
+test "holding Enter drops only one root" {
+  set_time_limit(6m)
+  var visit = Visit()
+  visit.pass(30)
+  visit.tab.key_down("enter")
+  for _ in 0..2 { visit.tab.key_repeat("enter") }
+  visit.tab.key_up("enter")
+  expect visit.figure("Roots ready") == "2"
+}
