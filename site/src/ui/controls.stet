@@ -63,7 +63,12 @@ action replant() {
 }
 
 pub view Controls() {
-  <div class="panel controls" role="group" aria-label="Controls" on.keydown.enter={keep_for_button(event)}>
+  <div
+    class="panel controls"
+    role="group"
+    aria-label="Controls"
+    on.keydown.enter={keep_for_button(event)}
+  >
     <Control command={:load} icon={icons.weight} is_on={game.settings.lens == :load}/>
     <Control command={:water} icon={icons.droplets} is_on={game.settings.lens == :water}/>
     <Control command={:pause} icon={icons.pause} is_on={game.settings.is_paused}/>
