@@ -21,6 +21,7 @@ var listener = shortcuts.Listener()
 var shows_help = false
 
 pub fn press(event: KeyEvent) {
+  if event.repeat { return }
   if @listener.press(event, @commands) is some(command) { run(command) }
 }
 
