@@ -1,5 +1,5 @@
 // Playing by the keyboard.
-import test_tabs { css }
+import test_tabs { css, open_tab, role, wait }
 import ./visits { Visit }
 
 with test_tabs
@@ -63,4 +63,20 @@ test "holding Enter drops only one root" {
   for _ in 0..2 { visit.tab.key_repeat("enter") }
   visit.tab.key_up("enter")
   expect visit.figure("Roots ready") == "2"
+}
+
+fn tips_by_tabbing() -> List<Text> {
+  tab = open_tab("/")
+  var tips = List<Text>()
+  for _ in 0..20 {
+    tab.press("tab")
+    wait(1s)
+    tips.append(tab.texts(role(:tooltip)))
+  }
+
+  tips
+}
+
+test "the keys can find out what Drawn means" {
+  expect tips_by_tabbing().has("Liters of water that the trunks draw each day")
 }
