@@ -80,3 +80,7 @@ fn tips_by_tabbing() -> List<Text> {
 test "the keys can find out what Drawn means" {
   expect tips_by_tabbing().has("Liters of water that the trunks draw each day")
 }
+
+test "every tooltip on the page can be reached by Tab" {
+  expect Set.of(tips_by_tabbing()).size == open_tab("/").count(css("[data-tip]"))
+}
