@@ -13,14 +13,28 @@ test "the panels and the news fit a phone, upright or sideways, and none covers 
   visit.call_gardener()
   visit.pass(136)
   expect visit.tab.has_text(css(".toast"), "The monsoon has come")
+  expect visit.tab.count(css(".panel, .toast")) == 5
+  expect_all_to_fit(visit)
+}
+
+fn expect_all_to_fit(visit: Visit) {
   expect not visit.tab.overflows_horizontally(css(".panel"))
   boxes = visit.tab.bounding_boxes(css(".panel, .toast"))
-  expect boxes.size == 5
   for k, box in boxes {
-    expect 0.0 <= box.x and box.x + box.width <= F64(width)
-    expect 0.0 <= box.y and box.y + box.height <= F64(height)
+    expect 0.0 <= box.x and box.x + box.width <= F64(visit.width)
+    expect 0.0 <= box.y and box.y + box.height <= F64(visit.height)
     for other in boxes[..k] { expect not box.overlaps(other) }
   }
+}
+
+test "the longest news doesn't cover the longest hint" {
+  set_time_limit(10m)
+  var visit = Visit(width: 568, height: 320, has_touch: true)
+  visit.tab.press("f")
+  visit.pass(48)
+  expect visit.tab.has_text(css(".toast"), "The first trunk has died.")
+  expect visit.tab.has_text(css(".hint"), "100% of the tree would fall")
+  expect_all_to_fit(visit)
 }
 
 test "an upright phone shows both waiting tips, and a tap under one grows a pillar" {
