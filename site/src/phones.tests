@@ -27,13 +27,28 @@ fn expect_all_to_fit(visit: Visit) {
   }
 }
 
-test "the longest news doesn't cover the longest hint" {
+test "on any phone, the panels leave the limbs in sight, and no pile of news covers a panel" {
   set_time_limit(10m)
-  var visit = Visit(width: 568, height: 320, has_touch: true)
+  (width, height) = each((320, 568), (390, 800), (568, 320), (667, 375), (740, 360), (844, 390))
+  var visit = Visit(width: width, height: height, has_touch: true)
+
+  // These are the longest news and the longest hint.
   visit.tab.press("f")
+  visit.twin.settings.is_hurried = true
   visit.pass(48)
   expect visit.tab.has_text(css(".toast"), "The first trunk has died.")
   expect visit.tab.has_text(css(".hint"), "100% of the tree would fall")
+  expect_all_to_fit(visit)
+
+  // A leader walks at up to about 7 meters, and its roots go down to the ground.
+  (top, bottom) = (visit.pixel_of(0, 7).1, visit.pixel_of(0, 0).1)
+  for panel in visit.tab.bounding_boxes(css(".panel")) {
+    expect panel.y + panel.height <= top or panel.y >= bottom
+  }
+
+  // The last three of these are refused, and each refusal is news.
+  for _ in 0..6 { visit.tab.press("enter") }
+  expect visit.tab.has_text(css(".toast"), "Three roots are hanging.")
   expect_all_to_fit(visit)
 }
 

@@ -41,7 +41,7 @@ pub fn Visit.look(edit self) {
   @tab.set_gpu_drawing(false)
 }
 
-fn Visit.pixel_of(self, x: F32, up: F32) -> (F64, F64) {
+pub fn Visit.pixel_of(self, x: F32, up: F32) -> (F64, F64) {
   view = @twin.camera.view()
   (
     F64((x - view.top_left.x) / view.size.x) * F64(@width),
