@@ -55,3 +55,23 @@ dialog h2 { outline: none; }
   .title { padding-inline: 0.5rem; }
   .readout dd { font-size: 0.8rem; }
 }
+
+/* A small window only has room for the latest news. */
+@media (max-width: 32rem), (max-height: 32rem) {
+  .toast:not(:last-child) { display: none; }
+}
+
+/* On a sideways phone, the panels shrink to one row above the limbs and one below the ground. */
+@media (max-height: 24.5rem) and (min-width: 34rem) {
+  main > header { inset: 0.375rem 0.75rem auto; flex-wrap: nowrap; }
+  main > footer { inset: auto 0.75rem 0.375rem; flex-direction: row; align-items: end; }
+  h1 { position: absolute; clip-path: inset(50%); }
+  .title { padding: 0.3rem 0.6rem; }
+  .readout { gap: 0.5rem; }
+  .readout dd { font-size: 0.8rem; }
+  .controls { min-width: 0; padding: 2px; }
+  .hint { flex: 4; padding: 0.25rem 0.6rem; font-size: 0.8rem; line-height: 1.25; }
+  .overview { flex: 3; }
+  .toasts { --toasts-inset: 3.25rem 0.75rem auto auto; }
+  .toast { font-size: 0.8rem; }
+}
