@@ -6,7 +6,7 @@ import ../rules/water { Flow, is_flow_of, most_joints_watered }
 import ../rules/wood { Joint, Point, has_only_grown, keeps_frame }
 import ./aging { Stage, has_lost_stem, is_forecast_of, is_safe, spares_safe_wood, stays_safe }
 import ./crown { Crown }
-import ./roots { Roots, lists_all }
+import ./roots { Roots, lists_all, lists_only }
 import ./shade
 import ./weather
 
@@ -38,9 +38,9 @@ pub type Grove {
   } else {
     @at_risk.is_empty()
   }
-  // The first trunk stays dead, and no hanging root is forgotten.
+  // The first trunk stays dead, and the list of hanging roots is exact.
   claim if stage_at(@now) is :dead | :fallen { has_lost_stem(@tree.joints) }
-  claim lists_all(@roots.hanging, @tree.joints)
+  claim lists_all(@roots.hanging, @tree.joints) and lists_only(@roots.hanging, @tree.joints)
 
 // A seedling, with its first few leaves.
 pub fn Grove.new(seed: Int) -> Grove {

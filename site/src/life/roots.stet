@@ -34,6 +34,16 @@ pub spec fn lists_all(hanging: [Hanging], joints: [Joint]) -> Bool {
   }
 }
 
+// Whether each entry is a different root that really hangs. Any other would use up one of the
+// three.
+pub spec fn lists_only(hanging: [Hanging], joints: [Joint]) -> Bool {
+  every k, root in hanging {
+    root.joint < joints.size
+      and joints[root.joint].root is :hanging(_)
+      and every earlier in 0..k { hanging[earlier].joint != root.joint }
+  }
+}
+
 pub fn Roots.new() -> Roots { Roots {} }
 
 pub fn Roots.ready(self) -> Int { most_hanging - @hanging.size }
@@ -61,13 +71,14 @@ pub fn Roots.drop(edit self, edit tree: Tree, joint: Size) -> Bool {
 
 // Returns what the roots have just met.
 pub fn Roots.lower(edit self, edit tree: Tree) -> List<Outcome> {
-  proved require lists_all(@hanging, tree.joints)
-  claim lists_all(@hanging, tree.joints)
+  proved require lists_all(@hanging, tree.joints) and lists_only(@hanging, tree.joints)
+  claim lists_all(@hanging, tree.joints) and lists_only(@hanging, tree.joints)
   claim has_only_grown(old tree.joints, tree.joints) and tree.joints.size == old tree.joints.size
 
   var outcomes = List<Outcome>()
   for done, root in @hanging.take() {
     invariant @hanging.size <= done and lists_all(@hanging + (old @hanging)[done..], tree.joints)
+    invariant lists_only(@hanging + (old @hanging)[done..], tree.joints)
 
     joint = tree.joints[root.joint]
     if not joint.is_living() or root.blocked_for == patience {
