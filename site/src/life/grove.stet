@@ -6,7 +6,7 @@ import ../rules/water { Flow, is_flow_of, most_joints_watered }
 import ../rules/wood { Joint, Point, has_only_grown, keeps_frame }
 import ./aging { Stage, has_lost_stem, is_forecast_of, is_safe, spares_safe_wood, stays_safe }
 import ./crown { Crown }
-import ./roots { Roots, lists_all, lists_only }
+import ./roots { Roots, has_no_new_roots, lists_all, lists_only }
 import ./shade
 import ./weather
 
@@ -65,6 +65,17 @@ pub fn Grove.straining_tips(self) -> List<Point> {
 pub fn Grove.drop_root(edit self, joint: Size) -> Bool {
   claim result == roots.can_drop(old @roots, old @tree.joints, joint)
 
+  // It starts at the chosen joint, with no length, and no other wood changes.
+  claim @tree.joints
+    == if result {
+      (old @tree.joints).with_item_at(joint, Joint {
+        ..(old @tree.joints)[joint],
+        root: :hanging(0),
+      })
+    } else {
+      old @tree.joints
+    }
+
   has_dropped = @roots.drop(edit @tree, joint)
   proof water.ignores_hanging_roots(@flow, old @tree.joints, @tree.joints, weather.is_raining(@now))
   proof stays_safe(old @tree.joints, @tree.joints)
@@ -90,6 +101,9 @@ pub fn Grove.tick(edit self) -> ignorable List<Event> {
       if is_safe(old @tree.joints, id) { is_safe(@tree.joints, id) }
     }
   }
+
+  // No root or pillar appears by itself.
+  claim has_no_new_roots(old @tree.joints, @tree.joints)
 
   // No joint moves, no trunk narrows, and no dead wood comes back to life.
   claim keeps_frame(old @tree.joints, @tree.joints)

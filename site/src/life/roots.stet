@@ -44,6 +44,12 @@ pub spec fn lists_only(hanging: [Hanging], joints: [Joint]) -> Bool {
   }
 }
 
+pub spec fn has_no_new_roots(before: [Joint], after: [Joint]) -> Bool {
+  every id, joint in after {
+    joint.root == :bare or (id < before.size and before[id].root != :bare)
+  }
+}
+
 pub fn Roots.new() -> Roots { Roots {} }
 
 pub fn Roots.ready(self) -> Int { most_hanging - @hanging.size }
@@ -74,6 +80,7 @@ pub fn Roots.lower(edit self, edit tree: Tree) -> List<Outcome> {
   proved require lists_all(@hanging, tree.joints) and lists_only(@hanging, tree.joints)
   claim lists_all(@hanging, tree.joints) and lists_only(@hanging, tree.joints)
   claim has_only_grown(old tree.joints, tree.joints) and tree.joints.size == old tree.joints.size
+  claim has_no_new_roots(old tree.joints, tree.joints)
 
   var outcomes = List<Outcome>()
   for done, root in @hanging.take() {
