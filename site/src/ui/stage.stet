@@ -35,11 +35,15 @@ task play {
   }
 }
 
-// The land only runs sideways, so an ordinary wheel scrolls it that way too.
 fn turn_wheel(event: PointerEvent) {
   event.prevent_default()
+  game.pan(wheel_motion(event), event.width)
+}
+
+// The land only runs sideways, so an ordinary wheel scrolls it that way too.
+fn wheel_motion(event: PointerEvent) -> gestures.Motion {
   motion = gestures.wheel(event)
-  game.pan(gestures.Motion { ..motion, dx: motion.dx + motion.dy }, event.width)
+  gestures.Motion { ..motion, dx: motion.dx + motion.dy }
 }
 
 fn aim_with(event: PointerEvent) {
