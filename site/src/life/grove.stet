@@ -116,6 +116,11 @@ pub fn Grove.tick(edit self) -> ignorable List<Event> {
 
   // From here on nothing dies, so the tree has at least the water in @flow.
   spec watered = @tree.joints
+  prove every id, joint in old @tree.joints {
+    watered[id].is_standing()
+      == if is_the_fall { not (old @at_risk)[id] } else { joint.is_standing() }
+  }
+
   for outcome in @roots.lower(edit @tree) { events.push(:root(outcome)) }
   @tree.thicken(roots.gains(@tree, @crown.straining(@tree)))
   proof stays_fed(watered, @tree.joints)
@@ -124,6 +129,9 @@ pub fn Grove.tick(edit self) -> ignorable List<Event> {
   prove @tree.joints.size == watered.size == old @tree.joints.size
   @crown.grow(edit @tree, @flow.shares)
   prove every id in watered.size..@tree.joints.size { is_fed(@tree.joints, id) }
+
+  // So whatever died or fell did so as the grove grew older.
+  prove every id in 0..watered.size { @tree.joints[id].state == watered[id].state }
   prove if watered.size < most_joints_watered {
     every id in 0..watered.size {
       if is_safe(old @tree.joints, id) { is_safe(@tree.joints, id) }
@@ -152,6 +160,10 @@ fn Grove.grow_older(edit self) -> Stage? {
   claim @now == old @now + 1 and @tree.joints.size == old @tree.joints.size
   claim if @tree.joints.size < most_joints_watered {
     spares_safe_wood(old @tree.joints, @tree.joints)
+  }
+
+  claim every id, joint in old @tree.joints {
+    joint.state == :living or @tree.joints[id].state != :living
   }
 
   // Safe wood has water and isn't part of the first trunk, so neither kind of death can reach it.
