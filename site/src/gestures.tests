@@ -6,6 +6,7 @@ import ./visits { Visit, is_blue, is_green }
 with test_tabs
 
 const canvas = css("canvas")
+const map = css(".overview svg")
 
 test "the wheel scrolls the land sideways, whichever way it turns, and stops at the land's ends" {
   set_time_limit(6m)
@@ -90,13 +91,34 @@ test "a lifted finger leaves no aim behind" {
 test "a finger slides along the map" {
   set_time_limit(6m)
   var visit = grown_visit()
-  visit.tab.finger_down(css(".overview svg"), 0.0, 0.0)
-  visit.tab.finger_move(css(".overview svg"), -3000.0, 0.0)
+  visit.tab.finger_down(map, 0.0, 0.0)
+  visit.tab.finger_move(map, -3000.0, 0.0)
   visit.tab.finger_up()
   visit.pass(3)
 
   // A pixel of the map is 20 cm.
   expect visit.span().0 + 1120 is -3020..=-2980
+}
+
+test "a right click on the map's shrine doesn't travel, and a left click or a tap does" {
+  set_time_limit(6m)
+  var visit = Visit(has_touch: true)
+  visit.tab.point_at(map, 4750.0, 0.0)
+  visit.tab.right_click(map)
+  visit.tab.point_at(map, 2000.0, 0.0)
+  visit.pass(3)
+  expect visit.span() == (-970, 2240)
+
+  if each(true, false) {
+    visit.tab.point_at(map, 4750.0, 0.0)
+    visit.tab.click(map)
+  } else {
+    visit.tab.finger_down(map, 4750.0, 0.0)
+    visit.tab.finger_up()
+  }
+
+  visit.pass(3)
+  expect visit.span().0 + visit.span().1 / 2 is 4730..=4770
 }
 
 // A tree with limbs to drop roots from. The camera would step back from it, had nobody zoomed.
