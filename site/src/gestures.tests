@@ -121,6 +121,23 @@ test "a right click on the map's shrine doesn't travel, and a left click or a ta
   expect visit.span().0 + visit.span().1 / 2 is 4730..=4770
 }
 
+test "a right click on anything that takes the pointer leaves the view, the grove and the buttons" {
+  set_time_limit(6m)
+  var visit = grown_visit()
+  visit.tab.press("p")
+  visit.tab.hover(css("h1"))
+  before = (visit.span(), visit.tab.screen())
+  buttons = List.filled_by(visit.tab.count(css("button")), k => css("button:nth-child({k + 1})"))
+  for target in buttons + [canvas, css(".title"), map] {
+    visit.tab.right_click(target)
+    visit.tab.point_at(canvas, 100.0, 250.0)
+    visit.tab.point_at(map, -4000.0, 0.0)
+    visit.tab.hover(css("h1"))
+    visit.pass(2)
+    expect (visit.span(), visit.tab.screen()) == before
+  }
+}
+
 // A tree with limbs to drop roots from. The camera would step back from it, had nobody zoomed.
 fn grown_visit() -> Visit {
   var visit = Visit()
