@@ -111,7 +111,8 @@ test "a right click on the map's shrine doesn't travel, and a left click or a ta
 
   if each(true, false) {
     visit.tab.point_at(map, 4750.0, 0.0)
-    visit.tab.click(map)
+    visit.tab.pointer_down()
+    visit.tab.pointer_up()
   } else {
     visit.tab.finger_down(map, 4750.0, 0.0)
     visit.tab.finger_up()

@@ -17,7 +17,7 @@ pub view Overview() {
       viewBox="{-land.edge} -620 {span} 760"
       role="img"
       aria-label="A map of the land"
-      on.pointerdown={travel(event)}
+      on.pointerdown={if event.button == 0 { travel(event) }}
       on.pointermove={if @is_held { travel(event) }}
       on.pointerup={@is_held = false}
       on.pointercancel={@is_held = false}
