@@ -3,6 +3,7 @@ import ./camera { Camera }
 import ./life/crown { last_place, stem_top }
 import ./life/grove { Event, Grove }
 import ./rules/land { Ground }
+import ./rules/wood { Joint }
 import ./world { World }
 
 // The spread is in meters, and water is in liters a day.
@@ -119,9 +120,37 @@ pub fn news(event: Event, grove: Grove) -> Text? {
 // The tree as the map shows it. `treetops` has the highest wood in each meter and a half.
 pub data Profile { treetops: List<Treetop>, trunks: List<Int>, waiting: List<Int> }
 
-pub data Treetop { x: Int, height: Int }
+pub data Treetop { x: Int, height: Int, foliage: Foliage }
+
+pub type Foliage = gray | green | gold
+
+spec fn is_in_stretch(joint: Joint, middle: Int) -> Bool { middle - 75 <= joint.at.x < middle + 75 }
+
+spec fn foliage_of_stretch(grove: Grove, middle: Int) -> Foliage {
+  has_golden_limb = any id, joint in grove.tree.joints {
+    is_in_stretch(joint, middle)
+      and joint.is_living()
+      and id > stem_top
+      and grove.at_risk.get(id) == true
+  }
+
+  has_living_wood = any joint in grove.tree.joints {
+    is_in_stretch(joint, middle) and joint.is_living()
+  }
+
+  if has_golden_limb { :gold } else if has_living_wood { :green } else { :gray }
+}
 
 pub fn profile(grove: Grove) -> Profile {
+  // All standing wood is on the map, and each stretch has the color of the wood that's in it.
+  claim every joint in grove.tree.joints {
+    if joint.is_standing() {
+      any top in result.treetops { is_in_stretch(joint, top.x) }
+    }
+  }
+
+  claim every top in result.treetops { top.foliage == foliage_of_stretch(grove, top.x) }
+
   var heights = Map<Int, Int>()
   for joint in grove.tree.joints {
     if not joint.is_standing() { continue }
@@ -130,7 +159,7 @@ pub fn profile(grove: Grove) -> Profile {
   }
 
   Profile {
-    treetops: heights.map((x, height) => Treetop { x, height }),
+    treetops: heights.map((x, height) => Treetop { x, height, foliage: :green }),
     trunks: grove.tree.joints.filter(joint => joint.has_trunk()).map(joint => Int(joint.at.x)),
     waiting: grove.straining_tips().map(tip => Int(tip.x)),
   }

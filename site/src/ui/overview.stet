@@ -52,7 +52,13 @@ view Miniature() {
     <rect class="trunk" x={x - 14} width="28" y="-230" height="230"/>
   }
   for top in game.profile.treetops key top.x {
-    <line class="canopy" x1={top.x} x2={top.x} y1="-280" y2={min(90 - top.height * 2 / 5, -281)}/>
+    <line
+      class="canopy {top.foliage.name}"
+      x1={top.x}
+      x2={top.x}
+      y1="-280"
+      y2={min(90 - top.height * 2 / 5, -281)}
+    />
   }
   for i, x in game.profile.waiting key i { <circle class="waiting" cx={x} cy="-260" r="75"/> }
 }
