@@ -37,8 +37,11 @@ dialog h2 { outline: none; }
 .ground-well { fill: #b98a6a; }
 .ground-shrine { fill: #f1e6d0; }
 .trunk { fill: #c2a078; }
-.canopy { stroke: #6fae4a; stroke-width: 210; stroke-linecap: round; }
-.waiting { fill: #ffc23d; stroke: #3a2408; stroke-width: 20; }
+.canopy { stroke-width: 210; stroke-linecap: round; }
+.green { stroke: #6fae4a; }
+.gold { stroke: #d9a21e; }
+.gray { stroke: #8e8c92; }
+.waiting { fill: #fff3cf; stroke: #3a2408; stroke-width: 36; }
 
 /* Below this width the controls may wrap onto a second row, which the news has to clear. */
 @media (max-width: 48rem) {

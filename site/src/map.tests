@@ -1,6 +1,7 @@
 // The colors of the map. A test can only read a canvas's pixels, so these look in the style sheet.
 import codec
 import test_tabs { TestColor, css }
+import ./report { Foliage }
 import ./visits { Visit, is_green }
 
 with test_tabs
@@ -48,4 +49,12 @@ test "the map shows limbs with no pillar as gold and then as gray, and the rest 
   visit.pass(58)
   expect visit.figure("Year") == "109"
   expect is_gray(canopy_at(visit, -6)) and is_green(canopy_at(visit, 9))
+}
+
+fn brightness(color: TestColor) -> Int { (color.r * 3 + color.g * 6 + color.b) / 10 }
+
+test "a waiting tip is much lighter than any canopy, and its rim is much darker" {
+  canopy = brightness(styled(each(Foliage.all).name, "stroke"))
+  expect brightness(styled("waiting", "fill")) > canopy + 60
+  expect brightness(styled("waiting", "stroke")) < canopy - 60
 }

@@ -126,19 +126,19 @@ pub type Foliage = gray | green | gold
 
 spec fn is_in_stretch(joint: Joint, middle: Int) -> Bool { middle - 75 <= joint.at.x < middle + 75 }
 
-spec fn foliage_of_stretch(grove: Grove, middle: Int) -> Foliage {
-  has_golden_limb = any id, joint in grove.tree.joints {
-    is_in_stretch(joint, middle)
-      and joint.is_living()
-      and id > stem_top
+// These two look at the first `count` joints.
+spec fn has_living_wood(grove: Grove, middle: Int, count: Int) -> Bool {
+  any id in 0..count {
+    is_in_stretch(grove.tree.joints[id], middle) and grove.tree.joints[id].is_living()
+  }
+}
+
+spec fn has_golden_limb(grove: Grove, middle: Int, count: Int) -> Bool {
+  any id in stem_top + 1..count {
+    is_in_stretch(grove.tree.joints[id], middle)
+      and grove.tree.joints[id].is_living()
       and grove.at_risk.get(id) == true
   }
-
-  has_living_wood = any joint in grove.tree.joints {
-    is_in_stretch(joint, middle) and joint.is_living()
-  }
-
-  if has_golden_limb { :gold } else if has_living_wood { :green } else { :gray }
 }
 
 pub fn profile(grove: Grove) -> Profile {
@@ -149,18 +149,49 @@ pub fn profile(grove: Grove) -> Profile {
     }
   }
 
-  claim every top in result.treetops { top.foliage == foliage_of_stretch(grove, top.x) }
+  spec count = grove.tree.joints.size
+  claim every top in result.treetops {
+    top.foliage
+      == if has_golden_limb(grove, top.x, count) {
+        :gold
+      } else if has_living_wood(grove, top.x, count) {
+        :green
+      } else {
+        :gray
+      }
+  }
 
-  var heights = Map<Int, Int>()
-  for joint in grove.tree.joints {
+  var heights = Map<Int, Int>(), living = Set<Int>(), golden = Set<Int>()
+  for id, joint in grove.tree.joints {
+    invariant every done in grove.tree.joints[..id] {
+      if done.is_standing() { heights.has(stretch_of(done)) }
+    }
+
+    invariant every x, _ in heights { x % 150 == 0 }
+    invariant every x: Int {
+      if x % 150 == 0 {
+        living.has(x) == has_living_wood(grove, x, id)
+          and golden.has(x) == has_golden_limb(grove, x, id)
+      }
+    }
+
     if not joint.is_standing() { continue }
-    edit height = heights.get_or_insert((joint.at.x + 75).round_down(150), 0)
-    height = max(height, joint.at.height)
+    x = stretch_of(joint)
+    heights[x] = max(heights.get(x) else 0, joint.at.height)
+    if not joint.is_living() { continue }
+    living.add(x)
+    if id > stem_top and grove.at_risk.get(id) == true { golden.add(x) }
   }
 
   Profile {
-    treetops: heights.map((x, height) => Treetop { x, height, foliage: :green }),
+    treetops: heights.map((x, height) => Treetop {
+      x,
+      height,
+      foliage: if golden.has(x) { :gold } else if living.has(x) { :green } else { :gray },
+    }),
     trunks: grove.tree.joints.filter(joint => joint.has_trunk()).map(joint => Int(joint.at.x)),
     waiting: grove.straining_tips().map(tip => Int(tip.x)),
   }
 }
+
+fn stretch_of(joint: Joint) -> Int { (joint.at.x + 75).round_down(150) }
