@@ -20,6 +20,8 @@ live commands = Command.all.map(id => shortcuts.Command { id, label: id.label, k
 var listener = shortcuts.Listener()
 var shows_help = false
 
+pub live has_open_dialog = @shows_help or replant.running
+
 pub fn press(event: KeyEvent) {
   if event.repeat { return }
   if @listener.press(event, @commands) is some(command) { run(command) }

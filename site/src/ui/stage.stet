@@ -3,6 +3,7 @@ import browser
 import gpu
 import shading { vec2 }
 import extra/gestures
+import ./controls
 import ./game
 
 var screen: HTMLCanvasElement? = none
@@ -29,8 +30,9 @@ task play {
   loop {
     now = await Window.next_frame()
 
-    // A hidden tab gets no frames, so the gap is limited.
-    game.show_frame(canvas, min(now - last_frame, 250.0) / 1000.0)
+    // A hidden tab gets no frames, so the gap is limited. Reading takes no time at all.
+    gap = if controls.has_open_dialog { 0.0 } else { min(now - last_frame, 250.0) }
+    game.show_frame(canvas, gap / 1000.0)
     last_frame = now
   }
 }
