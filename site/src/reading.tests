@@ -1,5 +1,5 @@
 // The help, and the question of planting again.
-import test_tabs { css }
+import test_tabs { css, open_tab }
 import ./visits { Visit }
 
 with test_tabs
@@ -23,4 +23,10 @@ test "the grove stands still behind a dialog, and goes on as it was when that cl
   visit.pass(4)
   expect visit.tab.count(css("dialog")) == 0
   expect visit.figure("Year") == "17" and visit.tab.attribute("Pause", "aria-pressed") == "true"
+}
+
+test "the help says by when a root has to land" {
+  tab = open_tab("/")
+  tab.click("How to play")
+  expect tab.has_text(css("dialog"), "dry die in year 108, so a root has to land before then.")
 }

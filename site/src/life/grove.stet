@@ -16,6 +16,9 @@ pub const ticks_per_year = 20
 // A limb dies after this many ticks without water, which is long enough for a root to save it.
 pub const fatal_thirst = 260
 
+// The limbs that the first trunk's death leaves dry die as this year begins.
+pub const thirst_year = aging.death_year + fatal_thirst / ticks_per_year
+
 // What has happened to a joint. Times are in ticks.
 pub data History { born: Int, thirst: Int = 0 }
 

@@ -3,6 +3,7 @@ import icons { Icon }
 import widgets/dialog
 import widgets/shortcuts
 import ../life/aging
+import ../life/grove
 import ../world { Lens, Settings }
 import ./game
 
@@ -109,7 +110,7 @@ view Help() {
         "To cross a pond or a roof, root right at its edge. A pillar grows stout while a limb strains it."
       </p>
       <p>
-        "The first trunk dies in year {aging.death_year}. Only what stands on its own pillars will live on."
+        "The first trunk dies in year {aging.death_year}. Limbs that it leaves dry die in year {grove.thirst_year}, so a root has to land before then. Only what stands on its own pillars will live on."
       </p>
       <p>
         "Drag, scroll or press ← and → to travel. Pinch, or press + and −, to zoom. Enter drops a root in the middle of the window, and ↑ and ↓ choose its limb."
