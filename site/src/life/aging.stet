@@ -20,7 +20,20 @@ pub fn stage_in(year: Int) -> Stage {
 }
 
 pub spec fn has_lost_stem(joints: [Joint]) -> Bool {
-  joints.size > stem_top and every id in 0..=stem_top { joints[id].state != :living }
+  every id in 0..min(stem_top + 1, joints.size) { joints[id].state != :living }
+}
+
+// Whether the first trunk is where it was planted, has no roots but its own, and has died and
+// fallen if it's time that it had.
+pub spec fn has_stem_for(stage: Stage, joints: [Joint]) -> Bool {
+  joints.size > 0
+    and joints[0].at.x == 0
+    and joints[0].at.height == 0
+    and joints[0].root is :trunk(_)
+    and (if stage is :dead | :fallen { has_lost_stem(joints) })
+    and every id in 0..min(stem_top + 1, joints.size) {
+      (id == 0 or joints[id].root == :bare) and (stage != :fallen or not joints[id].is_standing())
+    }
 }
 
 // Whether living pillars bear this joint, with no help from the first trunk or from dead wood.
@@ -51,7 +64,7 @@ pub fn enter(stage: Stage, edit tree: Tree) {
 
   match stage {
     :thriving | :ailing => {}
-    :dead => for id in 0..=stem_top { tree.kill(id) }
+    :dead => for id in 0..min(stem_top + 1, tree.joints.size) { tree.kill(id) }
     :fallen => tree.drop_dead_wood()
   }
 }

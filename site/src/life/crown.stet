@@ -22,13 +22,17 @@ pub type Crown {
   pub readonly sky: Sky,
   pub readonly west: Int = 0,
   pub readonly east: Int = 0,
-  seed: Int,
+  seed: Size,
   rng: Rng,
 }
 
-pub fn Crown.new(seed: Int) -> Crown {
+pub fn Crown.new(seed: Size) -> Crown {
   stem = Shoot { tip: 0, habit: :stem, heading: 0.0, progress: progress_per_step }
   Crown { shoots: [stem], sky: Sky.around([]), seed, rng: random.new(seed) }
+}
+
+pub spec fn are_on_tree(shoots: [Shoot], joints: [Joint]) -> Bool {
+  every shoot in shoots { shoot.tip < joints.size }
 }
 
 // Whether a shoot has reached the limit of its supports.
@@ -52,10 +56,10 @@ spec fn has_sprouted(before: [Joint], after: [Joint]) -> Bool {
 pub fn Crown.grow(edit self, edit tree: Tree, shares: [Int]) {
   proved require shares.size == tree.joints.size
   proved require every id in 0..shares.size { shares[id] == 0 or is_fed(tree.joints, id) }
-  claim has_sprouted(old tree.joints, tree.joints)
+  claim has_sprouted(old tree.joints, tree.joints) and are_on_tree(@shoots, tree.joints)
 
   for shoot in @shoots.take() {
-    invariant has_sprouted(old tree.joints, tree.joints)
+    invariant has_sprouted(old tree.joints, tree.joints) and are_on_tree(@shoots, tree.joints)
     invariant every id in 0..shares.size { shares[id] == 0 or is_fed(tree.joints, id) }
 
     if not tree.joints[shoot.tip].is_living() { continue }
@@ -70,6 +74,8 @@ pub fn Crown.grow(edit self, edit tree: Tree, shares: [Int]) {
   }
 
   for _ in 0..=shares.size / 60 {
+    invariant are_on_tree(@shoots, tree.joints)
+
     id = @rng.below(shares.size)
     if id > stem_top and shares[id] > 0 { @try_bud(id, tree.joints[id].at) }
   }
@@ -81,7 +87,8 @@ fn pace(share: Int) -> Int {
 
 fn Crown.lengthen(edit self, edit tree: Tree, shoot: Shoot) {
   proved require shoot.tip < tree.joints.size and is_fed(tree.joints, shoot.tip)
-  claim has_sprouted(old tree.joints, tree.joints)
+  proved require are_on_tree(@shoots, tree.joints)
+  claim has_sprouted(old tree.joints, tree.joints) and are_on_tree(@shoots, tree.joints)
 
   from = tree.joints[shoot.tip].at
   heading = shoot.choose_heading(from, @sky, @seed)
@@ -129,6 +136,9 @@ fn Crown.is_open(self, at: Point, heading: F32, most_crowding: F32) -> Bool {
 
 // After a fall, the sky is open again, and a side that has lost its leader gets a new one.
 pub fn Crown.recover(edit self, tree: Tree) {
+  proved require are_on_tree(@shoots, tree.joints)
+  claim are_on_tree(@shoots, tree.joints)
+
   @sky = Sky.around(tree.joints)
   @shoots.retain(shoot => tree.joints[shoot.tip].is_living())
   living = List.filled_by(tree.joints.size, id => id).filter(id => tree.joints[id].is_living())

@@ -4,8 +4,8 @@ import ../rules/sap_path { is_fed, stays_fed }
 import ../rules/tree { Tree }
 import ../rules/water { Flow, is_flow_of, most_joints_watered }
 import ../rules/wood { Joint, Point, has_only_grown, keeps_frame }
-import ./aging { Stage, has_lost_stem, is_forecast_of, is_safe, spares_safe_wood, stays_safe }
-import ./crown { Crown }
+import ./aging { Stage, has_stem_for, is_forecast_of, is_safe, spares_safe_wood, stays_safe }
+import ./crown { Crown, are_on_tree }
 import ./roots { Roots, has_no_new_roots, lists_all, lists_only }
 import ./shade
 import ./weather
@@ -20,7 +20,7 @@ pub const fatal_thirst = 260
 pub const thirst_year = aging.death_year + fatal_thirst / ticks_per_year
 
 // What has happened to a joint. Times are in ticks.
-pub data History { born: Int, thirst: Int = 0 }
+pub data History { born: Size, thirst: Size = 0 }
 
 pub type Event = root(roots.Outcome) | aged(Stage) | shaded(Ground) | rain
 
@@ -41,9 +41,18 @@ pub type Grove {
   } else {
     @at_risk.is_empty()
   }
-  // The first trunk stays dead, and the list of hanging roots is exact.
-  claim if stage_at(@now) is :dead | :fallen { has_lost_stem(@tree.joints) }
+  // The list of hanging roots is exact, and the other records fit the tree too.
   claim lists_all(@roots.hanging, @tree.joints) and lists_only(@roots.hanging, @tree.joints)
+  claim has_stem_for(stage_at(@now), @tree.joints)
+  claim are_on_tree(@crown.shoots, @tree.joints)
+  claim are_histories_of(@histories, @tree.joints, @now)
+
+// Whether each joint has a history, none was born in the future, and none has outlived its thirst.
+spec fn are_histories_of(histories: [History], joints: [Joint], now: Int) -> Bool {
+  histories.size == joints.size and every id, history in histories {
+    history.born <= now and (history.thirst < fatal_thirst or not joints[id].is_living())
+  }
+}
 
 // A seedling, with its first few leaves.
 pub fn Grove.new(seed: Int) -> Grove {
@@ -127,6 +136,8 @@ pub fn Grove.tick(edit self) -> ignorable List<Event> {
   for outcome in @roots.lower(edit @tree) { events.push(:root(outcome)) }
   @tree.thicken(roots.gains(@tree, @crown.straining(@tree)))
   proof stays_fed(watered, @tree.joints)
+  prove has_no_new_roots(old @tree.joints, @tree.joints)
+  prove keeps_frame(old @tree.joints, @tree.joints)
 
   // Only the crown adds wood, and all that it adds has water.
   prove @tree.joints.size == watered.size == old @tree.joints.size

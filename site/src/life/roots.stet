@@ -18,7 +18,9 @@ pub const stoutest_pillar = 1100
 // Someone may point this many centimeters to the side of the joint that they mean.
 const widest_miss = 150
 
-pub data Hanging { joint: Size, blocked_for: Int = 0 }
+pub type Wait = Int where 0 <= it <= patience
+
+pub data Hanging { joint: Size, blocked_for: Wait = 0 }
 
 pub type Outcome = rooted(joint: Size) | blocked(by: Ground)
 

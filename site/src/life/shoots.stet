@@ -10,9 +10,11 @@ const step_length: F32 = 44.0
 // canopy above it.
 pub type Habit = stem | leader | branch
 
-// `heading` is in radians from straight up, and is positive to the east. `needs` is the overhang
-// that its last step was refused for, or 0 if it wasn't.
-pub data Shoot { tip: Size, habit: Habit, heading: F32, progress: Int = 0, needs: Int = 0 }
+// In radians from straight up, and positive to the east.
+pub type Heading = F32 where it.is_finite()
+
+// `needs` is the overhang that its last step was refused for, or 0 if it wasn't.
+pub data Shoot { tip: Size, habit: Habit, heading: Heading, progress: Size = 0, needs: Size = 0 }
 
 pub fn step_from(at: Point, heading: F32, steps: F32 = 1.0) -> Point {
   (east, up) = (heading.sin() * step_length * steps, heading.cos() * step_length * steps)

@@ -15,6 +15,15 @@ pub type Tree { pub readonly joints: List<Joint>, pub readonly holds: List<Hold?
   claim every joint in @joints {
     if joint.root is :trunk(_) { ground_at(joint.at.x) == :soil }
   }
+  // A hanging root hasn't reached soil, and hasn't gone through anything else.
+  claim every joint in @joints {
+    if joint.root is :hanging(length) { length <= longest_hang(joint.at) }
+  }
+
+spec fn longest_hang(at: Point) -> Int {
+  ground = ground_at(at.x)
+  max(at.height - (if ground == :soil { 1 } else { surface_height(ground) }), 0)
+}
 
 // A limb never extends beyond what its supports can bear.
 pub proof fn every_limb_is_supported(tree: Tree) {
