@@ -31,6 +31,24 @@ pub fn Crown.new(seed: Size) -> Crown {
   Crown { shoots: [stem], sky: Sky.around([]), seed, rng: random.new(seed) }
 }
 
+// The part of a crown that doesn't follow from the wood.
+pub data KeptCrown { shoots: List<Shoot>, seed: Size, rng: Rng }
+
+pub fn Crown.kept(self) -> KeptCrown { KeptCrown { shoots: @shoots, seed: @seed, rng: @rng } }
+
+pub fn Crown.restore(take kept: KeptCrown, joints: [Joint]) -> Crown {
+  places = joints.filter(joint => joint.is_standing()).map(joint => Int(joint.at.x))
+  Crown {
+    shoots: kept.shoots,
+    // The foot of the first trunk never grew, so it was never added to the sky.
+    sky: Sky.around(joints[1..]),
+    west: places.min() else 0,
+    east: places.max() else 0,
+    seed: kept.seed,
+    rng: kept.rng,
+  }
+}
+
 pub spec fn are_on_tree(shoots: [Shoot], joints: [Joint]) -> Bool {
   every shoot in shoots { shoot.tip < joints.size }
 }

@@ -1,11 +1,12 @@
 // The life of one banyan, a tick at a time. It's the same for the same seed and the same choices.
+import json { Json }
 import ../rules/land { Ground }
 import ../rules/sap_path { is_fed, stays_fed }
 import ../rules/tree { Tree }
 import ../rules/water { Flow, is_flow_of, most_joints_watered }
 import ../rules/wood { Joint, Point, has_only_grown, keeps_frame }
 import ./aging { Stage, has_stem_for, is_forecast_of, is_safe, spares_safe_wood, stays_safe }
-import ./crown { Crown, are_on_tree }
+import ./crown { Crown, KeptCrown, are_on_tree }
 import ./roots { Roots, has_no_new_roots, lists_all, lists_only }
 import ./shade
 import ./weather
@@ -47,6 +48,24 @@ pub type Grove {
   claim are_on_tree(@crown.shoots, @tree.joints)
   claim are_histories_of(@histories, @tree.joints, @now)
 
+// A grove without what can be worked out again. It has the tree's holds, since a joint that two
+// trunks bear equally stays on the one that it leaned on first. One that's read from text is tested
+// against these claims.
+pub type KeptGrove {
+  tree: Tree,
+  crown: KeptCrown,
+  roots: Roots,
+  histories: List<History>,
+  now: Size,
+}
+  // allow(slow-guard): the inner loops are over three roots at most.
+  claim lists_all(@roots.hanging, @tree.joints) and lists_only(@roots.hanging, @tree.joints)
+  claim has_stem_for(stage_at(@now), @tree.joints)
+  claim are_on_tree(@crown.shoots, @tree.joints)
+  claim are_histories_of(@histories, @tree.joints, @now)
+
+pub KeptGrove is Json
+
 // Whether each joint has a history, none was born in the future, and none has outlived its thirst.
 spec fn are_histories_of(histories: [History], joints: [Joint], now: Int) -> Bool {
   histories.size == joints.size and every id, history in histories {
@@ -61,6 +80,26 @@ pub fn Grove.new(seed: Int) -> Grove {
   var grove = Grove { tree: seedling, crown: Crown(seed), flow, histories: [History { born: 0 }] }
   for _ in 0..ticks_per_year { grove.tick() }
   grove
+}
+
+pub fn Grove.kept(self) -> KeptGrove {
+  KeptGrove { tree: @tree, crown: @crown.kept(), roots: @roots, histories: @histories, now: @now }
+}
+
+pub fn Grove.restore(take kept: KeptGrove) -> Grove {
+  // Nothing is grown again, so it's quick at any age, and a change to growth can't reshape it.
+  claim identical(result.kept(), kept)
+
+  KeptGrove { tree, crown: kept_crown, roots: hanging, histories, now } = take kept
+  Grove {
+    crown: Crown.restore(kept_crown, tree.joints),
+    roots: hanging,
+    flow: water.flow(tree.joints, weather.is_raining(now)),
+    histories,
+    at_risk: forecast_in(stage_at(now), tree),
+    now,
+    tree,
+  }
 }
 
 pub fn Grove.year(self) -> Int { @now / ticks_per_year }

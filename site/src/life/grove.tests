@@ -136,3 +136,33 @@ test "however roots are dropped, the grove's records keep up with its tree" (
     _ = grove.drop_root(joints.size - 1 - Int(choice.joint) % joints.size)
   }
 }
+
+fn reloaded(grove: Grove) -> Grove {
+  Grove.restore(json.decode<KeptGrove>(json.encode(grove.kept())))
+}
+
+// A generator of random numbers has no `==`, so a whole grove hasn't either.
+pub fn expect_the_same(a: Grove, b: Grove) {
+  expect a.tree == b.tree and a.roots == b.roots and a.histories == b.histories and a.now == b.now
+  expect a.flow == b.flow and a.at_risk == b.at_risk
+  expect (a.crown.west, a.crown.east) == (b.crown.west, b.crown.east)
+  expect a.crown.shoots == b.crown.shoots and a.crown.sky == b.crown.sky
+  expect json.encode(a.kept()) == json.encode(b.kept())
+}
+
+// A tick depends on nothing but the grove, so an equal one grows on in just the same way.
+test "a grove that's kept and brought back is equal to the one that was left" (
+  seed: u16,
+  choices: [Choice; 12],
+) {
+  set_time_limit(3m)
+  var grove = Grove(seed)
+  for choice in choices {
+    expect_the_same(reloaded(grove), grove)
+    for _ in 0..Int(choice.ticks) + 150 { grove.tick() }
+    size = grove.tree.joints.size
+    _ = grove.drop_root(size - 1 - Int(choice.joint) % size)
+    expect_the_same(reloaded(grove), grove)
+    for _ in 0..Int(choice.ticks) / 2 { grove.tick() }
+  }
+}

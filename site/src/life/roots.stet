@@ -1,4 +1,5 @@
 // Hanging roots, from where they drop to how they thicken into pillars.
+import json { Json }
 import shading { random }
 import ../rules/land { Ground }
 import ../rules/tree { Tree }
@@ -26,6 +27,8 @@ pub type Outcome = rooted(joint: Size) | blocked(by: Ground)
 
 pub type Roots { pub readonly hanging: List<Hanging> = [] }
   claim @hanging.size <= most_hanging
+
+pub Roots is Json
 
 // Whether every root that hangs from the tree is listed. One that wasn't would hang for ever.
 pub spec fn lists_all(hanging: [Hanging], joints: [Joint]) -> Bool {

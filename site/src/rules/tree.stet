@@ -1,5 +1,6 @@
 // The banyan's frame. Other modules can only change it through these methods, so its rules hold
 // whatever they ask of it.
+import json { Json }
 import ./bearing { Hold, brace, is_best, is_no_worse, is_sound, lever, spare_of }
 import ./land { ground_at, surface_height }
 import ./load_path { held_is_supported, is_supported }
@@ -19,6 +20,11 @@ pub type Tree { pub readonly joints: List<Joint>, pub readonly holds: List<Hold?
   claim every joint in @joints {
     if joint.root is :hanging(length) { length <= longest_hang(joint.at) }
   }
+
+// A tree that's read from text is tested against those claims.
+pub Tree is Json
+
+pub proof fn reads_back(tree: Tree) { claim json.try_decode<Tree>(json.encode(tree)) == tree }
 
 spec fn longest_hang(at: Point) -> Int {
   ground = ground_at(at.x)
