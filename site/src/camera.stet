@@ -19,6 +19,25 @@ pub type Camera {
 
 pub fn Camera.new() -> Camera { Camera {} }
 
+// All of a camera but the shape of its window.
+pub data Viewpoint { x: F32, goal: F32, height: F32, is_zoomed_by_hand: Bool }
+
+pub fn Camera.viewpoint(self) -> Viewpoint {
+  Viewpoint { x: @x, goal: @goal, height: @height, is_zoomed_by_hand: @is_zoomed_by_hand }
+}
+
+// A glide can round to just past a limit, and no view is worth losing a grove for. So one that's
+// out of bounds is brought within them.
+pub fn Camera.at(kept: Viewpoint) -> Camera {
+  if [kept.x, kept.goal, kept.height].any(figure => figure.is_nan()) { return Camera() }
+  Camera {
+    x: clamp(kept.x, -land_edge, land_edge),
+    goal: clamp(kept.goal, -land_edge, land_edge),
+    height: clamp(kept.height, closest, farthest),
+    is_zoomed_by_hand: kept.is_zoomed_by_hand,
+  }
+}
+
 // `aspect` is the window's width over its height.
 pub fn Camera.resize(edit self, aspect: F32) { @aspect = aspect }
 

@@ -20,3 +20,11 @@ test "the camera steps back from a wide tree, unless someone has zoomed" {
   zoomed.advance(60, 100)
   expect left_alone.view().size.y.is_near(21, 0.01) and zoomed.view().size.y.is_near(10, 0.01)
 }
+
+test "whatever viewpoint was kept, the camera comes back over the land" (kept: Viewpoint) {
+  var camera = Camera.at(kept)
+  for _ in 0..2 {
+    expect camera.x.abs() < 58.01 and 8.99 < camera.view().size.y < 75.01
+    camera.advance(1, 20)
+  }
+}

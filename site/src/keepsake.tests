@@ -1,0 +1,45 @@
+import ./life/grove { expect_the_same }
+
+fn reloaded(world: World) -> World { world_from(text_of(world)) else panic("it was refused") }
+
+fn tended(seed: Int, year: Int) -> World {
+  var world = World(seed)
+  world.settings.has_gardener = true
+  advance_to(edit world, year)
+  world
+}
+
+fn advance_to(edit world: World, year: Int) -> ignorable List<grove.Event> {
+  var events = List<grove.Event>()
+  while world.grove.year() < year { events.append(world.advance(0.05)) }
+  events
+}
+
+test "a tended grove that's reloaded in years 60, 96, 109 and 111 grows on as it would have" {
+  set_time_limit(2m)
+  var unbroken = tended(each(1, 2, 3), 1)
+  var world = copy unbroken
+  for year in [60, 96, 109, 111, 150] {
+    expect advance_to(edit world, year) == advance_to(edit unbroken, year)
+    world = reloaded(world)
+    expect_the_same(world.grove, unbroken.grove)
+  }
+}
+
+test "a grove comes back at each tick of its sprouting, and once nothing is left of it" {
+  var world = World(1)
+  while world.grove.year() < 112 {
+    if world.grove.year() is 1..=3 | 110 { expect_the_same(reloaded(world).grove, world.grove) }
+    world.advance(0.1)
+  }
+}
+
+test "the view and the buttons come back, and the pointer doesn't" (settings: Settings) {
+  var world = World(1)
+  world.settings = settings
+  world.camera.drag(0.5, 0.1, 0.6)
+  world.camera.glide_to(47)
+  world.aim_by_keys(:up)
+  back = reloaded(world)
+  expect back.settings == settings and back.camera == world.camera and back.pointer is none
+}
