@@ -69,7 +69,9 @@ pub KeptGrove is Json
 // Whether each joint has a history, none was born in the future, and none has outlived its thirst.
 spec fn are_histories_of(histories: [History], joints: [Joint], now: Int) -> Bool {
   histories.size == joints.size and every id, history in histories {
-    history.born <= now and (history.thirst < fatal_thirst or not joints[id].is_living())
+    history.born <= now
+      and history.thirst <= fatal_thirst
+      and (history.thirst < fatal_thirst or not joints[id].is_living())
   }
 }
 
