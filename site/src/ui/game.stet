@@ -7,8 +7,17 @@ import widgets/toasts
 import ../draw/scene
 import ../report
 import ../world as worlds { Climb, Pointer, Settings, World }
+import ./shelf
 
 var world = World(1)
+
+task keep_grove {
+  if shelf.bring_back() is some(kept) { @world = kept }
+  loop {
+    shelf.keep(@world)
+    await sleep(1s)
+  }
+}
 
 pub live settings = @world.settings
 pub live figures = report.figures(@world.grove)
@@ -22,10 +31,11 @@ pub live window_span =
 pub fn show_frame(canvas: HTMLCanvasElement, seconds: F64) {
   graphics.resize_to_display(canvas, most_pixels: 3_000_000)
   @world.camera.resize(F32(max(canvas.width, 1)) / F32(max(canvas.height, 1)))
-  for event in @world.advance(seconds) {
-    if report.news(event, @world.grove) is some(news) { toasts.show(news, duration: 7s) }
-  }
+  news = @world.advance(seconds).filter_map(event => report.news(event, @world.grove))
+  for text in news { toasts.show(text, duration: 7s) }
 
+  // Otherwise a reload could go back to just before the news, and tell it again.
+  if not news.is_empty() { shelf.keep(@world) }
   scene.draw(canvas, @world)
 }
 
@@ -45,8 +55,15 @@ pub fn drop_root() {
   // A finger doesn't hover, so it would never see the hint that says why nothing happened.
   if @figures.roots_ready == 0 and @world.aim() is not none { toasts.show(@hint, duration: 3s) }
   @world.drop_root()
+  shelf.keep(@world)
 }
 
-pub fn choose(chosen: Settings) { @world.settings = chosen }
+pub fn choose(chosen: Settings) {
+  @world.settings = chosen
+  shelf.keep(@world)
+}
 
-pub fn plant(seed: Int) { @world = World(seed) }
+pub fn plant(seed: Int) {
+  @world = World(seed)
+  shelf.keep(@world)
+}

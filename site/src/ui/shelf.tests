@@ -1,0 +1,168 @@
+import test_tabs { BrowserTab, becomes_true, css, open_blank_tab, open_tab, wait }
+import ../life/grove { Grove, expect_the_same }
+import ../visits { Visit }
+
+with test_tabs
+
+const lost = "Your last grove couldn't be brought back."
+const refused = "This browser can't keep your grove."
+
+fn kept_in(tab: BrowserTab) -> World {
+  text = tab.stored(:local, grove_key) else panic("nothing is kept")
+  keepsake.world_from(text) else panic("what's kept can't be read")
+}
+
+// A hurried year takes half a second, which is two frames.
+fn hurry_to(visit: Visit, year: Int) {
+  loop {
+    now = visit.figure("Year").to_int() else panic("that isn't a year")
+    if now >= year { return }
+    wait(250ms * ((year - now) * 2 - 1))
+  }
+}
+
+// The page's grove at the start of year 150, when the gardener has tended it from the first.
+fn tended_grove(browser: Str, reloads: [Int]) -> Grove {
+  visit = Visit(browser: browser)
+  visit.tab.press("g")
+  visit.tab.press("f")
+  for year in reloads {
+    hurry_to(visit, year)
+    visit.tab.reload()
+  }
+
+  hurry_to(visit, 149)
+  visit.tab.press("p")
+  var world = kept_in(visit.tab)
+  visit.tab.close()
+
+  // Frames don't end on the same ticks in every visit, so the last few are taken here.
+  world.settings.is_paused = false
+  while world.grove.year() < 150 { world.advance(0.01) }
+  world.grove
+}
+
+test "a root that was dropped just before a reload grows into the same pillar" {
+  set_time_limit(6m)
+  var visit = Visit()
+  expect visit.tab.count(css(".toast")) == 0
+  visit.pass(40)
+  visit.click_at(3, 0)
+  visit.tab.reload()
+  expect ["Year", "Roots ready", "Pillars"].map(name => visit.figure(name)) == ["21", "2", "0"]
+  visit.pass(59)
+  expect ["Year", "Spread", "Pillars"].map(name => visit.figure(name)) == ["50", "16 m", "1"]
+}
+
+test "a tended grove that's reloaded four times is the same in year 150 as one that wasn't" {
+  set_time_limit(10m)
+  reloaded = tended_grove("reloaded", [60, 96, 109, 111])
+  expect reloaded.tree.joints.count(joint => joint.has_trunk()) > 20
+  expect_the_same(reloaded, tended_grove("unbroken", []))
+}
+
+test "an hour after its tab was closed, a grove has the same year, view and buttons" {
+  set_time_limit(6m)
+  var visit = Visit()
+  visit.pass(78)
+  for button in ["Pause", "Show the water"] { visit.tab.click(button) }
+  visit.travel_to(47.5)
+  visit.tab.press("-")
+  visit.pass(3)
+  span = visit.span()
+  expect span.0 + span.1 / 2 is 4730..=4770 and span.1 > 4480
+  visit.tab.close()
+  wait(1h)
+
+  var next = Visit()
+  next.pass(3)
+  expect next.figure("Year") == "40" and next.span() == span
+  expect next.tab.count(css("[aria-pressed=true]")) == 2
+  for button in ["Pause", "Show the water"] {
+    expect next.tab.attribute(button, "aria-pressed") == "true"
+  }
+}
+
+test "what's kept is never two seconds old, and no years pass while the page is closed" {
+  set_time_limit(6m)
+  var visit = Visit()
+  for _ in 0..8 {
+    wait(750ms)
+    visit.twin.advance(0.75)
+    expect visit.twin.grove.now - kept_in(visit.tab).grove.now is 0..=20
+  }
+
+  year = kept_in(visit.tab).grove.year()
+  visit.tab.close()
+  wait(1h)
+  expect Visit().figure("Year") == "{year}"
+}
+
+test "each button, and a new seedling, is kept at once" {
+  tab = open_tab("/")
+  button = each("Show the load", "Show the water", "Pause", "Hurry", "Let the gardener choose")
+  tab.click(button)
+  tab.reload()
+  expect tab.attribute(button, "aria-pressed") == "true"
+
+  tab.click("Plant again")
+  tab.click("Plant")
+  expect kept_in(tab).grove.tree != World(1).grove.tree
+    and tab.count(css("[aria-pressed=true]")) == 0
+}
+
+test "news that was told just before a reload isn't told again" {
+  set_time_limit(6m)
+  var world = World(1)
+  world.advance(each(147.0, 147.25, 147.5, 147.75))
+  hollow = "The first trunk is growing hollow."
+  visit = Visit()
+  visit.tab.store(:local, grove_key, keepsake.text_of(world))
+  visit.tab.reload()
+  expect becomes_true(3s, () => visit.tab.is_visible(hollow))
+  visit.tab.reload()
+  wait(3s)
+  expect visit.figure("Year") == "76" and visit.tab.count(css(".toast")) == 0
+}
+
+test "kept text that has been cut off, or edited against the rules, gives way to a seedling" {
+  var world = World(1)
+  world.advance(100)
+  text = keepsake.text_of(world)
+  tab = open_blank_tab()
+  tab.store(
+    :local,
+    grove_key,
+    each(
+      Text(text[..text.size / 2]),
+      text.replace(`"root":"bare"`, `"root":{"hanging":0}`),
+      "[".repeat(100_000),
+      "",
+    ),
+  )
+
+  tab.visit("/")
+  expect tab.texts(css(".readout dd"))[0] == "1" and tab.is_visible(lost)
+  tab.reload()
+  expect not tab.is_visible(lost)
+}
+
+test "with the storage full, play goes on, the page says so once, and it keeps the grove when it can" {
+  set_time_limit(6m)
+  var visit = Visit()
+  visit.tab.store(:local, grove_key, none)
+  visit.tab.set_storage_full(true)
+  visit.tab.reload()
+  expect visit.tab.count(css(".toast")) == 1 and visit.tab.is_visible(refused)
+  visit.pass(12)
+  for second in 12..60 {
+    if second == 40 { visit.click_at(3, 0) }
+    expect visit.tab.count(css(".toast")) == 0
+    visit.pass(1)
+  }
+
+  expect visit.figure("Year") is "30" | "31" and visit.figure("Pillars") == "1"
+  visit.tab.set_storage_full(false)
+  visit.pass(2)
+  expect kept_in(visit.tab).grove.year() >= 31
+}
