@@ -13,10 +13,24 @@ var world = World(1)
 
 task keep_grove {
   if shelf.bring_back() is some(kept) { @world = kept }
+  shelf.keep(@world)
+
+  // These capture, since a dialog keeps its events to itself.
+  window.on_pointerdown(_ => take_over(), capture: true)
+  window.on_keydown(event => if is_typing(event) { take_over() }, capture: true)
   loop {
-    shelf.keep(@world)
     await sleep(1s)
+    if shelf.is_keeper() { shelf.keep(@world) }
   }
+}
+
+fn take_over() {
+  if not shelf.is_keeper() { shelf.keep(@world) }
+}
+
+// A tab also hears the start of the browser's own shortcuts, such as those that leave or close it.
+fn is_typing(event: KeyboardEvent) -> Bool {
+  not (event.ctrl_key or event.meta_key or event.alt_key or event.key == "Shift")
 }
 
 pub live settings = @world.settings
@@ -35,7 +49,7 @@ pub fn show_frame(canvas: HTMLCanvasElement, seconds: F64) {
   for text in news { toasts.show(text, duration: 7s) }
 
   // Otherwise a reload could go back to just before the news, and tell it again.
-  if not news.is_empty() { shelf.keep(@world) }
+  if not news.is_empty() and shelf.is_keeper() { shelf.keep(@world) }
   scene.draw(canvas, @world)
 }
 

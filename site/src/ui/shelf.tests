@@ -166,3 +166,70 @@ test "with the storage full, play goes on, the page says so once, and it keeps t
   visit.pass(2)
   expect kept_in(visit.tab).grove.year() >= 31
 }
+
+test "a seedling that's planted in a second tab is kept, while the first tab's tree grows on" {
+  set_time_limit(10m)
+  var first = Visit()
+  first.pass(98)
+  second = Visit()
+  expect second.figure("Year") is "49" | "50"
+  second.tab.click("Plant again")
+  second.tab.click("Plant")
+  wait(10s)
+  second.tab.close()
+
+  // The first tab has news in year 68, and then hears the keys that close it.
+  first.pass(30)
+  expect first.tab.has_text(css(".toast"), "The monsoon has come")
+  first.tab.key_down("shift")
+  first.tab.key_up("shift")
+  first.tab.press("ctrl+w")
+  first.pass(2)
+  first.tab.close()
+  expect Visit().figure("Year") is "5" | "6"
+}
+
+type Use = opening | click | right_click | tap | key | key_in_help | click_in_help | wheel | hover
+
+// With no GPU nothing grows, so each tab is known by the year of the grove that it opened with.
+fn open_in_year(tab: BrowserTab, year: Int) {
+  var world = World(1)
+  world.advance(F64(year - 1) * 2)
+  tab.store(:local, grove_key, keepsake.text_of(world))
+  tab.visit("/")
+}
+
+test "of three tabs that all go on saving, the one that was last used is kept" {
+  set_time_limit(10m)
+  use = each(Use.all)
+  tabs = List.filled_by(3, _ => open_blank_tab())
+  for k, tab in tabs {
+    open_in_year(tab, k + 1)
+    wait(300ms)
+  }
+
+  var keeper = 2
+  for k in [0, 1, 1, 2, 0] {
+    tab = tabs[k]
+    match use {
+      :opening => open_in_year(tab, k + 1)
+      :click => tab.click(css("h1"))
+      :right_click => tab.right_click(css("h1"))
+      :tap => tab.tap(css(".overview svg"))
+      :key => tab.press("x")
+      :key_in_help | :click_in_help => {
+        tab.click("How to play")
+        tabs[(k + 1) % 3].press("x")
+        if use == :key_in_help { tab.press("escape") } else { tab.click("Back to the tree") }
+      }
+      :wheel => tab.scroll_by(css("canvas"), 0.0, 100.0)
+      :hover => tab.hover(css("h1"))
+    }
+
+    if use is not :wheel | :hover { keeper = k }
+    for _ in 0..4 {
+      expect kept_in(tab).grove.year() == keeper + 1
+      wait(400ms)
+    }
+  }
+}
