@@ -24,6 +24,9 @@ pub fn text_of(world: World) -> Text {
 
 // Returns none if the text can't be read, or holds a grove that breaks the rules.
 pub fn world_from(text: Str) -> World? {
+  // Nothing is grown again, so it's as quick at any age, and a change to growth can't reshape it.
+  claim Grove.tick never called
+
   // The proofs that all connected wood drinks cover a tree of this size, with room to grow.
   claim if result is some(restored) { restored.grove.tree.joints.size <= most_joints_watered / 2 }
 

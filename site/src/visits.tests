@@ -7,7 +7,12 @@ import ./world { World }
 
 pub data Visit { tab: BrowserTab, twin: World, width: Int, height: Int }
 
-pub fn Visit.new(width: Int = 640, height: Int = 400, has_touch: Bool = false, browser: Str = "tab") -> Visit {
+pub fn Visit.new(
+  width: Int = 640,
+  height: Int = 400,
+  has_touch: Bool = false,
+  browser: Str = "tab",
+) -> Visit {
   tab = open_blank_tab(browser: browser)
   if has_touch { tab.add_touch_screen() }
   tab.add_gpu()

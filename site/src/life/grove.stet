@@ -89,7 +89,8 @@ pub fn Grove.kept(self) -> KeptGrove {
 }
 
 pub fn Grove.restore(take kept: KeptGrove) -> Grove {
-  // Nothing is grown again, so it's quick at any age, and a change to growth can't reshape it.
+  // It's the grove that was kept, down to its shoots and its next random numbers.
+  claim result.tree == kept.tree and result.roots == kept.roots and result.now == kept.now
   claim identical(result.kept(), kept)
 
   KeptGrove { tree, crown: kept_crown, roots: hanging, histories, now } = take kept
