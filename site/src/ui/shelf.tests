@@ -1,6 +1,6 @@
 import test_tabs { BrowserTab, becomes_true, css, open_blank_tab, open_tab, wait }
 import ../life/grove { Grove, expect_the_same }
-import ../visits { Visit }
+import ../visits { Visit, is_bark }
 
 with test_tabs
 
@@ -52,6 +52,12 @@ test "a root that was dropped just before a reload grows into the same pillar" {
   expect ["Year", "Roots ready", "Pillars"].map(name => visit.figure(name)) == ["21", "2", "0"]
   visit.pass(59)
   expect ["Year", "Spread", "Pillars"].map(name => visit.figure(name)) == ["50", "16 m", "1"]
+  visit.look()
+  pillar = F32(visit.trunks()[1]) / 100
+  expect is_bark(visit.color_at(0, 1.5)) and is_bark(visit.color_at(pillar, 1.5))
+
+  // It's nearly dusk, so the leaves are dark.
+  expect visit.colors_along(-1.6, 1.6, 7.3).count(leaf => leaf.g > max(leaf.r, leaf.b)) >= 14
 }
 
 test "a tended grove that's reloaded four times is the same in year 150 as one that wasn't" {
