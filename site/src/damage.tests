@@ -81,7 +81,7 @@ test "a grove that breaks a rule is refused" {
 }
 
 // The first trunk, and then pillars that stand by themselves at one place.
-pub fn row_of_pillars(count: Int, x: Int, leaders: Int) -> Text {
+fn row_of_pillars(count: Int, x: Int, leaders: Int) -> Text {
   stem = `{"at":{"x":0,"height":0},"parent":0,"state":"fallen","root":{"trunk":60}}`
   (bare, pillar) = (
     edited(stem, "root", 0, `"bare"`),

@@ -32,7 +32,7 @@ pub type World {
 // The joint that a root would drop from, and what it would land on.
 pub data Aim { joint: Size, at: Point, ground: Ground }
 
-pub fn World.new(seed: Int) -> World { World.of(Grove(seed)) }
+pub fn World.new(seed: Size) -> World { World.of(Grove(seed)) }
 
 pub fn World.of(take grove: Grove) -> World {
   World { seconds: F64(grove.now) / F64(ticks_per_second), grove, camera: Camera() }

@@ -76,7 +76,7 @@ spec fn are_histories_of(histories: [History], joints: [Joint], now: Int) -> Boo
 }
 
 // A seedling, with its first few leaves.
-pub fn Grove.new(seed: Int) -> Grove {
+pub fn Grove.new(seed: Size) -> Grove {
   seedling = Tree()
   flow = water.flow(seedling.joints, false)
   var grove = Grove { tree: seedling, crown: Crown(seed), flow, histories: [History { born: 0 }] }

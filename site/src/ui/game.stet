@@ -77,7 +77,7 @@ pub fn choose(chosen: Settings) {
   shelf.keep(@world)
 }
 
-pub fn plant(seed: Int) {
+pub fn plant(seed: Size) {
   @world = World(seed)
   shelf.keep(@world)
 }
