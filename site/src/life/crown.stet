@@ -77,6 +77,7 @@ pub fn Crown.grow(edit self, edit tree: Tree, shares: [Int]) {
   claim has_sprouted(old tree.joints, tree.joints) and are_on_tree(@shoots, tree.joints)
 
   for shoot in @shoots.take() {
+    // Each shoot only adds wood, and is put back with a tip that's on the tree.
     invariant has_sprouted(old tree.joints, tree.joints) and are_on_tree(@shoots, tree.joints)
     invariant every id in 0..shares.size { shares[id] == 0 or is_fed(tree.joints, id) }
 
@@ -92,8 +93,6 @@ pub fn Crown.grow(edit self, edit tree: Tree, shares: [Int]) {
   }
 
   for _ in 0..=shares.size / 60 {
-    invariant are_on_tree(@shoots, tree.joints)
-
     id = @rng.below(shares.size)
     if id > stem_top and shares[id] > 0 { @try_bud(id, tree.joints[id].at) }
   }

@@ -170,6 +170,8 @@ pub fn Grove.tick(edit self) -> ignorable List<Event> {
 
   // From here on nothing dies, so the tree has at least the water in @flow.
   spec watered = @tree.joints
+
+  // Whatever falls in this tick has fallen by now.
   prove every id, joint in old @tree.joints {
     watered[id].is_standing()
       == if is_the_fall { not (old @at_risk)[id] } else { joint.is_standing() }
