@@ -43,3 +43,35 @@ test "the view and the buttons come back, and the pointer doesn't" (settings: Se
   back = reloaded(world)
   expect back.settings == settings and back.camera == world.camera and back.pointer is none
 }
+
+fn fingerprint(text: Str) -> u64 {
+  var sum: u64 = 0
+  for byte in text.bytes { sum = sum *% 1_000_003 +% u64(byte) }
+  sum
+}
+
+// The fingerprints were taken from the last version that had no pruning.
+test "a grove that's never cut grows just as it did before there was pruning" {
+  set_time_limit(2m)
+  (seed, gardener_leaves, expected) = each(
+    (1, 250, u64(9588757382673459631)),
+    (2, 250, u64(4661433756616555299)),
+    (3, 60, u64(7765145366276238927)),
+    (4, 60, u64(10658810304024395639)),
+  )
+
+  var world = tended(seed, gardener_leaves)
+  world.settings.has_gardener = false
+  advance_to(edit world, 111)
+  world.settings.has_gardener = true
+  advance_to(edit world, 250)
+  expect fingerprint(json.encode(world.grove.kept())) == expected
+}
+
+const kept_before_pruning: Str = embed "kept_before_pruning.json"
+
+test "a grove that was kept before there was pruning still opens" {
+  world = world_from(kept_before_pruning) else panic("it was refused")
+  expect world.grove.year() == 10 and world.grove.roots.ready() == 2
+  expect text_of(world) == kept_before_pruning
+}
