@@ -2,6 +2,7 @@
 // whatever they ask of it.
 import json { Json }
 import ./bearing { Hold, brace, is_best, is_no_worse, is_sound, lever, spare_of }
+import ./cuts { Cut, after_cut, is_lost }
 import ./land { ground_at, surface_height }
 import ./load_path { held_is_supported, is_supported }
 import ./sap_path { is_fed }
@@ -234,4 +235,44 @@ pub fn Tree.drop_dead_wood(edit self) {
 
 fn without_dead_wood(joint: Joint) -> Joint {
   if joint.is_living() { joint } else { Joint { ..joint, state: :fallen } }
+}
+
+// Takes a joint or its root, and then exactly the wood that no remaining trunk can bear.
+pub fn Tree.cut(edit self, cut: Cut) {
+  require cut.id < @joints.size
+  claim @joints.size == old @joints.size
+  claim every id in 0..@joints.size { @joints[id] == after_cut(old @joints, cut, id) }
+
+  // What's cut always goes, and no other trunk ever does.
+  claim @joints[cut.id].root == :bare and (cut.part == :root or not @joints[cut.id].is_standing())
+  claim every id, joint in old @joints {
+    if id != cut.id and joint.has_trunk() { @joints[id] == joint }
+  }
+
+  var remains = copy @joints
+  remains[cut.id].root = :bare
+  if cut.part == :joint { remains[cut.id].state = :fallen }
+  holds = find_holds(remains)
+  proof held_is_supported(remains, holds)
+  @joints = List.filled_by(remains.size, id => if holds[id] is none and @joints[id].is_standing() {
+    Joint { ..remains[id], state: :fallen, root: :bare }
+  } else {
+    remains[id]
+  })
+
+  @holds = holds
+}
+
+// For each joint, whether the cut would take it.
+pub fn Tree.losses(self, cut: Cut) -> List<Bool> {
+  require cut.id < @joints.size
+  claim result.size == @joints.size
+  claim every id in 0..@joints.size { result[id] == is_lost(@joints, cut, id) }
+
+  var future = copy self
+  future.cut(cut)
+  List.filled_by(
+    @joints.size,
+    id => @joints[id].is_standing() and not future.joints[id].is_standing(),
+  )
 }

@@ -74,3 +74,39 @@ test "a root that's still hanging saves nothing" {
   tree.drop_dead_wood()
   expect not tree.joints.any(joint => joint.is_standing())
 }
+
+fn standing_places(tree: Tree) -> List<Int> {
+  tree.joints.filter(joint => joint.is_standing()).map(joint => Int(joint.at.x))
+}
+
+// The young tree, with a thin pillar at 3.5 meters that reaches 138 cm, and a root that hangs at
+// 4.5.
+fn propped_tree() -> Tree {
+  var tree = young_tree()
+  expect tree.drop_root(7) and tree.lower_root(7, 400) == :rooted
+  expect stretch(edit tree, 2000) == 450 and tree.drop_root(9)
+  tree
+}
+
+test "a cut brings down what no trunk can bear, on either side of it" {
+  (id, part, left) = each(
+    (7, cuts.Part.root, [0, 50, 100, 150, 200, 250, 300, 350, 400].list()),
+    (7, cuts.Part.joint, [0, 50, 100, 150, 200, 250, 300].list()),
+    (2, cuts.Part.joint, [0, 50, 250, 300, 350, 400, 450].list()),
+    (9, cuts.Part.root, [0, 50, 100, 150, 200, 250, 300, 350, 400, 450].list()),
+  )
+
+  var tree = propped_tree()
+  losses = tree.losses(Cut { id, part })
+  tree.cut(Cut { id, part })
+  expect standing_places(tree) == left
+  expect tree.joints.map(joint => not joint.is_standing()) == losses
+  expect (tree.joints[9].root == :hanging(0)) == (id == 2)
+}
+
+test "a dead trunk still bears, and a joint whose pillar was cut can take a root again" {
+  var tree = propped_tree()
+  tree.kill(0)
+  tree.cut(Cut { id: 7, part: :root })
+  expect standing_places(tree).size == 9 and tree.drop_root(7)
+}
