@@ -5,7 +5,7 @@ import ../rules/land
 import ../rules/sap_path { is_fed, stays_fed }
 import ../rules/tree { Tree }
 import ../rules/wood { Joint, Point, has_only_grown }
-import ./shoots { Shoot, has_room, step_from }
+import ./shoots { Habit, Shoot, has_room, step_from }
 import ./sky { Sky }
 
 // The first trunk is made of the joints up to this one.
@@ -124,13 +124,21 @@ fn Crown.lengthen(edit self, edit tree: Tree, shoot: Shoot) {
   if tip == stem_top {
     @fork_the_stem()
   } else {
-    @shoots.push(Shoot {
-      tip,
-      habit: if to.x.abs() >= last_place { :branch } else { shoot.habit },
-      heading,
-    })
+    @shoots.push(Shoot { tip, habit: habit_at(shoot, tip, to), heading })
   }
 }
+
+// A leader becomes a branch at the end that it's walking to, though it may start from the other.
+// A sprout from the first trunk's top does after one step.
+fn habit_at(shoot: Shoot, tip: Size, at: Point) -> Habit {
+  match shoot.habit {
+    :leader if at.x * side_of(shoot) < last_place => :leader
+    :stem if tip < stem_top => :stem
+    else => :branch
+  }
+}
+
+fn side_of(shoot: Shoot) -> Int { if shoot.heading < 0.0 { -1 } else { 1 } }
 
 fn Crown.fork_the_stem(edit self) {
   for side in [F32(-1.0), 1.0] {
@@ -162,12 +170,42 @@ pub fn Crown.recover(edit self, tree: Tree) {
   places = living.map(id => Int(tree.joints[id].at.x))
   (@west, @east) = (places.min() else 0, places.max() else 0)
   for side in [-1, 1] {
-    if @shoots.any(shoot => shoot.habit == :leader and shoot.heading.sign() == F32(side)) {
-      continue
-    }
-
+    if @has_leader(side) { continue }
     tip = living.max_by(id => tree.joints[id].at.x * side * 2 - tree.joints[id].at.height)
       else return
     @shoots.push(Shoot { tip, habit: :leader, heading: F32(side) * 1.4 })
   }
+}
+
+fn Crown.has_leader(self, side: Int) -> Bool {
+  @shoots.any(shoot => shoot.habit == :leader and side_of(shoot) == side)
+}
+
+// After a cut, a bare first trunk sprouts, and a side that has lost its leader gets a new one.
+pub fn Crown.resprout(edit self, joints: [Joint]) {
+  proved require are_on_tree(@shoots, joints)
+  claim are_on_tree(@shoots, joints)
+
+  @shoots.retain(shoot => joints[shoot.tip].is_living())
+  is_bare = has_bare_stem(joints)
+
+  // A branch would give up if separate trees crowded the trunk's top, but a stem doesn't.
+  if is_bare and not @shoots.any(shoot => shoot.habit == :stem) {
+    @shoots.push(Shoot { tip: stem_top, habit: :stem, heading: 0.0 })
+  }
+
+  sites = List
+    .filled_by(joints.size, id => id)
+    .filter(id => joints[id].is_living() and (id > stem_top or (id == stem_top and is_bare)))
+  for side in [-1, 1] {
+    tip = sites.max_by(id => (joints[id].at.x * side, -joints[id].at.height)) else return
+    if @has_leader(side) or joints[tip].at.x * side >= last_place { continue }
+    @shoots.push(Shoot { tip, habit: :leader, heading: F32(side) * 1.4 })
+  }
+}
+
+fn has_bare_stem(joints: [Joint]) -> Bool {
+  joints.size > stem_top
+    and joints[stem_top].is_living()
+    and not joints.any(joint => joint.parent == stem_top and joint.is_standing())
 }

@@ -1,5 +1,6 @@
 // The life of one banyan, a tick at a time. It's the same for the same seed and the same choices.
 import json { Json }
+import ../rules/cuts { Cut, after_cut }
 import ../rules/land { Ground }
 import ../rules/sap_path { is_fed, stays_fed }
 import ../rules/tree { Tree }
@@ -7,6 +8,7 @@ import ../rules/water { Flow, is_flow_of, most_joints_watered }
 import ../rules/wood { Joint, Point, has_only_grown, keeps_frame }
 import ./aging { Stage, has_stem_for, is_forecast_of, is_safe, spares_safe_wood, stays_safe }
 import ./crown { Crown, KeptCrown, are_on_tree }
+import ./pruning { is_choice }
 import ./roots { Roots, has_no_new_roots, lists_all, lists_only }
 import ./shade
 import ./weather
@@ -135,6 +137,25 @@ pub fn Grove.drop_root(edit self, joint: Size) -> Bool {
   proof stays_safe(old @tree.joints, @tree.joints)
   proof stays_safe(@tree.joints, old @tree.joints)
   has_dropped
+}
+
+pub fn Grove.cut(edit self, cut: Cut) {
+  require is_choice(@tree.joints, cut)
+  claim @now == old @now
+
+  var left = @kept()
+  left.cut(cut)
+
+  // All else is worked out just as it is after a reload, so the two can't differ.
+  self = Grove.restore(left)
+  @crown.resprout(@tree.joints)
+}
+
+fn KeptGrove.cut(edit self, cut: Cut) {
+  proved require is_choice(@tree.joints, cut)
+
+  @tree.cut(cut)
+  @roots.recount(@tree.joints)
 }
 
 pub fn Grove.tick(edit self) -> ignorable List<Event> {

@@ -111,6 +111,14 @@ pub fn Roots.lower(edit self, edit tree: Tree) -> List<Outcome> {
   outcomes
 }
 
+// After a cut, each root that it took is ready again.
+pub fn Roots.recount(edit self, joints: [Joint]) {
+  proved require lists_all(@hanging, joints)
+  claim lists_all(@hanging, joints)
+
+  @hanging.retain(root => joints[root.joint].root is :hanging(_))
+}
+
 // The joint that someone means by pointing here. Being straight above the place matters most, so
 // pointing at the ground chooses the lowest limb over it.
 pub fn site_near(joints: [Joint], x: Int, height: Int) -> Size? {

@@ -1,0 +1,136 @@
+import ../rules/wood { Point }
+import ./grove { Grove }
+import ./roots
+import ./shade
+
+pub fn grow_to(edit grove: Grove, year: Int) {
+  while grove.year() < year { grove.tick() }
+}
+
+// The first visit's grove, with a pillar from a root that's dropped 3 meters east in year 21.
+pub fn with_pillar(year: Int) -> Grove {
+  var grove = Grove(1)
+  grow_to(edit grove, 21)
+  expect grove.drop_root(roots.site_near(grove.tree.joints, 300, 0) else panic("there's no limb"))
+  grow_to(edit grove, year)
+  grove
+}
+
+pub fn joint_at(grove: Grove, x: Int, height: Int) -> Cut {
+  id = grove.tree.joints.find_where(
+    joint => joint.is_standing() and joint.at == Point { x, height }
+  ) else panic("there's no joint there")
+  Cut { id, part: :joint }
+}
+
+pub fn the_pillar(grove: Grove) -> Cut { Cut { ..joint_at(grove, 315, 472), part: :root } }
+
+pub fn standing(grove: Grove) -> List<Joint> {
+  grove.tree.joints.filter(joint => joint.is_standing())
+}
+
+fn spread(grove: Grove) -> Int { (grove.crown.east - grove.crown.west) / 100 }
+
+// Where the waiting tips are, from west to east.
+fn glowing(grove: Grove) -> List<Int> { grove.straining_tips().map(tip => Int(tip.x)).sorted() }
+
+test "cutting the pillar in year 50 takes 20 joints of 157, and its joint takes a new root" {
+  var grove = with_pillar(50)
+  planned = plan(grove.tree, the_pillar(grove))
+  expect planned.percent == 13 and planned.losses.count(is_marked => is_marked) == 20
+  expect standing(grove).size == 8 + 157 and spread(grove) == 16
+
+  grove.cut(planned.cut)
+  expect standing(grove).size == 8 + 137 and spread(grove) == 13
+  expect grove.flow.drawn.sum() == 121_000 and grove.drop_root(the_pillar(grove).id)
+}
+
+test "wood that's cut off on its own pillar lives on, with only that pillar's water" {
+  var grove = with_pillar(50)
+  expect plan(grove.tree, joint_at(grove, 159, 398)).percent == 1
+  grove.cut(joint_at(grove, 159, 398))
+  expect grove.flow.tree_count(grove.tree.joints) == 2 and spread(grove) == 16
+
+  (east, west) =
+    (grove.flow.shares.filter(ml => ml > 1500), grove.flow.shares.filter(ml => 0 < ml <= 1500))
+  expect (east.size, east.sum()) == (47, 91_500) and (west.size, west.sum()) == (117, 121_000)
+}
+
+test "a side that has lost its leading tip gets a new one on its outermost limb" {
+  var grove = with_pillar(50)
+  expect plan(grove.tree, joint_at(grove, 315, 472)).percent == 29
+  grove.cut(joint_at(grove, 315, 472))
+  leaders = grove.crown.shoots.filter(shoot => shoot.habit == :leader)
+  expect spread(grove) == 11 and leaders.size == 2
+  expect grove.tree.joints[leaders[1].tip].at.x == grove.crown.east
+
+  grow_to(edit grove, 60)
+  expect glowing(grove) is [-9999..=-1, 1..=9999]
+}
+
+test "cutting the pillar in year 80 turns every limb gold, and nothing stands in year 110" {
+  var grove = with_pillar(80)
+  expect plan(grove.tree, the_pillar(grove)).percent == 6 and spread(grove) == 20
+  expect shade.duration(grove, 1150) is not none
+  grove.cut(the_pillar(grove))
+  expect spread(grove) == 17 and shade.duration(grove, 1150) is none
+  expect grove.at_risk.all(is_gold => is_gold)
+
+  grow_to(edit grove, 110)
+  expect standing(grove).is_empty()
+}
+
+test "the dead first trunk bears what the pillar did, but gives it no water" {
+  var grove = with_pillar(100)
+  expect plan(grove.tree, the_pillar(grove)).percent == 4
+  grove.cut(the_pillar(grove))
+  left = standing(grove).size
+  grow_to(edit grove, 109)
+  expect grove.flow.drawn.sum() == 0 and grove.flow.shares.sum() == 0
+  expect standing(grove).size == left
+}
+
+test "once the first trunk has fallen, a cut can fell the wood on the stump's side" {
+  var grove = with_pillar(120)
+  expect plan(grove.tree, joint_at(grove, 272, 464)).percent == 54 and spread(grove) == 16
+  grove.cut(joint_at(grove, 272, 464))
+  expect plan(grove.tree, the_pillar(grove)).percent == 100 and spread(grove) == 8
+  grove.cut(the_pillar(grove))
+  expect standing(grove).is_empty() and grove.crown.shoots.is_empty()
+}
+
+pub fn cut_bare(edit grove: Grove) {
+  while grove.tree.joints.find_where(joint => joint.is_standing() and joint.parent == 7)
+      is some(id) {
+    grove.cut(Cut { id, part: :joint })
+  }
+}
+
+test "cut roots are ready again, and a first trunk that's cut bare sprouts from its top" {
+  var grove = Grove(1)
+  grow_to(edit grove, 10)
+  expect [20, 21, 22].map(id => grove.drop_root(id)) == [true, true, true]
+  for _ in 0..5 { grove.tick() }
+  expect plan(grove.tree, Cut { id: 21, part: :root }).percent == 0
+  grove.cut(Cut { id: 21, part: :root })
+  expect grove.roots.ready() == 1
+
+  cut_bare(edit grove)
+  expect grove.roots.ready() == 3 and standing(grove).size == 8
+  grow_to(edit grove, 30)
+  expect glowing(grove) is [-9999..=-400, 400..=9999]
+}
+
+test "a bare first trunk sprouts even when separate trees crowd it and have both leading tips" {
+  var grove = Grove(each(1..=6))
+  grow_to(edit grove, 20)
+  for id in 12..16 {
+    expect grove.drop_root(id)
+    grow_to(edit grove, grove.year() + 4)
+  }
+
+  cut_bare(edit grove)
+  grow_to(edit grove, grove.year() + 1)
+  expect standing(grove).any(joint => joint.parent == 7)
+  expect grove.crown.shoots.count(shoot => shoot.habit != :branch) == 2
+}
