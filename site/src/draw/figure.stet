@@ -31,8 +31,14 @@ pub fn pieces(grove: Grove, now: F64, wind_time: F32) -> List<Piece> {
   var all = List<Piece>()
   for id, joint in grove.tree.joints {
     at = place_of(joint.at)
-    place = if joint.is_standing() { swayed(at, wind_time) } else { collapse.tumbled(at, now) }
-    radius = radii[id]
+    is_cut_away = looks.is_cut_away(grove, id)
+    place = if joint.is_standing() or is_cut_away {
+      swayed(at, wind_time)
+    } else {
+      collapse.tumbled(at, now)
+    }
+
+    radius = if is_cut_away { 0 } else { radii[id] }
     (from, parent_radius) = if id == 0 {
       (place, radius)
     } else if looks.is_broken(grove, id) {

@@ -8,6 +8,7 @@ import ../rules/water { Flow, is_flow_of, most_joints_watered }
 import ../rules/wood { Joint, Point, has_only_grown, keeps_frame }
 import ./aging { Stage, has_stem_for, is_forecast_of, is_safe, spares_safe_wood, stays_safe }
 import ./crown { Crown, KeptCrown, are_on_tree }
+import ./looks { Look }
 import ./pruning { is_choice }
 import ./roots { Roots, has_no_new_roots, lists_all, lists_only }
 import ./shade
@@ -22,8 +23,8 @@ pub const fatal_thirst = 260
 // The limbs that the first trunk's death leaves dry die as this year begins.
 pub const thirst_year = aging.death_year + fatal_thirst / ticks_per_year
 
-// What has happened to a joint. Times are in ticks.
-pub data History { born: Size, thirst: Size = 0 }
+// What has happened to a joint. Times are in ticks. It has a `look` if it was there at a cut.
+pub data History { born: Size, thirst: Size = 0, look: Look? = none }
 
 pub type Event = root(roots.Outcome) | aged(Stage) | shaded(Ground) | rain
 
@@ -144,18 +145,19 @@ pub fn Grove.cut(edit self, cut: Cut) {
   claim @now == old @now
 
   var left = @kept()
-  left.cut(cut)
+  left.cut(cut, looks.before_cut(self, @tree.losses(cut)))
 
   // All else is worked out just as it is after a reload, so the two can't differ.
   self = Grove.restore(left)
   @crown.resprout(@tree.joints)
 }
 
-fn KeptGrove.cut(edit self, cut: Cut) {
-  proved require is_choice(@tree.joints, cut)
+fn KeptGrove.cut(edit self, cut: Cut, last_looks: [Look]) {
+  proved require is_choice(@tree.joints, cut) and last_looks.size == @tree.joints.size
 
   @tree.cut(cut)
   @roots.recount(@tree.joints)
+  @histories = List.filled_by(@histories.size, id => History { ..@histories[id], look: last_looks[id] })
 }
 
 pub fn Grove.tick(edit self) -> ignorable List<Event> {

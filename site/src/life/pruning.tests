@@ -25,6 +25,14 @@ pub fn joint_at(grove: Grove, x: Int, height: Int) -> Cut {
 
 pub fn the_pillar(grove: Grove) -> Cut { Cut { ..joint_at(grove, 315, 472), part: :root } }
 
+// Counts round and round through all that could be cut.
+pub fn any_choice(grove: Grove, number: Int) -> Cut? {
+  choices = List
+    .filled_by(grove.tree.joints.size * 2, k => Cut { id: k / 2, part: cuts.Part.all[k % 2] })
+    .filter(cut => is_choice(grove.tree.joints, cut))
+  if choices.is_empty() { none } else { choices[number % choices.size] }
+}
+
 pub fn standing(grove: Grove) -> List<Joint> {
   grove.tree.joints.filter(joint => joint.is_standing())
 }
