@@ -19,7 +19,7 @@ pub fn add_hanging(edit pen: Sketch, grove: Grove, root: Hanging, top: Vec2, lea
       edit pen,
       meters * (1 - F32(k) * 0.13),
       0.028 - F32(k) * 0.004,
-      F32(root.joint + k * 2),
+      F32(grove.histories[root.joint].number(root.joint) + k * 2),
       0x9a5532,
     )
   }

@@ -7,8 +7,9 @@ import ../life/looks
 import ../rules/wood { Point }
 import ./collapse
 
-// The piece of limb that ends at joint `id`. `mass` counts the joints from there outward, and
-// `exposure` is the share of the sky that it sees. `risk` and `dryness` run from 0 to 1.
+// The piece of limb that ends at the joint whose first number was `id`. `mass` counts the joints
+// from there outward, and `exposure` is the share of the sky that it sees. `risk` and `dryness` run
+// from 0 to 1.
 pub data Piece {
   id: u32,
   from: Vec2,
@@ -31,7 +32,7 @@ pub fn pieces(grove: Grove, now: F64, wind_time: F32) -> List<Piece> {
   var all = List<Piece>()
   for id, joint in grove.tree.joints {
     at = place_of(joint.at)
-    is_cut_away = looks.is_cut_away(grove, id)
+    is_cut_away = looks.is_cut_away(joint, grove.histories[id])
     place = if joint.is_standing() or is_cut_away {
       swayed(at, wind_time)
     } else {
@@ -48,7 +49,7 @@ pub fn pieces(grove: Grove, now: F64, wind_time: F32) -> List<Piece> {
     }
 
     all.push(Piece {
-      id: u32(id),
+      id: u32(grove.histories[id].number(id)),
       from,
       to: from.mix(place, saturate(F32(now - F64(grove.histories[id].born)) / 9)),
       from_radius: min(parent_radius, radius * 1.4),

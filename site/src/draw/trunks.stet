@@ -23,7 +23,8 @@ pub fn strands(grove: Grove, pieces: [Piece]) -> List<Strand> {
   for id, joint in grove.tree.joints {
     :trunk(girth) = joint.root else continue
     head = pieces[head_of(id, pieces.size)]
-    add_trunk(edit all, head, foot_of(id, joint), girth, id)
+    number = Int(pieces[id].id)
+    add_trunk(edit all, head, foot_of(number, joint), girth, number)
   }
 
   all.sorted_by(strand => strand.foot.y)

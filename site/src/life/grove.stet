@@ -2,6 +2,7 @@
 import json { Json }
 import ../rules/cuts { Cut, after_cut }
 import ../rules/land { Ground }
+import ../rules/numbering { Numbering }
 import ../rules/sap_path { is_fed, stays_fed }
 import ../rules/tree { Tree }
 import ../rules/water { Flow, is_flow_of, most_joints_watered }
@@ -12,6 +13,7 @@ import ./looks { Look }
 import ./pruning { is_choice }
 import ./roots { Roots, has_no_new_roots, lists_all, lists_only }
 import ./shade
+import ./shoots { Shoot }
 import ./weather
 
 pub const ticks_per_second = 10
@@ -25,6 +27,11 @@ pub const thirst_year = aging.death_year + fatal_thirst / ticks_per_year
 
 // What has happened to a joint. Times are in ticks. It has a `look` if it was there at a cut.
 pub data History { born: Size, thirst: Size = 0, look: Look? = none }
+
+// A cut renumbers the joints, so whatever is left to a joint's own luck goes by its first number.
+pub fn History.number(self, id: Size) -> Size {
+  if @look is some(look) { look.number } else { id }
+}
 
 pub type Event = root(roots.Outcome) | aged(Stage) | shaded(Ground) | rain
 
@@ -140,16 +147,19 @@ pub fn Grove.drop_root(edit self, joint: Size) -> Bool {
   has_dropped
 }
 
-pub fn Grove.cut(edit self, cut: Cut) {
+// Returns the joints' new numbers.
+pub fn Grove.cut(edit self, cut: Cut) -> ignorable Numbering {
   require is_choice(@tree.joints, cut)
   claim @now == old @now
 
   var left = @kept()
   left.cut(cut, looks.before_cut(self, @tree.losses(cut)))
+  numbers = left.forget_cut_wood()
 
   // All else is worked out just as it is after a reload, so the two can't differ.
   self = Grove.restore(left)
   @crown.resprout(@tree.joints)
+  numbers
 }
 
 fn KeptGrove.cut(edit self, cut: Cut, last_looks: [Look]) {
@@ -158,6 +168,24 @@ fn KeptGrove.cut(edit self, cut: Cut, last_looks: [Look]) {
   @tree.cut(cut)
   @roots.recount(@tree.joints)
   @histories = List.filled_by(@histories.size, id => History { ..@histories[id], look: last_looks[id] })
+}
+
+// Without this, a grove that's cut and regrown would get ever larger and slower. Wood that fell with
+// the first trunk stays, since that only happens once.
+fn KeptGrove.forget_cut_wood(edit self) -> Numbering {
+  var wanted = List.filled(@tree.joints.size, false)
+  for id, joint in @tree.joints {
+    if looks.is_cut_away(joint, @histories[id]) and joint.root == :bare { continue }
+    wanted[id] = true
+    wanted[joint.parent] = true
+  }
+
+  numbers = Numbering(wanted, crown.stem_top + 1)
+  @tree.renumber(numbers)
+  @roots.renumber(numbers)
+  @histories = numbers.old_ids.map(id => @histories[id])
+  @crown.shoots = @crown.shoots.filter_map(shoot => Shoot { ..shoot, tip: try numbers.new_ids[shoot.tip] })
+  numbers
 }
 
 pub fn Grove.tick(edit self) -> ignorable List<Event> {
@@ -201,7 +229,7 @@ pub fn Grove.tick(edit self) -> ignorable List<Event> {
   }
 
   for outcome in @roots.lower(edit @tree) { events.push(:root(outcome)) }
-  @tree.thicken(roots.gains(@tree, @crown.straining(@tree)))
+  @tree.thicken(roots.gains(@tree, @histories, @crown.straining(@tree)))
   proof stays_fed(watered, @tree.joints)
   prove has_no_new_roots(old @tree.joints, @tree.joints)
   prove keeps_frame(old @tree.joints, @tree.joints)

@@ -1,14 +1,14 @@
 // How stout the limbs look, which no rule depends on, and which a cut mustn't change.
 import shading { noise, saturate, vec2 }
-import ../rules/wood { Point }
-import ./grove { Grove }
+import ../rules/wood { Joint, Point }
+import ./grove { Grove, History }
 
 // A new joint takes this many ticks to count in full, so the limbs thicken smoothly.
 const filling_out = 40
 
-// How a joint looked at the latest cut. `mass` is in fortieths of a joint. One that has been cut
+// How a joint looked at the latest cut. `number` is the one that it was born with. `mass` is in fortieths of a joint. One that has been cut
 // away has a `cut_radius`, in millimeters, for the sake of any limb that lives on beyond it.
-pub data Look { mass: u32, cut_radius: u16? = none }
+pub data Look { number: u32, mass: u32, cut_radius: u16? = none }
 
 // What to remember of each joint, before a cut takes the `losses`.
 pub fn before_cut(grove: Grove, losses: [Bool]) -> List<Look> {
@@ -17,8 +17,9 @@ pub fn before_cut(grove: Grove, losses: [Bool]) -> List<Look> {
   joint_masses = masses(grove, F64(grove.now))
   joint_radii = radii(grove, joint_masses, 1)
   List.filled_by(grove.tree.joints.size, id => Look {
+    number: u32(grove.histories[id].number(id)),
     mass: u32((joint_masses[id] * filling_out).round().to_int_clamped(0, u32.max_value())),
-    cut_radius: if losses[id] or is_cut_away(grove, id) {
+    cut_radius: if losses[id] or is_cut_away(grove.tree.joints[id], grove.histories[id]) {
       u16((joint_radii[id] * 1000).round().to_int_clamped(0, u16.max_value()))
     } else {
       none
@@ -26,11 +27,11 @@ pub fn before_cut(grove: Grove, losses: [Bool]) -> List<Look> {
   })
 }
 
-pub fn is_cut_away(grove: Grove, id: Size) -> Bool { cut_radius_of(grove, id) is not none }
+pub fn is_cut_away(joint: Joint, history: History) -> Bool { cut_radius_of(joint, history) is not none }
 
-fn cut_radius_of(grove: Grove, id: Size) -> F32? {
-  if grove.tree.joints[id].is_standing() { return none }
-  F32(try (try grove.histories[id].look).cut_radius) / 1000
+fn cut_radius_of(joint: Joint, history: History) -> F32? {
+  if joint.is_standing() { return none }
+  F32(try (try history.look).cut_radius) / 1000
 }
 
 // For each joint, the count of joints from there outward. A limb that has been pruned keeps the mass
@@ -38,8 +39,9 @@ fn cut_radius_of(grove: Grove, id: Size) -> F32? {
 pub fn masses(grove: Grove, now: F64) -> List<F32> {
   var all = grove.histories.map(history => saturate(F32(now - F64(history.born)) / filling_out))
   for id in reverse 0..all.size {
-    if grove.histories[id].look is some(look) { all[id] = max(all[id], F32(look.mass) / filling_out) }
-    if id > 0 and not is_cut_away(grove, id) { all[grove.tree.joints[id].parent] += all[id] }
+    (joint, history) = (grove.tree.joints[id], grove.histories[id])
+    if history.look is some(look) { all[id] = max(all[id], F32(look.mass) / filling_out) }
+    if id > 0 and not is_cut_away(joint, history) { all[joint.parent] += all[id] }
   }
 
   all
@@ -51,7 +53,8 @@ pub fn is_broken(grove: Grove, id: Size) -> Bool {
 }
 
 fn fell_with_trunk(grove: Grove, id: Size) -> Bool {
-  not grove.tree.joints[id].is_standing() and not is_cut_away(grove, id)
+  joint = grove.tree.joints[id]
+  not joint.is_standing() and not is_cut_away(joint, grove.histories[id])
 }
 
 // Each joint's radius, in meters. `unrotted` is how much is left of the wood that has fallen.
@@ -60,7 +63,7 @@ pub fn radii(grove: Grove, joint_masses: [F32], unrotted: F32) -> List<F32> {
   for id, joint in grove.tree.joints {
     full = radius_for(joint_masses[id], joint.at) * (if joint.is_standing() { 1 } else { unrotted })
     behind = if id == 0 { full } else if is_broken(grove, id) { 0 } else { all[joint.parent] }
-    all.push(cut_radius_of(grove, id) else min(full, behind + 0.06))
+    all.push(cut_radius_of(joint, grove.histories[id]) else min(full, behind + 0.06))
   }
 
   all

@@ -129,6 +129,18 @@ test "cut roots are ready again, and a first trunk that's cut bare sprouts from 
   expect glowing(grove) is [-9999..=-400, 400..=9999]
 }
 
+test "a cut renumbers the joints, but a pillar goes on thickening to the same width" {
+  var grove = with_pillar(30)
+  idle = roots.site_near(grove.tree.joints, 100, 600) else panic("there's no limb")
+  expect grove.drop_root(idle)
+  var uncut = copy grove
+  numbers = grove.cut(Cut { id: 10, part: :joint })
+  expect numbers.of(idle) < idle
+  grow_to(edit grove, 60)
+  grow_to(edit uncut, 60)
+  expect grove.tree.joints[numbers.of(idle)].root == uncut.tree.joints[idle].root
+}
+
 test "a bare first trunk sprouts even when separate trees crowd it and have both leading tips" {
   var grove = Grove(each(1..=6))
   grow_to(edit grove, 20)

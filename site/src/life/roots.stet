@@ -2,9 +2,11 @@
 import json { Json }
 import shading { random }
 import ../rules/land { Ground }
+import ../rules/numbering { Numbering }
 import ../rules/tree { Tree }
 import ../rules/wood { Girth, Joint, has_only_grown }
 import ./crown { stem_top }
+import ./grove { History }
 
 pub const most_hanging = 3
 
@@ -119,6 +121,10 @@ pub fn Roots.recount(edit self, joints: [Joint]) {
   @hanging.retain(root => joints[root.joint].root is :hanging(_))
 }
 
+pub fn Roots.renumber(edit self, numbers: Numbering) {
+  @hanging = @hanging.map(root => Hanging { ..root, joint: numbers.of(root.joint) })
+}
+
 // The joint that someone means by pointing here. Being straight above the place matters most, so
 // pointing at the ground chooses the lowest limb over it.
 pub fn site_near(joints: [Joint], x: Int, height: Int) -> Size? {
@@ -164,7 +170,7 @@ pub fn levels_over(joints: [Joint], x: Int) -> List<Int> {
 
 // How much each trunk widens in a tick. The first trunk always does. A pillar grows stout while
 // a leader strains it, and otherwise stays slender.
-pub fn gains(tree: Tree, straining_tips: [Size]) -> List<Girth> {
+pub fn gains(tree: Tree, histories: [History], straining_tips: [Size]) -> List<Girth> {
   strained = straining_tips.filter_map(tip => tree.trunk_under(tip))
     + straining_tips.filter_map(tip => nearest_pillar(tree.joints, tip))
   List.filled_by(tree.joints.size, id => {
@@ -172,7 +178,7 @@ pub fn gains(tree: Tree, straining_tips: [Size]) -> List<Girth> {
     :trunk(girth) = joint.root else return 0
     if not joint.is_living() { return 0 }
     if id == 0 { return 1 }
-    goal = if strained.has(id) { stoutest_pillar } else { resting_girth(id) }
+    goal = if strained.has(id) { stoutest_pillar } else { resting_girth(histories[id].number(id)) }
     pace = (700 / max(girth, 1)).clamp(1, 4) + (if land.is_damp(joint.at.x) { 1 } else { 0 })
     (goal - girth).clamp(0, pace)
   })

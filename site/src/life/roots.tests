@@ -24,5 +24,6 @@ test "the pillar nearest a waiting tip thickens, though a stouter trunk bears th
   expect frame.drop_root(9) and frame.lower_root(9, 400) == :rooted
   frame.thicken(List.filled(11, 500))
   expect frame.trunk_under(10) == 0
-  expect gains(frame, [10])[9] > 0 and gains(frame, [])[9] == 0
+  histories = List.filled(11, History { born: 0 })
+  expect gains(frame, histories, [10])[9] > 0 and gains(frame, histories, [])[9] == 0
 }

@@ -5,6 +5,7 @@ import ./bearing { Hold, brace, is_best, is_no_worse, is_sound, lever, spare_of 
 import ./cuts { Cut, after_cut, is_lost }
 import ./land { ground_at, surface_height }
 import ./load_path { held_is_supported, is_supported }
+import ./numbering { Numbering, spares_standing_wood }
 import ./sap_path { is_fed }
 import ./wood { Girth, Height, Joint, Point, is_tree, thickest, thinnest }
 
@@ -275,4 +276,15 @@ pub fn Tree.losses(self, cut: Cut) -> List<Bool> {
     @joints.size,
     id => @joints[id].is_standing() and not future.joints[id].is_standing(),
   )
+}
+
+// Drops fallen joints from the list. The rest are held just as they were.
+pub fn Tree.renumber(edit self, numbers: Numbering) {
+  proved require spares_standing_wood(numbers, @joints) and numbers.new_ids.get(0) == some(some(0))
+  claim @joints.size == numbers.old_ids.size
+  claim every new, was in numbers.old_ids { @joints[new] == numbers.moved((old @joints)[was]) }
+
+  joints = numbers.old_ids.map(id => numbers.moved(@joints[id]))
+  holds = numbers.old_ids.map(id => @holds[id].map(hold => Hold { ..hold, via: numbers.of(hold.via) }))
+  self = Tree { joints, holds }
 }

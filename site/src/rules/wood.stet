@@ -14,7 +14,7 @@ pub type Girth = Int where 0 <= it <= thickest
 pub data Point { x: Place, height: Height }
 
 // Dead wood still bears weight, but carries no water. Fallen wood does neither, and only stays in
-// the list so that the other joints keep their numbers.
+// the list so that the other joints keep their numbers. Most of what's cut away leaves the list.
 pub type State = living | dead | fallen
 
 // What goes down from a joint. A root that has reached soil is a trunk.
