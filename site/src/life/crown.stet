@@ -1,10 +1,11 @@
 // The tree's growth: shoots lengthen as their water allows, and buds break where there's room.
 import random { Rng }
-import ../rules/bearing { lever }
+import ../rules/bearing { lever, reach }
 import ../rules/land
 import ../rules/sap_path { is_fed, stays_fed }
 import ../rules/tree { Tree }
 import ../rules/wood { Joint, Point, has_only_grown }
+import ./roots { stoutest_pillar }
 import ./shoots { Habit, Shoot, has_room, step_from }
 import ./sky { Sky }
 
@@ -15,6 +16,7 @@ pub const stem_top = 7
 pub const last_place = land.edge - 250
 
 const progress_per_step = 1000
+const longest_step = shoots.step_length.to_int_clamped()
 
 // `west` and `east` are the ends of the standing wood.
 pub type Crown {
@@ -138,7 +140,9 @@ fn habit_at(shoot: Shoot, tip: Size, at: Point) -> Habit {
   }
 }
 
-fn side_of(shoot: Shoot) -> Int { if shoot.heading < 0.0 { -1 } else { 1 } }
+fn side_of(shoot: Shoot) -> Int {
+  if shoot.heading < 0.0 { -1 } else { 1 }
+}
 
 fn Crown.fork_the_stem(edit self) {
   for side in [F32(-1.0), 1.0] {
@@ -182,11 +186,15 @@ fn Crown.has_leader(self, side: Int) -> Bool {
 }
 
 // After a cut, a bare first trunk sprouts, and a side that has lost its leader gets a new one.
-pub fn Crown.resprout(edit self, joints: [Joint]) {
-  proved require are_on_tree(@shoots, joints)
-  claim are_on_tree(@shoots, joints)
+pub fn Crown.resprout(edit self, tree: Tree) {
+  proved require are_on_tree(@shoots, tree.joints)
+  claim are_on_tree(@shoots, tree.joints)
 
-  @shoots.retain(shoot => joints[shoot.tip].is_living())
+  joints = tree.joints
+  @shoots.retain(
+    shoot => joints[shoot.tip].is_living()
+      and (shoot.habit != :leader or can_cross(tree, shoot.tip, side_of(shoot)))
+  )
   is_bare = has_bare_stem(joints)
 
   // A branch would give up if separate trees crowded the trunk's top, but a stem doesn't.
@@ -198,10 +206,22 @@ pub fn Crown.resprout(edit self, joints: [Joint]) {
     .filled_by(joints.size, id => id)
     .filter(id => joints[id].is_living() and (id > stem_top or (id == stem_top and is_bare)))
   for side in [-1, 1] {
-    tip = sites.max_by(id => (joints[id].at.x * side, -joints[id].at.height)) else return
+    tip = sites.max_by(
+      id => (can_cross(tree, id, side), joints[id].at.x * side, -joints[id].at.height)
+    ) else return
     if @has_leader(side) or joints[tip].at.x * side >= last_place { continue }
     @shoots.push(Shoot { tip, habit: :leader, heading: F32(side) * 1.4 })
   }
+}
+
+// Whether a leader could walk from this joint to soil, given a stout pillar on the last soil behind
+// it. A twig that has wandered to and fro over a pond has too little left, and would wait for ever.
+fn can_cross(tree: Tree, id: Size, side: Int) -> Bool {
+  x = tree.joints[id].at.x
+  obstacle = land.obstacles.first_where(obstacle => obstacle.distance_to(x) == 0) else return true
+  footing = tree.footing(id) else return false
+  ahead = if side < 0 { x - obstacle.west } else { obstacle.east - x }
+  tree.spare(footing) - tree.spare(id) + ahead + longest_step <= reach(stoutest_pillar)
 }
 
 fn has_bare_stem(joints: [Joint]) -> Bool {

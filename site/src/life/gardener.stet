@@ -3,13 +3,18 @@ import shading { random }
 import ../rules/land { ground_at }
 import ../rules/wood { Joint }
 import ./crown { stem_top }
-import ./grove { Grove }
+import ./grove { Grove, is_pruned }
 
 // Call it at every tick. It only acts now and then.
 pub fn choose(grove: Grove) -> Size? {
   if grove.now % 15 != 0 { return none }
   for tip in grove.crown.straining(grove.tree) {
     if prop_for(grove.tree.joints, tip) is some(joint) { return joint }
+
+    // A leader that's walking back over cleared land leans on wood that it didn't grow from.
+    if not is_pruned(grove.histories) { continue }
+    footing = grove.tree.footing(tip) else continue
+    if footing != tip and is_free(grove.tree.joints, footing) { return footing }
   }
 
   // It keeps one root in hand for the leaders.

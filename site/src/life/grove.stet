@@ -33,6 +33,9 @@ pub fn History.number(self, id: Size) -> Size {
   if @look is some(look) { look.number } else { id }
 }
 
+// Whether the grove has ever been cut.
+pub fn is_pruned(histories: [History]) -> Bool { histories[0].look is not none }
+
 pub type Event = root(roots.Outcome) | aged(Stage) | shaded(Ground) | rain
 
 // While the first trunk is ailing or dead, `at_risk` says which joints would fall with it.
@@ -158,7 +161,7 @@ pub fn Grove.cut(edit self, cut: Cut) -> ignorable Numbering {
 
   // All else is worked out just as it is after a reload, so the two can't differ.
   self = Grove.restore(left)
-  @crown.resprout(@tree.joints)
+  @crown.resprout(@tree)
   numbers
 }
 
@@ -167,11 +170,12 @@ fn KeptGrove.cut(edit self, cut: Cut, last_looks: [Look]) {
 
   @tree.cut(cut)
   @roots.recount(@tree.joints)
-  @histories = List.filled_by(@histories.size, id => History { ..@histories[id], look: last_looks[id] })
+  @histories =
+    List.filled_by(@histories.size, id => History { ..@histories[id], look: last_looks[id] })
 }
 
-// Without this, a grove that's cut and regrown would get ever larger and slower. Wood that fell with
-// the first trunk stays, since that only happens once.
+// Without this, a grove that's cut and regrown would get ever larger and slower. Wood that fell
+// with the first trunk stays, since that only happens once.
 fn KeptGrove.forget_cut_wood(edit self) -> Numbering {
   var wanted = List.filled(@tree.joints.size, false)
   for id, joint in @tree.joints {
@@ -184,7 +188,8 @@ fn KeptGrove.forget_cut_wood(edit self) -> Numbering {
   @tree.renumber(numbers)
   @roots.renumber(numbers)
   @histories = numbers.old_ids.map(id => @histories[id])
-  @crown.shoots = @crown.shoots.filter_map(shoot => Shoot { ..shoot, tip: try numbers.new_ids[shoot.tip] })
+  @crown.shoots =
+    @crown.shoots.filter_map(shoot => Shoot { ..shoot, tip: try numbers.new_ids[shoot.tip] })
   numbers
 }
 

@@ -6,8 +6,9 @@ import ./grove { Grove, History }
 // A new joint takes this many ticks to count in full, so the limbs thicken smoothly.
 const filling_out = 40
 
-// How a joint looked at the latest cut. `number` is the one that it was born with. `mass` is in fortieths of a joint. One that has been cut
-// away has a `cut_radius`, in millimeters, for the sake of any limb that lives on beyond it.
+// How a joint looked at the latest cut. `number` is the one that it was born with. `mass` is in
+// fortieths of a joint. One that has been cut away has a `cut_radius`, in millimeters, for the sake
+// of any limb that lives on beyond it.
 pub data Look { number: u32, mass: u32, cut_radius: u16? = none }
 
 // What to remember of each joint, before a cut takes the `losses`.
@@ -27,15 +28,17 @@ pub fn before_cut(grove: Grove, losses: [Bool]) -> List<Look> {
   })
 }
 
-pub fn is_cut_away(joint: Joint, history: History) -> Bool { cut_radius_of(joint, history) is not none }
+pub fn is_cut_away(joint: Joint, history: History) -> Bool {
+  cut_radius_of(joint, history) is not none
+}
 
 fn cut_radius_of(joint: Joint, history: History) -> F32? {
   if joint.is_standing() { return none }
   F32(try (try history.look).cut_radius) / 1000
 }
 
-// For each joint, the count of joints from there outward. A limb that has been pruned keeps the mass
-// that it had, until it outgrows that. `now` is in ticks.
+// For each joint, the count of joints from there outward. A limb that has been pruned keeps the
+// mass that it had, until it outgrows that. `now` is in ticks.
 pub fn masses(grove: Grove, now: F64) -> List<F32> {
   var all = grove.histories.map(history => saturate(F32(now - F64(history.born)) / filling_out))
   for id in reverse 0..all.size {

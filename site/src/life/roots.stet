@@ -6,7 +6,7 @@ import ../rules/numbering { Numbering }
 import ../rules/tree { Tree }
 import ../rules/wood { Girth, Joint, has_only_grown }
 import ./crown { stem_top }
-import ./grove { History }
+import ./grove { History, is_pruned }
 
 pub const most_hanging = 3
 
@@ -171,8 +171,16 @@ pub fn levels_over(joints: [Joint], x: Int) -> List<Int> {
 // How much each trunk widens in a tick. The first trunk always does. A pillar grows stout while
 // a leader strains it, and otherwise stays slender.
 pub fn gains(tree: Tree, histories: [History], straining_tips: [Size]) -> List<Girth> {
-  strained = straining_tips.filter_map(tip => tree.trunk_under(tip))
+  var strained = straining_tips.filter_map(tip => tree.trunk_under(tip))
     + straining_tips.filter_map(tip => nearest_pillar(tree.joints, tip))
+
+  // A leader that's walking back over cleared land leans on wood that it didn't grow from.
+  if is_pruned(histories) {
+    strained += straining_tips.filter_map(
+      tip => tree.first_toward_trunk(tip, joint => joint.has_trunk())
+    )
+  }
+
   List.filled_by(tree.joints.size, id => {
     joint = tree.joints[id]
     :trunk(girth) = joint.root else return 0

@@ -1,3 +1,5 @@
+import ../rules/cuts
+import ./looks { Look }
 import ../rules/wood { Point }
 
 test "pointing at the ground chooses the lowest limb above, and pointing at a limb chooses it" {
@@ -26,4 +28,22 @@ test "the pillar nearest a waiting tip thickens, though a stouter trunk bears th
   expect frame.trunk_under(10) == 0
   histories = List.filled(11, History { born: 0 })
   expect gains(frame, histories, [10])[9] > 0 and gains(frame, histories, [])[9] == 0
+}
+
+test "so does one that a leader is walking back from, in a grove that has been cut" {
+  var frame = Tree()
+  frame.thicken([1900])
+  for id in 0..10 {
+    expect frame.extend(id, Point { x: (id + 1) * 40, height: 400 })
+  }
+
+  for id in [8, 10] {
+    expect frame.drop_root(id) and frame.lower_root(id, 400) == :rooted
+  }
+
+  frame.thicken([0, 0, 0, 0, 0, 0, 0, 0, 500, 0, 1000])
+  frame.cut(cuts.Cut { id: 5, part: :joint })
+  histories = List.filled(11, History { born: 0, look: Look { number: 8, mass: 40 } })
+  expect frame.trunk_under(6) == 10
+  expect gains(frame, histories, [6])[8] > 0 and gains(frame, histories, [])[8] == 0
 }

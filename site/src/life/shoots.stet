@@ -4,7 +4,7 @@ import ../rules/land
 import ../rules/wood { Point }
 import ./sky { Sky }
 
-const step_length: F32 = 44.0
+pub const step_length: F32 = 44.0
 
 // The stem becomes the first trunk. A leader walks outward, low and level, and branches fill the
 // canopy above it.

@@ -15,7 +15,11 @@ pub type Numbering { pub readonly old_ids: List<Size>, pub readonly new_ids: Lis
 pub fn Numbering.new(wanted: [Bool], fixed: Size) -> Numbering {
   claim result.new_ids.size == wanted.size
   claim every id, is_wanted in wanted {
-    if id < fixed { result.new_ids[id] == id } else { (result.new_ids[id] is not none) == is_wanted }
+    if id < fixed {
+      result.new_ids[id] == id
+    } else {
+      (result.new_ids[id] is not none) == is_wanted
+    }
   }
 
   var old_ids = List<Size>(), new_ids = List<Size?>()

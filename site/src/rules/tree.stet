@@ -79,6 +79,23 @@ pub fn Tree.trunk_under(self, id: Size) -> Size? {
   }
 }
 
+// The first joint that passes a test, on the way from this one to the trunk that bears it.
+pub fn Tree.first_toward_trunk(self, id: Size, is_wanted: fn(Joint) -> Bool) -> Size? {
+  var at = id
+  while not is_wanted(@joints[at]) {
+    via = (try @holds[at]).via
+    if via == at { return none }
+    at = via
+  }
+
+  at
+}
+
+// The nearest joint over soil, on the way from this one to its trunk.
+pub fn Tree.footing(self, id: Size) -> Size? {
+  @first_toward_trunk(id, joint => ground_at(joint.at.x) == :soil)
+}
+
 // Grows a limb on to `at`, unless the wood is dead or the leverage would be too great.
 pub fn Tree.extend(edit self, parent: Size, at: Point) -> Bool {
   require parent < @joints.size
@@ -285,6 +302,7 @@ pub fn Tree.renumber(edit self, numbers: Numbering) {
   claim every new, was in numbers.old_ids { @joints[new] == numbers.moved((old @joints)[was]) }
 
   joints = numbers.old_ids.map(id => numbers.moved(@joints[id]))
-  holds = numbers.old_ids.map(id => @holds[id].map(hold => Hold { ..hold, via: numbers.of(hold.via) }))
+  holds =
+    numbers.old_ids.map(id => @holds[id].map(hold => Hold { ..hold, via: numbers.of(hold.via) }))
   self = Tree { joints, holds }
 }
