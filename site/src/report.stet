@@ -113,6 +113,7 @@ pub fn news(event: Event, grove: Grove) -> Text? {
       1 => "The first trunk has fallen. One tree lives on, on its own pillars."
       count => "The first trunk has fallen. {count} trees live on, on their own pillars."
     }
+    :split(trees) => "The grove is now {trees} trees."
     :root(:rooted(_)) | :aged(:thriving) => none
   }
 }

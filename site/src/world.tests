@@ -1,3 +1,6 @@
+import shading { vec2 }
+import ./life/pruning { joint_at, the_pillar, with_pillar }
+
 type Seconds = Int where 10 <= it <= 260
 
 test "the keys can choose any joint that can take a root, and come back to the ground" (
@@ -28,4 +31,71 @@ test "the keys can choose any joint that can take a root, and come back to the g
   expect offered.has(wanted)
   for _ in 0..40 { world.aim_by_keys(:down) }
   expect world.aim() == lowest
+}
+
+pub fn pruning_in(year: Int) -> World {
+  var world = World.of(with_pillar(year))
+  world.settings.is_paused = true
+  world.set_pruning(true)
+  world
+}
+
+// Where in the window a place is, which is given in centimeters.
+pub fn uv_of(world: World, x: Int, height: Int) -> Vec2 {
+  view = world.camera.view()
+  (vec2(F32(x), F32(-height)) / 100 - view.top_left) / view.size
+}
+
+test "the keys can choose every joint, root and pillar, even a root that has no length yet" {
+  set_time_limit(2m)
+  var world = pruning_in(each(50, 109))
+  expect world.grove.drop_root(joint_at(world.grove, 272, 464).id)
+  var offered = Set<Cut>()
+  for x in -12..=14 {
+    world.camera.glide_to(F32(x) * 1.5)
+    world.advance(60)
+    for climb in [Climb.down, :up] {
+      for _ in 0..60 {
+        world.aim_by_keys(climb)
+        if world.choice() is some(cut) { offered.add(cut) }
+      }
+    }
+  }
+
+  expect offered.size == world.grove.tree.joints.size - 8 + 2
+}
+
+test "a click only cuts what was marked, and a tap only what an earlier tap chose" {
+  var world = pruning_in(50)
+  (pillar, joint) = (uv_of(world, 315, 200), uv_of(world, 159, 398))
+  expect not world.press_at(pillar, false) and world.press_at(pillar, false)
+  world.pointer = :at(joint)
+  expect world.press_at(joint, false)
+
+  expect not world.press_at(joint, true) and not world.press_at(pillar, true)
+  expect world.choice() == the_pillar(world.grove)
+  expect world.press_at(uv_of(world, 330, 20), true)
+  expect not world.press_at(uv_of(world, 0, 100), true) and world.choice() is none
+  expect not world.press_at(pillar, true)
+}
+
+test "a chosen root that withers is no longer chosen, and nothing is cut in its place" {
+  var world = pruning_in(50)
+  over_pond = roots.site_near(world.grove.tree.joints, -620, 0) else panic("there's no limb")
+  expect world.grove.drop_root(over_pond)
+  world.pointer = :held(Cut { id: over_pond, part: :root })
+  expect world.choice() is not none
+  world.settings.is_paused = false
+  world.advance(15)
+  before = copy world.grove.tree
+  expect world.choice() is none and world.cut() is none and world.grove.tree == before
+}
+
+test "only a cut that adds a tree that has water is news" {
+  (year, x, height, news) =
+    each((50, 159, 398, some(Event.split(2))), (50, 315, 472, none), (100, 159, 398, none))
+
+  var world = pruning_in(year)
+  world.pointer = :held(joint_at(world.grove, x, height))
+  expect world.cut() == news and world.pointer is none
 }

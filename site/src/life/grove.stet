@@ -36,7 +36,7 @@ pub fn History.number(self, id: Size) -> Size {
 // Whether the grove has ever been cut.
 pub fn is_pruned(histories: [History]) -> Bool { histories[0].look is not none }
 
-pub type Event = root(roots.Outcome) | aged(Stage) | shaded(Ground) | rain
+pub type Event = root(roots.Outcome) | aged(Stage) | shaded(Ground) | rain | split(trees: Int)
 
 // While the first trunk is ailing or dead, `at_risk` says which joints would fall with it.
 pub type Grove {

@@ -1,14 +1,78 @@
-// What can be cut, and how much a cut would take.
-import ../rules/cuts { Cut, is_lost }
+// What can be cut, which cut someone means, and how much it would take.
+import ../rules/cuts { Cut, Part, is_lost }
 import ../rules/tree { Tree }
 import ../rules/wood { Joint }
 import ./crown { stem_top }
+
+// Someone may point this many centimeters from what they mean to cut.
+pub const widest_miss = 100
 
 // Any standing joint outside the first trunk can be cut, and so can its root if it has one.
 pub fn is_choice(joints: [Joint], cut: Cut) -> Bool {
   stem_top < cut.id < joints.size
     and joints[cut.id].is_standing()
     and (cut.part == :joint or joints[cut.id].root != :bare)
+}
+
+// The height of the lowest point of a joint, or of its root.
+pub fn foot_of(joints: [Joint], cut: Cut) -> Int {
+  joint = joints[cut.id]
+  match (cut.part, joint.root) {
+    (:root, :trunk(_)) => 0
+    (:root, :hanging(length)) => joint.at.height - length
+    else => joint.at.height
+  }
+}
+
+// The square of the distance from a place to a joint, or to the nearest point of its root.
+fn miss(joints: [Joint], cut: Cut, x: Int, height: Int) -> Int {
+  at = joints[cut.id].at
+  (across, up) = (at.x - x, max(max(height - at.height, foot_of(joints, cut) - height), 0))
+  across * across + up * up
+}
+
+// The cut that someone means by pointing here.
+pub fn choice_near(joints: [Joint], x: Int, height: Int) -> Cut? {
+  // It's the nearest within a meter, if there's any, and a joint wins a tie.
+  claim if result is some(cut) {
+    is_choice(joints, cut) and miss(joints, cut, x, height) <= 100 * 100
+  }
+
+  claim every other: Cut {
+    if is_choice(joints, other) and miss(joints, other, x, height) <= 100 * 100 {
+      result is some(cut) and is_as_near(joints, cut, other, x, height)
+    }
+  }
+
+  var best: Cut? = none, least = widest_miss * widest_miss + 1
+  for part in [Part.joint, :root] {
+    for id in 0..joints.size {
+      cut = Cut { id, part }
+      if not is_choice(joints, cut) { continue }
+      missed = miss(joints, cut, x, height)
+      if missed < least { (best, least) = (cut, missed) }
+    }
+  }
+
+  best
+}
+
+spec fn is_as_near(joints: [Joint], cut: Cut, other: Cut, x: Int, height: Int) -> Bool {
+  (own, others) = (miss(joints, cut, x, height), miss(joints, other, x, height))
+  own < others or (own == others and (cut.part == :joint or other.part == :root))
+}
+
+// All the choices within a meter either side of a place, from the lowest up.
+pub fn choices_over(joints: [Joint], x: Int) -> List<Cut> {
+  var choices = List<Cut>()
+  for id, joint in joints {
+    if (joint.at.x - x).abs() > widest_miss { continue }
+    for part in Part.all {
+      if is_choice(joints, Cut { id, part }) { choices.push(Cut { id, part }) }
+    }
+  }
+
+  choices.sorted_by(cut => foot_of(joints, cut))
 }
 
 // A cut that hasn't been made yet. `losses` says which joints it would take.

@@ -42,6 +42,24 @@ fn spread(grove: Grove) -> Int { (grove.crown.east - grove.crown.west) / 100 }
 // Where the waiting tips are, from west to east.
 fn glowing(grove: Grove) -> List<Int> { grove.straining_tips().map(tip => Int(tip.x)).sorted() }
 
+test "pointing chooses the nearest joint, root or pillar within a meter, and a joint wins a tie" {
+  var joints = List.filled(stem_top + 1, Joint { at: Point { x: 0, height: 100 }, parent: 0 })
+  joints[0].root = :trunk(60)
+  joints.push(Joint { at: Point { x: 300, height: 400 }, parent: 7, root: :trunk(30) })
+  joints.push(Joint { at: Point { x: 400, height: 300 }, parent: 8, state: :dead })
+  joints.push(Joint { at: Point { x: 700, height: 400 }, parent: 9, root: :hanging(150) })
+  joints.push(Joint { at: Point { x: 900, height: 400 }, parent: 9, state: :fallen })
+  expect choice_near(joints, 0, 100) is none and choice_near(joints, 900, 400) is none
+  expect choice_near(joints, 200, 0) == Cut { id: 8, part: :root }
+  expect choice_near(joints, 199, 0) is none and choice_near(joints, 300, -101) is none
+  expect choice_near(joints, 300, 399) == Cut { id: 8, part: :root }
+  expect choice_near(joints, 300, 400) == Cut { id: 8, part: :joint }
+  expect choice_near(joints, 349, 300) == Cut { id: 8, part: :root }
+  expect choice_near(joints, 350, 300) == Cut { id: 9, part: :joint }
+  expect choice_near(joints, 760, 170) == Cut { id: 10, part: :root }
+  expect choice_near(joints, 760, 169) is none
+}
+
 test "cutting the pillar in year 50 takes 20 joints of 157, and its joint takes a new root" {
   var grove = with_pillar(50)
   planned = plan(grove.tree, the_pillar(grove))
