@@ -2,6 +2,7 @@
 import ./camera { Camera }
 import ./life/crown { last_place, stem_top }
 import ./life/grove { Event, Grove }
+import ./life/pruning { Plan, percent_of_limbs }
 import ./rules/land { Ground }
 import ./rules/wood { Joint }
 import ./world { World }
@@ -25,6 +26,7 @@ fn pillar_count(grove: Grove) -> Int { grove.tree.joints[1..].count(joint => joi
 // The one thing that it's most useful to know just now.
 pub fn hint(world: World) -> Text {
   grove = world.grove
+  if world.plan() is some(plan) { return cost_of(plan) }
   if world.aim() is some(aim) {
     if aim.ground != :soil { return "There's no soil there, only {name_of(aim.ground)}." }
     if grove.roots.ready() == 0 {
@@ -35,20 +37,29 @@ pub fn hint(world: World) -> Text {
   match world.settings.lens {
     some(:load) => "Green wood could reach much further. Red wood is at the limit of its supports."
     some(:water) => "Each part of the tree shares what its own trunks draw. Brown wood gets none."
-    none => advice(grove, world.camera)
+    none => advice(grove, world.camera, is_pruning: world.is_pruning)
   }
 }
 
-fn advice(grove: Grove, camera: Camera) -> Text {
+pub fn cost_of(plan: Plan) -> Text {
+  if plan.percent == 0 { return "No limb would fall." }
+  "This cut would bring down {plan.percent}% of the tree."
+}
+
+fn advice(grove: Grove, camera: Camera, is_pruning: Bool = false) -> Text {
   if not grove.tree.joints.any(joint => joint.is_living()) {
-    return "Nothing could stand without the first trunk. Plant again, and drop roots early."
+    return "Nothing is left alive. Plant again, and drop roots early."
+  }
+
+  if warning(grove) is some(text) { return text }
+  if is_pruning {
+    return "Choose a limb, a root or a pillar to cut. On a touch screen, tap it twice."
   }
 
   if grove.year() < 5 {
     return "A banyan has sprouted. Once it has limbs, click or tap under one to drop a root."
   }
 
-  if warning(grove) is some(text) { return text }
   if min(-grove.crown.west, grove.crown.east) >= last_place {
     return "One seedling has walked to both ends of the land."
   }
@@ -76,16 +87,15 @@ fn advice(grove: Grove, camera: Camera) -> Text {
 
 // A limb that has died of thirst will still fall, but it's too late to give it a root.
 fn warning(grove: Grove) -> Text? {
-  var count = 0, any_lives = false
+  percent = percent_of_limbs(grove.tree.joints, grove.at_risk)
+  if percent == 0 { return none }
+
+  var any_lives = false
   for id, is_at_risk in grove.at_risk {
-    if not is_at_risk or id <= stem_top { continue }
-    count += 1
-    if grove.tree.joints[id].is_living() { any_lives = true }
+    if is_at_risk and id > stem_top and grove.tree.joints[id].is_living() { any_lives = true }
   }
 
-  if count == 0 { return none }
   state = if grove.stage() == :dead { "dead" } else { "failing" }
-  percent = (count * 100).ceil_div(grove.at_risk.size - stem_top - 1)
   remedy = if any_lives { " Give the golden limbs roots." } else { "" }
   "The first trunk is {state}, and {percent}% of the tree would fall with it.{remedy}"
 }

@@ -1,5 +1,7 @@
 import shading { vec2 }
+import ./life/pruning { cut_bare, joint_at, with_pillar }
 import ./life/roots
+import ./world { pruning_in, uv_of }
 
 test "the hint follows an untended tree through its life" {
   var world = World(1)
@@ -13,7 +15,7 @@ test "the hint follows an untended tree through its life" {
   expect world.advance(100) == [:rain, :aged(:ailing)]
   expect hint(world).starts_with("The first trunk is failing, and 100% of the tree would fall")
   world.advance(60)
-  expect hint(world).starts_with("Nothing could stand")
+  expect hint(world) == "Nothing is left alive. Plant again, and drop roots early."
   expect news(:aged(:fallen), world.grove)
     == "The first trunk has fallen, and the whole tree with it."
   expect figures(world.grove)
@@ -64,9 +66,29 @@ test "the last warning before the fall says how much of the tree then falls" (
   limbs = grove.tree.joints[stem_top + 1..size]
   lost = limbs.count(joint => not joint.is_standing())
   if lost == limbs.size {
-    expect said.starts_with("Nothing could stand")
+    expect said.starts_with("Nothing is left alive")
   } else {
     expect said.contains("would fall") == (lost > 0)
     expect lost == 0 or said.contains(" {(lost * 100).ceil_div(limbs.size)}% of the tree")
   }
+}
+
+test "while pruning, the hint says what the chosen cut would take" {
+  var world = pruning_in(50)
+  expect hint(world).starts_with("Choose a limb, a root or a pillar to cut.")
+  world.pointer = :at(uv_of(world, 315, 236))
+  expect hint(world) == "This cut would bring down 13% of the tree."
+
+  var young = pruning_in(22)
+  young.pointer = :at(uv_of(young, 315, 400))
+  expect hint(young) == "No limb would fall."
+}
+
+// The joint that's cut is still in the list, since the pillar's limb grew from it.
+test "after a cut, the warning counts only standing wood" {
+  var grove = with_pillar(80)
+  grove.cut(joint_at(grove, 272, 464))
+  expect warning(grove) is some(text) and text.contains("72% of the tree would fall")
+  cut_bare(edit grove)
+  expect warning(grove) is none and figures(grove).pillars == 1
 }
