@@ -14,7 +14,7 @@ view Page() {
       stage.steer(event)
       controls.press(event)
     }
-    on.keydown.enter={if not event.repeat { stage.drop_by_key() }}
+    on.keydown.enter={if not event.repeat { stage.press_enter(event) }}
   >
     <Stage/>
     <header>

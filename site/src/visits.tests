@@ -2,6 +2,7 @@
 // Places are in meters east of the seedling, and above the line that the trunks stand on.
 import shading { vec2 }
 import test_tabs { BrowserTab, TestColor, css, open_blank_tab, wait }
+import ./keepsake
 import ./rules/wood { Point }
 import ./world { World }
 
@@ -12,6 +13,7 @@ pub fn Visit.new(
   height: Int = 400,
   has_touch: Bool = false,
   browser: Str = "tab",
+  kept: Str? = none,
 ) -> Visit {
   tab = open_blank_tab(browser: browser)
   if has_touch { tab.add_touch_screen() }
@@ -19,11 +21,13 @@ pub fn Visit.new(
   tab.resize(width, height)
   tab.set_frame_rate(4)
   tab.set_gpu_drawing(false)
+  if kept is some(text) { tab.store(:local, "banyan.grove", Text(text)) }
   tab.visit("/")
 
   // From here on, the test always acts just after a frame.
   wait(10ms)
-  var visit = Visit { tab, twin: World(1), width, height }
+  twin = if kept is some(text) { keepsake.world_from(text) else panic("it was refused") } else { World(1) }
+  var visit = Visit { tab, twin, width, height }
   visit.twin.camera.resize(F32(width) / F32(height))
   visit.next_frame()
   visit
@@ -123,6 +127,24 @@ pub fn Visit.travel_to(edit self, x: F32) {
   @tab.pointer_up()
   @twin.camera.glide_to(x)
   @pass(3)
+}
+
+pub fn Visit.toggle_pause(edit self) {
+  @tab.press("p")
+  @twin.settings.is_paused = not @twin.settings.is_paused
+}
+
+// Pauses at the very start of a year.
+pub fn Visit.pause_in(edit self, year: Int) {
+  @pass((F64(year * 2) - @twin.seconds).floor().to_int_clamped())
+  while @twin.grove.year() < year { @next_frame() }
+  @toggle_pause()
+}
+
+// The twin isn't cut, and drops no roots while the page is pruning.
+pub fn Visit.toggle_pruning(edit self) {
+  @tab.press("c")
+  @twin.set_pruning(not @twin.is_pruning)
 }
 
 pub fn Visit.call_gardener(edit self) {

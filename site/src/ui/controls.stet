@@ -1,4 +1,5 @@
 // The buttons, their keys, and the page of help.
+import browser
 import icons { Icon }
 import widgets/dialog
 import widgets/shortcuts
@@ -13,6 +14,7 @@ table Command | label: Str                | keys: Str {
   pause       | "Pause"                   | "p"
   hurry       | "Hurry"                   | "f"
   garden      | "Let the gardener choose" | "g"
+  prune | "Prune" | "c"
   replant     | "Plant again"             | "n"
   help        | "How to play"             | "?"
 }
@@ -21,14 +23,19 @@ live commands = Command.all.map(id => shortcuts.Command { id, label: id.label, k
 var listener = shortcuts.Listener()
 var shows_help = false
 
-pub live has_open_dialog = @shows_help or replant.running
+pub live has_open_dialog = @shows_help or replant.running or game.is_asking
+
+// This captures, since a tooltip keeps Escape to itself. In a dialog, Escape only closes that.
+task hear_escape {
+  window.on_keydown(event => if event.key == "Escape" and not event.repeat and not @has_open_dialog { game.set_pruning(false) }, capture: true)
+}
 
 pub fn press(event: KeyEvent) {
   if event.repeat { return }
   if @listener.press(event, @commands) is some(command) { run(command) }
 }
 
-// Enter drops a root wherever the focus is, so each box that holds buttons has to call this. The
+// Enter drops a root or cuts wherever the focus is, so each box that holds buttons has to call this. The
 // box itself gets the focus when one of its buttons goes away.
 pub fn keep_for_button(event: KeyEvent) {
   if not event.target_is_self { event.stop_propagation() }
@@ -42,6 +49,7 @@ fn run(command: Command) {
     :pause => game.choose(Settings { ..settings, is_paused: not settings.is_paused })
     :hurry => game.choose(Settings { ..settings, is_hurried: not settings.is_hurried })
     :garden => game.choose(Settings { ..settings, has_gardener: not settings.has_gardener })
+    :prune => game.set_pruning(not game.is_pruning)
     :replant => replant()
     :help => @shows_help = true
   }
@@ -78,6 +86,7 @@ pub view Controls() {
     <Control command={:pause} icon={icons.pause} is_on={game.settings.is_paused}/>
     <Control command={:hurry} icon={icons.fast_forward} is_on={game.settings.is_hurried}/>
     <Control command={:garden} icon={icons.shovel} is_on={game.settings.has_gardener}/>
+    <Control command={:prune} icon={icons.scissors} is_on={game.is_pruning}/>
     <Control command={:replant} icon={icons.sprout}/>
     <Control command={:help} icon={icons.info}/>
   </div>
@@ -113,7 +122,10 @@ view Help() {
         "The first trunk dies in year {aging.death_year}. Limbs that it leaves dry die in year {grove.thirst_year}, so a root has to land before then. Only what stands on its own pillars will live on."
       </p>
       <p>
-        "Drag, scroll or press ← and → to travel. Pinch, or press + and −, to zoom. Enter drops a root in the middle of the window, and ↑ and ↓ choose its limb."
+        "With Prune on, a click or Enter cuts a limb, a root or a pillar, and all that no trunk can then bear falls. What would go is marked in violet first. With a finger, tap once to choose and again to cut. Wood that's cut off on its own pillars lives on, and limbs regrow into the open sky. Escape stops pruning."
+      </p>
+      <p>
+        "Drag, scroll or press ← and → to travel. Pinch, or press + and −, to zoom. Enter drops a root in the middle of the window, and ↑ and ↓ choose its limb, or what to cut."
       </p>
       <shortcuts.Sheet commands={@commands}/>
       <button class="primary" on.click={@shows_help = false}>"Back to the tree"</button>

@@ -3,11 +3,15 @@ import browser
 import graphics
 import shading { Vec2 }
 import extra/gestures { Motion }
+import widgets/dialog
 import widgets/toasts
 import ../draw/scene
 import ../report
 import ../world as worlds { Climb, Pointer, Settings, World }
 import ./shelf
+
+// A cut that would bring down more than this percent of the tree is asked about first.
+const most_unasked = 25
 
 var world = World(1)
 
@@ -34,6 +38,8 @@ fn is_typing(event: KeyboardEvent) -> Bool {
 }
 
 pub live settings = @world.settings
+pub live is_pruning = @world.is_pruning
+pub live is_asking = cut.running
 pub live figures = report.figures(@world.grove)
 pub live hint = report.hint(@world)
 pub live profile = report.profile(@world.grove)
@@ -60,8 +66,12 @@ pub fn pan(motion: Motion, width: F64) {
 
 pub fn glide_to(x: F32) { @world.camera.glide_to(x) }
 
-// `at` runs from (0, 0) to (1, 1) across the window.
-pub fn point(at: Vec2?) { @world.pointer = at.map(uv => Pointer.at(uv)) }
+// `at` runs from (0, 0) to (1, 1) across the window. A cut that's held stays chosen when the
+// pointer goes, as a finger does after each tap, and a mouse does behind a dialog.
+pub fn point(at: Vec2?) {
+  if at is none and @world.pointer is some(:held(_)) { return }
+  @world.pointer = at.map(uv => Pointer.at(uv))
+}
 
 pub fn aim_by_keys(climb: Climb) { @world.aim_by_keys(climb) }
 
@@ -69,6 +79,35 @@ pub fn drop_root() {
   // A finger doesn't hover, so it would never see the hint that says why nothing happened.
   if @figures.roots_ready == 0 and @world.aim() is not none { toasts.show(@hint, duration: 3s) }
   @world.drop_root()
+  shelf.keep(@world)
+}
+
+pub fn set_pruning(is_on: Bool) { @world.set_pruning(is_on) }
+
+pub fn prune_at(at: Vec2, is_finger: Bool) {
+  if @world.press_at(at, is_finger) { cut() }
+}
+
+// Enter cuts whatever is marked, however it was chosen, and otherwise only chooses.
+pub fn prune_by_key() {
+  if @world.choice() is none { @world.aim_by_keys(:stay) } else { cut() }
+}
+
+action cut() {
+  skip if running
+
+  plan = @world.plan() else return
+  if plan.percent > most_unasked {
+    @world.pointer = :held(plan.cut)
+    if not await dialog.confirm("Make this cut?", detail: report.cost_of(plan), accept: "Cut", is_destructive: true) {
+      return
+    }
+  }
+
+  if @world.cut() is some(event) and report.news(event, @world.grove) is some(text) {
+    toasts.show(text, duration: 7s)
+  }
+
   shelf.keep(@world)
 }
 

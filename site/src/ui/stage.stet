@@ -1,7 +1,7 @@
 // The canvas: it finds a GPU, asks for a frame whenever the screen is ready, and hears the pointer.
 import browser
 import gpu
-import shading { vec2 }
+import shading { Vec2, vec2 }
 import extra/gestures
 import ./controls
 import ./game
@@ -48,8 +48,11 @@ fn wheel_motion(event: PointerEvent) -> gestures.Motion {
   gestures.Motion { ..motion, dx: motion.dx + motion.dy }
 }
 
+fn place_of(event: PointerEvent) -> Vec2 { vec2(F32(event.x / event.width), F32(event.y / event.height)) }
+
+// A finger slips a little as it taps, which mustn't unchoose the cut that its last tap chose.
 fn aim_with(event: PointerEvent) {
-  game.point(vec2(F32(event.x / event.width), F32(event.y / event.height)))
+  if not (event.touch and game.is_pruning) { game.point(place_of(event)) }
 }
 
 fn move_pointer(event: PointerEvent) {
@@ -60,8 +63,12 @@ fn move_pointer(event: PointerEvent) {
 
 fn lift_pointer(event: PointerEvent) {
   if @pointers.lift(event) {
-    aim_with(event)
-    game.drop_root()
+    if game.is_pruning {
+      game.prune_at(place_of(event), event.touch)
+    } else {
+      aim_with(event)
+      game.drop_root()
+    }
   }
 
   if event.touch { game.point(none) }
@@ -82,7 +89,13 @@ pub fn steer(event: KeyEvent) {
   game.pan(gestures.Motion { ..motion, dx: motion.dx / 4.0 }, 1000.0)
 }
 
-pub fn drop_by_key() {
+pub fn press_enter(event: KeyEvent) {
+  if game.is_pruning {
+    // Otherwise this same press would answer the question that it may bring up.
+    event.prevent_default()
+    return game.prune_by_key()
+  }
+
   game.aim_by_keys(:stay)
   game.drop_root()
 }
@@ -97,6 +110,8 @@ pub view Stage() {
     on.pointerdown={if event.button == 0 { @pointers.press(event) }}
     on.pointermove={move_pointer(event)}
     on.pointerup={lift_pointer(event)}
+    // A tap is followed by a click, which would land on a question that the tap had brought up.
+    on.touchend={if game.is_asking { event.prevent_default() }}
     on.pointerleave={game.point(none)}
     on.pointercancel={@pointers.cancel(event)}
     on.wheel={turn_wheel(event)}

@@ -1,0 +1,204 @@
+// Pruning in the page. The grove and its places are those of life/pruning.tests.
+import test_tabs { css, wait }
+import ./keepsake { text_of }
+import ./life/pruning { joint_at, with_pillar }
+import ./visits { Visit }
+import ./world { World }
+
+with test_tabs
+
+const dead = "Nothing is left alive. Plant again, and drop roots early."
+
+// Paused at the start of a year, with Prune on, and a pillar that was begun in year 21. Growing
+// it in the page would take a minute, so only the first test does.
+pub fn pruning_in(
+  year: Int,
+  width: Int = 640,
+  height: Int = 400,
+  has_touch: Bool = false,
+) -> Visit {
+  var world = World.of(with_pillar(year))
+  world.settings.is_paused = true
+  world.advance(60)
+  var visit = Visit(width: width, height: height, has_touch: has_touch, kept: text_of(world))
+  visit.toggle_pruning()
+  visit
+}
+
+fn hint(visit: Visit) -> Text { visit.tab.texts(css(".hint"))[0] }
+
+fn share(percent: Int) -> Text { "This cut would bring down {percent}% of the tree." }
+
+fn figures(visit: Visit) -> List<Text> { visit.tab.texts(css(".readout dd"))[1..] }
+
+fn is_pruning(visit: Visit) -> Bool { visit.tab.attribute("Prune", "aria-pressed") == "true" }
+
+test "the first trunk can't be cut, but a pillar can, and the cut is kept at once" {
+  set_time_limit(6m)
+  var visit = Visit()
+  visit.pause_in(21)
+  visit.click_at(3, 0)
+  visit.toggle_pause()
+  visit.pause_in(50)
+  visit.toggle_pruning()
+  visit.click_at(0, 1)
+  expect hint(visit).starts_with("Choose a limb")
+  expect figures(visit) == ["16 m", "1", "3", "212 L", "212 L"]
+
+  visit.point_at(3.15, 2.36)
+  expect hint(visit) == share(13)
+  visit.click_at(3.15, 2.36)
+  expect figures(visit) == ["13 m", "0", "3", "121 L", "121 L"] and visit.trunks() == [0]
+  visit.tab.reload()
+  expect figures(visit) == ["13 m", "0", "3", "121 L", "121 L"] and not is_pruning(visit)
+
+  visit.click_at(3.15, 4.72)
+  visit.toggle_pause()
+  visit.pass(7)
+  expect visit.trunks() == [0, 315]
+}
+
+test "a cut between the first trunk and the pillar makes two trees" {
+  set_time_limit(6m)
+  var visit = pruning_in(50)
+  visit.point_at(1.59, 3.98)
+  expect hint(visit) == share(1)
+  visit.click_at(1.59, 3.98)
+  expect visit.tab.is_visible("The grove is now 2 trees.")
+  expect figures(visit) == ["16 m", "1", "3", "212 L", "212 L"]
+}
+
+test "a large cut is asked about first, and the grove stands still meanwhile" {
+  set_time_limit(6m)
+  var visit = pruning_in(50)
+  visit.toggle_pause()
+  for decline in ["escape", "Cancel"] {
+    visit.click_at(3.15, 4.76)
+    expect visit.tab.has_text(css("dialog"), "Make this cut?")
+    expect visit.tab.has_text(css("dialog"), share(29))
+    wait(10s)
+    if decline == "escape" { visit.tab.press(decline) } else { visit.tab.click(decline) }
+    expect visit.figure("Year") == "50" and is_pruning(visit) and hint(visit) == share(29)
+    expect figures(visit) == ["16 m", "1", "3", "212 L", "212 L"]
+  }
+
+  visit.click_at(3.15, 4.76)
+  wait(1s)
+  visit.tab.click("Cut")
+  expect figures(visit)[..2] == ["11 m", "0"]
+  visit.pass(20)
+  expect visit.tab.count(css(".waiting")) == 2 and visit.tab.count(css(".waiting[cx^='-']")) == 1
+}
+
+test "cutting the pillar in year 80 turns the whole map gold, and Escape stops the pruning" {
+  set_time_limit(6m)
+  var visit = pruning_in(80)
+  visit.point_at(3.15, 2.36)
+  expect hint(visit) == share(6) and visit.figure("Spread") == "20 m"
+  expect visit.tab.count(css(".canopy.green")) > 0
+  visit.click_at(3.15, 2.36)
+  expect visit.figure("Spread") == "17 m"
+  expect visit.tab.count(css(".canopy.gold")) == visit.tab.count(css(".canopy"))
+
+  visit.tab.hover("Prune")
+  wait(1s)
+  visit.tab.press("escape")
+  expect not is_pruning(visit) and hint(visit).contains("100% of the tree would fall")
+}
+
+test "a grove can be cut down to nothing, and a new seedling turns Prune off" {
+  set_time_limit(6m)
+  var visit = pruning_in(120)
+  for (x, up, percent, spread) in [(F32(2.72), F32(4.64), 54, "8 m"), (3.15, 2.36, 100, "0 m")] {
+    visit.click_at(x, up)
+    expect hint(visit) == share(percent)
+    wait(1s)
+    visit.tab.click("Cut")
+    expect visit.figure("Spread") == spread
+  }
+
+  expect hint(visit) == dead
+  visit.tab.reload()
+  expect hint(visit) == dead
+
+  visit.tab.click("Prune")
+  expect is_pruning(visit)
+  visit.tab.click("Plant again")
+  visit.tab.click("Plant")
+  expect not is_pruning(visit)
+}
+
+test "a hanging root that's cut is ready again at once" {
+  set_time_limit(6m)
+  var visit = Visit()
+  visit.pause_in(10)
+  for x in [F32(-2), 1, 2] { visit.click_at(x, 0) }
+  visit.toggle_pause()
+  visit.look()
+  visit.look()
+  visit.toggle_pause()
+  visit.toggle_pruning()
+  top = visit.twin.grove.tree.joints[visit.twin.grove.roots.hanging[0].joint].at
+  (x, up) = (F32(top.x) / 100, F32(top.height) / 100 - 0.45)
+  visit.point_at(x, up)
+  expect hint(visit) == "No limb would fall." and visit.figure("Roots ready") == "0"
+  visit.click_at(x, up)
+  expect visit.figure("Roots ready") == "1"
+}
+
+test "on a phone, a first tap only chooses, and a second on the same choice cuts" {
+  set_time_limit(6m)
+  var visit = pruning_in(50, width: 320, height: 568, has_touch: true)
+  visit.tap_at(3.15, 2.36)
+  expect hint(visit) == share(13) and visit.figure("Pillars") == "1"
+
+  // This finger slips a little.
+  (column, row) = visit.pixel_of(1.59, 3.98)
+  for taps in 1..=2 {
+    visit.tab.finger_down(css("canvas"), column + 2.0, row)
+    visit.tab.finger_move(css("canvas"), column, row)
+    visit.tab.finger_up()
+    expect visit.tab.is_visible("The grove is now 2 trees.") == (taps == 2)
+    expect (hint(visit) == share(1)) == (taps == 1)
+  }
+
+  // The question's buttons appear right under this tap, which mustn't press them.
+  for _ in 0..2 {
+    visit.tap_at(3.15, 4.8)
+    wait(1s)
+  }
+
+  expect visit.tab.has_text(css("dialog"), "Make this cut?") and visit.figure("Pillars") == "1"
+}
+
+test "the keys alone can cut the pillar, or the joint that parts it from the first trunk" {
+  set_time_limit(6m)
+  var visit = pruning_in(50)
+  if each(true, false) {
+    for _ in 0..2 { visit.tab.press("right") }
+    expect hint(visit) == share(13)
+    visit.tab.press("enter")
+    expect figures(visit) == ["13 m", "0", "3", "121 L", "121 L"]
+  } else {
+    while visit.twin.choice() != joint_at(visit.twin.grove, 159, 398) {
+      visit.tab.press("up")
+      visit.twin.aim_by_keys(:up)
+    }
+
+    expect hint(visit) == share(1)
+    visit.tab.press("enter")
+    expect visit.tab.is_visible("The grove is now 2 trees.")
+  }
+}
+
+test "Enter cuts only what's marked, and doesn't answer its own question" {
+  set_time_limit(6m)
+  var visit = pruning_in(50)
+  visit.travel_to(3)
+  visit.tab.press("enter")
+  expect hint(visit) == share(13) and visit.figure("Pillars") == "1"
+
+  visit.point_at(3.15, 4.76)
+  visit.tab.press("enter")
+  expect visit.tab.has_text(css("dialog"), share(29)) and visit.figure("Pillars") == "1"
+}
