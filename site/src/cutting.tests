@@ -1,7 +1,7 @@
 // Pruning in the page. The grove and its places are those of life/pruning.tests.
-import test_tabs { css, wait }
+import test_tabs { TestColor, css, wait }
 import ./keepsake { text_of }
-import ./life/pruning { joint_at, with_pillar }
+import ./life/pruning { joint_at, the_pillar, with_pillar }
 import ./visits { Visit }
 import ./world { World }
 
@@ -201,4 +201,31 @@ test "Enter cuts only what's marked, and doesn't answer its own question" {
   visit.point_at(3.15, 4.76)
   visit.tab.press("enter")
   expect visit.tab.has_text(css("dialog"), share(29)) and visit.figure("Pillars") == "1"
+}
+
+fn is_violet(color: TestColor) -> Bool {
+  color.b > 220 and color.r > 150 and color.g < color.r - 50
+}
+
+test "just what a cut would take is marked, over the load's colors too, and the marks keep up" {
+  set_time_limit(6m)
+  var visit = pruning_in(50)
+  visit.tab.press("l")
+  visit.point_at(0, 1)
+  visit.look()
+  expect not visit.twin.grove.tree.joints.any(joint => is_violet(visit.color_of(joint.at)))
+
+  visit.point_at(3.15, 2.36)
+  visit.toggle_pause()
+  visit.pass(8)
+  visit.toggle_pause()
+  visit.look()
+  tree = visit.twin.grove.tree
+  losses = tree.losses(the_pillar(visit.twin.grove))
+  expect losses[165..].has(true) and is_violet(visit.color_at(3.15, 1))
+  for id, joint in tree.joints {
+    // A mark is wide enough to cover the joint that it starts from, or one that it crosses.
+    is_clear = joint.at.x < 480 and (joint.at.x - 315).abs() > 15
+    if losses[id] or is_clear { expect is_violet(visit.color_of(joint.at)) == losses[id] }
+  }
 }

@@ -35,7 +35,7 @@ pub fn add(edit pen: Sketch, lens: Lens, grove: Grove) {
   if lens == :water { add_droplets(edit pen, grove) }
 }
 
-fn spot_of(joint: Joint) -> Spot { (F32(joint.at.x) / 100, F32(joint.at.height) / 100) }
+pub fn spot_of(joint: Joint) -> Spot { (F32(joint.at.x) / 100, F32(joint.at.height) / 100) }
 
 // By the centimeters that a limb could still reach.
 table load_color(spare: Int) -> u32 {

@@ -68,6 +68,7 @@ fn draw_overlays(edit pass: RenderPass, world: World, light: Light) {
   sketch.draw(edit pass, light, (edit pen) => {
     if world.settings.lens is some(lens) { lenses.add(edit pen, lens, world.grove) }
     markers.add_waiting_tips(edit pen, world.grove)
+    if world.plan() is some(plan) { markers.add_plan(edit pen, world.grove, plan) }
     if world.aim() is some(aim) {
       markers.add_aim(edit pen, aim, world.grove.roots.ready() > 0)
     }

@@ -78,6 +78,9 @@ pub fn choices_over(joints: [Joint], x: Int) -> List<Cut> {
 // A cut that hasn't been made yet. `losses` says which joints it would take.
 pub data Plan { cut: Cut, losses: List<Bool>, percent: Int }
 
+// Whether a joint's root or pillar would go, if it has one.
+pub fn Plan.takes_root(self, id: Size) -> Bool { id == @cut.id or @losses[id] }
+
 pub fn plan(tree: Tree, cut: Cut) -> Plan {
   require is_choice(tree.joints, cut)
   claim result.cut == cut and result.losses.size == tree.joints.size
