@@ -2,7 +2,7 @@
 import test_tabs { TestColor, css, wait }
 import ./keepsake { text_of }
 import ./life/pruning { joint_at, the_pillar, with_pillar }
-import ./visits { Visit }
+import ./visits { Visit, is_bark, is_blue, is_green, is_sky }
 import ./world { World }
 
 with test_tabs
@@ -20,6 +20,9 @@ pub fn pruning_in(
   var world = World.of(with_pillar(year))
   world.settings.is_paused = true
   world.advance(60)
+
+  // A camera that nobody had zoomed would step closer after a cut.
+  world.camera.drag(0.5, 0.5, 1.01)
   var visit = Visit(width: width, height: height, has_touch: has_touch, kept: text_of(world))
   visit.toggle_pruning()
   visit
@@ -228,4 +231,32 @@ test "just what a cut would take is marked, over the load's colors too, and the 
     is_clear = joint.at.x < 480 and (joint.at.x - 315).abs() > 15
     if losses[id] or is_clear { expect is_violet(visit.color_of(joint.at)) == losses[id] }
   }
+}
+
+test "what's cut is seen to fall while paused, and is gone in three seconds, with its visitors" {
+  set_time_limit(6m)
+  var visit = pruning_in(80)
+  visit.look()
+  expect visit.colors_along(6, 8, 6).count(is_green) >= 12 and is_bark(visit.color_at(3.3, 2))
+  expect is_blue(visit.color_at(13.48, 0))
+  (ground, stays) = (visit.colors_along(7.5, 8.7, 0.3), visit.colors_along(-7, -4, 5.5))
+
+  visit.click_at(3.15, 4.76)
+  wait(1s)
+  visit.tab.click("Cut")
+  visit.toggle_pruning()
+  visit.look()
+  expect visit.colors_along(6, 8, 6).count(is_green) >= 12 and is_bark(visit.color_at(3.3, 2))
+  expect not is_blue(visit.color_at(13.48, 0)) and is_green(visit.color_at(13.4, -0.6))
+
+  visit.pass(1)
+  visit.look()
+  expect visit.colors_along(6, 8, 6).all(is_sky) and visit.colors_along(7.5, 8.7, 0.3) != ground
+  visit.pass(1)
+  visit.look()
+  gone = visit.colors_along(2, 8.7, 0.3)
+  expect is_green(visit.color_at(3.3, 0.3)) and visit.colors_along(-7, -4, 5.5) == stays
+  visit.pass(1)
+  visit.look()
+  expect visit.colors_along(2, 8.7, 0.3) == gone
 }

@@ -1,9 +1,11 @@
 // Everything that's drawn of the tree in one frame.
 import gpu
 import graphics { RenderPass }
-import shading { smoothstep }
+import shading { smoothstep, vec2 }
 import ../life/grove { Grove }
+import ../life/pruning { Plan }
 import ./aerial_roots
+import ./debris { Debris }
 import ./figure { Piece }
 import ./leaves { Clump }
 import ./light { Light }
@@ -21,14 +23,19 @@ pub type Banyan {
   figs: List<Shape>,
 }
 
-// `now` is in ticks.
-pub fn Banyan.new(grove: Grove, now: F64, light: Light) -> Banyan {
+// `now` is in ticks. With a plan, it has `only` what that cut would take.
+pub fn Banyan.new(grove: Grove, now: F64, light: Light, only: Plan? = none) -> Banyan {
   pieces = figure.pieces(grove, now, light.time)
-  seen = pieces.filter(piece => piece.radius > 0 and light.shows(piece.to.x, 6))
+  var seen = List<Piece>()
+  for id, piece in pieces {
+    if only is some(plan) and not plan.losses[id] { continue }
+    if piece.radius > 0 and light.shows(piece.to.x, 6) { seen.push(piece) }
+  }
 
   var pen = Sketch(light)
   for piece in seen { aerial_roots.add_beard(edit pen, piece) }
   for root in grove.roots.hanging {
+    if not has_root(only, root.joint) { continue }
     aerial_roots.add_hanging(
       edit pen,
       grove,
@@ -43,11 +50,49 @@ pub fn Banyan.new(grove: Grove, now: F64, light: Light) -> Banyan {
   Banyan {
     far_leaves: seen.filter_map(piece => leaves.far_clump(piece, maturity)),
     aerial_roots: pen.shapes,
-    strands: trunks.strands(grove, pieces),
+    strands: trunks.strands(grove, pieces, id => has_root(only, id)),
     limbs: seen.reversed(),
     near_leaves: seen.filter_map(piece => leaves.near_clump(piece, maturity)),
     figs: leaves.figs(seen, light),
   }
+}
+
+fn has_root(only: Plan?, id: Size) -> Bool { only is not some(plan) or plan.takes_root(id) }
+
+pub fn Banyan.add_falling(edit self, falling: Debris) {
+  (wood, left) = (falling.wood, falling.remaining())
+  @far_leaves.append(wood.far_leaves.map(clump => dropped_clump(clump, falling)))
+  @near_leaves.append(wood.near_leaves.map(clump => dropped_clump(clump, falling)))
+  @aerial_roots.append(wood.aerial_roots.map(shape => dropped_shape(shape, falling)))
+  @figs.append(wood.figs.map(shape => dropped_shape(shape, falling)))
+  for piece in wood.limbs {
+    @limbs.push(Piece {
+      ..piece,
+      from: falling.dropped(piece.from),
+      to: falling.dropped(piece.to),
+      from_radius: piece.from_radius * left,
+      radius: piece.radius * left,
+    })
+  }
+
+  // A pillar crumbles from the top down.
+  for strand in wood.strands {
+    @strands.push(Strand {
+      ..strand,
+      top: vec2(strand.top.x, min(falling.dropped(strand.top).y, strand.foot.y - 0.1)),
+      radius: strand.radius * left,
+    })
+  }
+}
+
+fn dropped_clump(clump: Clump, falling: Debris) -> Clump {
+  Clump { ..clump, at: falling.dropped(clump.at), fullness: clump.fullness * falling.remaining() }
+}
+
+fn dropped_shape(shape: Shape, falling: Debris) -> Shape {
+  shift = falling.dropped(shape.from) - shape.from
+  color = shape.color.rgb().with_alpha(shape.color.a * falling.remaining())
+  Shape { ..shape, from: shape.from + shift, to: shape.to + shift, color }
 }
 
 pub fn Banyan.draw(self, edit pass: RenderPass, light: Light) {

@@ -12,6 +12,7 @@ import ../world { World }
 import ./air
 import ./banyan { Banyan }
 import ./collapse
+import ./debris { Debris }
 import ./ground
 import ./lenses
 import ./light { Light }
@@ -21,11 +22,12 @@ import ./shapes { Shape }
 import ./silhouette { Silhouette }
 import ./sketch { Sketch }
 
-pub fn draw(canvas: HTMLCanvasElement, world: World) {
+pub fn draw(canvas: HTMLCanvasElement, world: World, falling: [Debris]) {
   var frame = Frame(canvas)
   view = world.camera.view()
   light = Light(world.seconds, view, view.size.y / F32(frame.height))
-  tree = Banyan(world.grove, world.ticks(), light)
+  var tree = Banyan(world.grove, world.ticks(), light)
+  for wood in falling { tree.add_falling(wood) }
   outline = Silhouette.of(edit frame, tree, light)
   picture = frame.render_to_texture(frame.width, frame.height, transparent, (edit pass) => {
     pass.camera = view

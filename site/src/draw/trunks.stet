@@ -18,10 +18,11 @@ pub data Strand {
   dryness: F32,
 }
 
-pub fn strands(grove: Grove, pieces: [Piece]) -> List<Strand> {
+pub fn strands(grove: Grove, pieces: [Piece], is_wanted: fn(Size) -> Bool) -> List<Strand> {
   var all = List<Strand>()
   for id, joint in grove.tree.joints {
     :trunk(girth) = joint.root else continue
+    if not is_wanted(id) { continue }
     head = pieces[head_of(id, pieces.size)]
     number = Int(pieces[id].id)
     add_trunk(edit all, head, foot_of(number, joint), girth, number)

@@ -5,6 +5,7 @@ import shading { Vec2 }
 import extra/gestures { Motion }
 import widgets/dialog
 import widgets/toasts
+import ../draw/debris { Debris }
 import ../draw/scene
 import ../report
 import ../world as worlds { Climb, Pointer, Settings, World }
@@ -14,6 +15,7 @@ import ./shelf
 const most_unasked = 25
 
 var world = World(1)
+var falling: List<Debris> = []
 
 task keep_grove {
   if shelf.bring_back() is some(kept) { @world = kept }
@@ -48,7 +50,8 @@ pub live profile = report.profile(@world.grove)
 pub live window_span =
   (F64(@world.camera.view().top_left.x * 100), F64(@world.camera.view().size.x * 100))
 
-pub fn show_frame(canvas: HTMLCanvasElement, seconds: F64) {
+// The world lives for `seconds`, but cut wood falls for all the time that has `elapsed`.
+pub fn show_frame(canvas: HTMLCanvasElement, seconds: F64, elapsed: F64) {
   graphics.resize_to_display(canvas, most_pixels: 3_000_000)
   @world.camera.resize(F32(max(canvas.width, 1)) / F32(max(canvas.height, 1)))
   news = @world.advance(seconds).filter_map(event => report.news(event, @world.grove))
@@ -56,7 +59,8 @@ pub fn show_frame(canvas: HTMLCanvasElement, seconds: F64) {
 
   // Otherwise a reload could go back to just before the news, and tell it again.
   if not news.is_empty() and shelf.is_keeper() { shelf.keep(@world) }
-  scene.draw(canvas, @world)
+  debris.advance(edit @falling, F32(elapsed))
+  scene.draw(canvas, @world, @falling)
 }
 
 // `width` is the window's, in the same pixels as the motion.
@@ -104,6 +108,7 @@ action cut() {
     }
   }
 
+  @falling.push(Debris(@world, plan))
   if @world.cut() is some(event) and report.news(event, @world.grove) is some(text) {
     toasts.show(text, duration: 7s)
   }
@@ -118,5 +123,6 @@ pub fn choose(chosen: Settings) {
 
 pub fn plant(seed: Size) {
   @world = World(seed)
+  @falling = []
   shelf.keep(@world)
 }

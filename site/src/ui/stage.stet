@@ -32,7 +32,7 @@ task play {
 
     // A hidden tab gets no frames, so the gap is limited. Reading takes no time at all.
     gap = if controls.has_open_dialog { 0.0 } else { min(now - last_frame, 250.0) }
-    game.show_frame(canvas, gap / 1000.0)
+    game.show_frame(canvas, gap / 1000.0, (now - last_frame) / 1000.0)
     last_frame = now
   }
 }
