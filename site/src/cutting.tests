@@ -137,8 +137,7 @@ test "a hanging root that's cut is ready again at once" {
   visit.pause_in(10)
   for x in [F32(-2), 1, 2] { visit.click_at(x, 0) }
   visit.toggle_pause()
-  visit.look()
-  visit.look()
+  for _ in 0..2 { visit.next_frame() }
   visit.toggle_pause()
   visit.toggle_pruning()
   top = visit.twin.grove.tree.joints[visit.twin.grove.roots.hanging[0].joint].at

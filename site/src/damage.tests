@@ -1,15 +1,18 @@
 // Kept text that has been damaged or edited.
 import ./draw/banyan { Banyan }
+import ./draw/debris { Debris }
 import ./draw/lenses
 import ./draw/light { Light }
+import ./draw/markers
 import ./draw/sketch { Sketch }
 import ./keepsake { text_of, world_from }
+import ./life/pruning { any_choice, joint_at }
 import ./life/roots
 import ./report
 import ./rules/land
 import ./scenery/canopy_life
 import ./scenery/villagers
-import ./world { World }
+import ./world { Pointer, World }
 
 // Once it has limbs, it has a root that has just been dropped, and after year 23 a pillar too.
 fn sample(year: Int) -> Text {
@@ -189,6 +192,41 @@ test "any field with any odd value is refused, or gives a grove that plays on by
       if world_from(edited(text, field, which, value)) is some(restored) {
         var world = copy restored
         play(edit world, 3)
+        prune(edit world, which)
+        play(edit world, 1)
+      }
+    }
+  }
+}
+
+// Makes a cut, if there's any to make, with all that the page works out for one.
+fn prune(edit world: World, choice: Int) {
+  world.set_pruning(true)
+  world.pointer = any_choice(world.grove, choice).map(cut => Pointer.held(cut))
+  if world.plan() is some(plan) {
+    var pen = Sketch(Light(world.seconds, world.camera.view(), 0.05))
+    markers.add_plan(edit pen, world.grove, plan)
+    _ = (report.hint(world), Debris(world, plan), world.cut())
+  }
+
+  world.set_pruning(false)
+}
+
+test "so is any odd value in what's remembered of a cut" {
+  set_time_limit(5m)
+  var pruned = world_from(sample(each(40, 111))) else panic("it was refused")
+  pruned.set_pruning(true)
+  pruned.pointer = :held(joint_at(pruned.grove, 272, 464))
+  _ = pruned.cut()
+  text = text_of(pruned)
+  expect text.contains("cut_radius")
+  field = each("look", "number", "mass", "cut_radius", "state", "parent", "root")
+  for value in values + ["65535", "4294967295", `{"number":0,"mass":0,"cut_radius":9}`] {
+    for which in [0, 9] {
+      var world = world_from(edited(text, field, which, value)) else continue
+      for choice in 0..2 {
+        play(edit world, 1)
+        prune(edit world, choice)
       }
     }
   }

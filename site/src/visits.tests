@@ -33,7 +33,7 @@ pub fn Visit.new(
   visit
 }
 
-fn Visit.next_frame(edit self) {
+pub fn Visit.next_frame(edit self) {
   wait(250ms)
   @twin.advance(0.25)
 }

@@ -137,7 +137,7 @@ test "however roots are dropped, the grove's records keep up with its tree" (
   }
 }
 
-fn reloaded(grove: Grove) -> Grove {
+pub fn reloaded(grove: Grove) -> Grove {
   Grove.restore(json.decode<KeptGrove>(json.encode(grove.kept())))
 }
 

@@ -9,7 +9,7 @@ const filling_out = 40
 // How a joint looked at the latest cut. `number` is the one that it was born with. `mass` is in
 // fortieths of a joint. One that has been cut away has a `cut_radius`, in millimeters, for the sake
 // of any limb that lives on beyond it.
-pub data Look { number: u32, mass: u32, cut_radius: u16? = none }
+pub data Look { number: u16, mass: u32, cut_radius: u16? = none }
 
 // What to remember of each joint, before a cut takes the `losses`.
 pub fn before_cut(grove: Grove, losses: [Bool]) -> List<Look> {
@@ -18,7 +18,7 @@ pub fn before_cut(grove: Grove, losses: [Bool]) -> List<Look> {
   joint_masses = masses(grove, F64(grove.now))
   joint_radii = radii(grove, joint_masses, 1)
   List.filled_by(grove.tree.joints.size, id => Look {
-    number: u32(grove.histories[id].number(id)),
+    number: u16(grove.histories[id].number(id)),
     mass: u32((joint_masses[id] * filling_out).round().to_int_clamped(0, u32.max_value())),
     cut_radius: if losses[id] or is_cut_away(grove.tree.joints[id], grove.histories[id]) {
       u16((joint_radii[id] * 1000).round().to_int_clamped(0, u16.max_value()))

@@ -1,5 +1,8 @@
+import ../rules/samples { neighbors }
 import ../rules/wood { Point }
-import ./grove { Grove }
+import ./crown
+import ./gardener
+import ./grove { Event, Grove, expect_the_same, reloaded }
 import ./roots
 import ./shade
 
@@ -171,4 +174,107 @@ test "a bare first trunk sprouts even when separate trees crowd it and have both
   grow_to(edit grove, grove.year() + 1)
   expect standing(grove).any(joint => joint.parent == 7)
   expect grove.crown.shoots.count(shoot => shoot.habit != :branch) == 2
+}
+
+test "visitors come back when the shade does" {
+  var grove = with_pillar(80)
+  grove.cut(joint_at(grove, 315, 472))
+  expect shade.duration(grove, 1150) is none
+
+  var events = List<Event>()
+  while grove.year() < 110 {
+    events.append(grove.tick())
+    if gardener.choose(grove) is some(joint) { _ = grove.drop_root(joint) }
+  }
+
+  expect events.has(:shaded(:tea_stall)) and shade.duration(grove, 1150) is not none
+}
+
+// A slow model: walks out from each trunk that's left, and spares whatever it can bear.
+fn survivors(joints: [Joint], cut: Cut) -> List<Bool> {
+  var spared = List.filled(joints.size, false)
+  for id, joint in joints {
+    if id != cut.id and joint.root is :trunk(girth) {
+      spare(joints, cut, id, id, 0, girth, edit spared)
+    }
+  }
+
+  spared
+}
+
+fn spare(
+  joints: [Joint],
+  cut: Cut,
+  id: Int,
+  from: Int,
+  overhang: Int,
+  girth: Int,
+  edit spared: List<Bool>,
+) {
+  is_gone = joints[id].state == :fallen or (id == cut.id and cut.part == :joint)
+  if is_gone or overhang * overhang > girth * 640 { return }
+  spared[id] = true
+  for next in neighbors(joints, id) {
+    step = max((joints[next].at.x - joints[id].at.x).abs(), 18)
+    if next != from {
+      spare(joints, cut, next, id, overhang + step, girth, edit spared)
+    }
+  }
+}
+
+fn cut_as_the_model_does(edit grove: Grove, cut: Cut) {
+  (spared, marked) = (survivors(grove.tree.joints, cut), plan(grove.tree, cut).losses)
+  var expected = List<(Point, wood.State, wood.Root)>()
+  for id, joint in grove.tree.joints {
+    expect marked[id] == (joint.is_standing() and not spared[id])
+    if spared[id] {
+      expected.push((joint.at, joint.state, if id == cut.id { :bare } else { joint.root }))
+    }
+  }
+
+  grove.cut(cut)
+  expect standing(grove).map(joint => (joint.at, joint.state, joint.root)) == expected
+  expect grove.roots.ready() == 3 - standing(grove).count(joint => joint.has_hanging_root())
+}
+
+data Step { choice: u16, is_root: Bool, ticks: u8 }
+
+test "however it's cut, a grove agrees with a model, has a leader each way, and comes back" (
+  seed: u16,
+  steps: [Step; 16],
+) {
+  set_time_limit(3m)
+  var grove = Grove(seed)
+  for k, step in steps {
+    for _ in 0..Int(step.ticks) / 4 + 130 {
+      grove.tick()
+      if gardener.choose(grove) is some(joint) { _ = grove.drop_root(joint) }
+    }
+
+    rooted = List
+      .filled_by(grove.tree.joints.size, id => Cut { id, part: :root })
+      .filter(cut => is_choice(grove.tree.joints, cut))
+    number = Int(step.choice) + k * k
+    cut = if step.is_root and not rooted.is_empty() {
+      rooted[number % rooted.size]
+    } else {
+      any_choice(grove, number) else continue
+    }
+
+    cut_as_the_model_does(edit grove, cut)
+    expect_the_same(reloaded(grove), grove)
+
+    living = standing(grove).filter(joint => joint.is_living())
+    for side in [-1, 1] {
+      leaders = grove.crown.shoots.count(
+        shoot => shoot.habit == :leader and shoot.heading.sign() == F32(side)
+      )
+      is_excused = living.is_empty() or living.any(joint => joint.at.x * side >= crown.last_place)
+      expect leaders == 1 or (leaders == 0 and is_excused)
+    }
+
+    // What was worked out at the cut is kept up to date from then on.
+    for _ in 0..10 { grove.tick() }
+    expect_the_same(reloaded(grove), grove)
+  }
 }
