@@ -26,7 +26,12 @@ pub fn Visit.new(
 
   // From here on, the test always acts just after a frame.
   wait(10ms)
-  twin = if kept is some(text) { keepsake.world_from(text) else panic("it was refused") } else { World(1) }
+  twin = if kept is some(text) {
+    keepsake.world_from(text) else panic("it was refused")
+  } else {
+    World(1)
+  }
+
   var visit = Visit { tab, twin, width, height }
   visit.twin.camera.resize(F32(width) / F32(height))
   visit.next_frame()

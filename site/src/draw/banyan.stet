@@ -24,7 +24,7 @@ pub type Banyan {
 }
 
 // `now` is in ticks. With a plan, it has `only` what that cut would take.
-pub fn Banyan.new(grove: Grove, now: F64, light: Light, only: Plan? = none) -> Banyan {
+pub fn Banyan.new(grove: Grove, now: F64, light: Light, only: read Plan? = none) -> Banyan {
   pieces = figure.pieces(grove, now, light.time)
   var seen = List<Piece>()
   for id, piece in pieces {
@@ -57,7 +57,7 @@ pub fn Banyan.new(grove: Grove, now: F64, light: Light, only: Plan? = none) -> B
   }
 }
 
-fn has_root(only: Plan?, id: Size) -> Bool { only is not some(plan) or plan.takes_root(id) }
+fn has_root(only: read Plan?, id: Size) -> Bool { only is not some(plan) or plan.takes_root(id) }
 
 pub fn Banyan.add_falling(edit self, falling: Debris) {
   (wood, left) = (falling.wood, falling.remaining())

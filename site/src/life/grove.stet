@@ -1,8 +1,8 @@
 // The life of one banyan, a tick at a time. It's the same for the same seed and the same choices.
 import json { Json }
-import ../rules/cuts { Cut, after_cut }
+import ../rules/cuts { Cut, after_cut, is_lost }
 import ../rules/land { Ground }
-import ../rules/numbering { Numbering }
+import ../rules/numbering { Numbering, spares_standing_wood }
 import ../rules/sap_path { is_fed, stays_fed }
 import ../rules/tree { Tree }
 import ../rules/water { Flow, is_flow_of, most_joints_watered }
@@ -155,6 +155,18 @@ pub fn Grove.cut(edit self, cut: Cut) -> ignorable Numbering {
   require is_choice(@tree.joints, cut)
   claim @now == old @now
 
+  // Every joint that's left is an old one, as the cut left it, and none that stands is missing.
+  claim result.new_ids.size == old @tree.joints.size and @tree.joints.size == result.old_ids.size
+  claim every new, was in result.old_ids {
+    @tree.joints[new] == result.moved(after_cut(old @tree.joints, cut, was))
+  }
+
+  claim every id, joint in old @tree.joints {
+    if joint.is_standing() and not is_lost(old @tree.joints, cut, id) {
+      result.new_ids[id] is not none and result.new_ids[joint.parent] is not none
+    }
+  }
+
   var left = @kept()
   left.cut(cut, looks.before_cut(self, @tree.losses(cut)))
   numbers = left.forget_cut_wood()
@@ -167,6 +179,10 @@ pub fn Grove.cut(edit self, cut: Cut) -> ignorable Numbering {
 
 fn KeptGrove.cut(edit self, cut: Cut, last_looks: [Look]) {
   proved require is_choice(@tree.joints, cut) and last_looks.size == @tree.joints.size
+  claim @now == old @now and @tree.joints.size == old @tree.joints.size
+  claim every id in 0..@tree.joints.size {
+    @tree.joints[id] == after_cut(old @tree.joints, cut, id)
+  }
 
   @tree.cut(cut)
   @roots.recount(@tree.joints)
@@ -177,8 +193,18 @@ fn KeptGrove.cut(edit self, cut: Cut, last_looks: [Look]) {
 // Without this, a grove that's cut and regrown would get ever larger and slower. Wood that fell
 // with the first trunk stays, since that only happens once.
 fn KeptGrove.forget_cut_wood(edit self) -> Numbering {
+  claim @now == old @now and spares_standing_wood(result, old @tree.joints)
+  claim @tree.joints.size == result.old_ids.size
+  claim every new, was in result.old_ids {
+    @tree.joints[new] == result.moved((old @tree.joints)[was])
+  }
+
   var wanted = List.filled(@tree.joints.size, false)
   for id, joint in @tree.joints {
+    invariant wanted.size == @tree.joints.size and every done, other in @tree.joints[..id] {
+      if other.is_standing() or other.root != :bare { wanted[done] and wanted[other.parent] }
+    }
+
     if looks.is_cut_away(joint, @histories[id]) and joint.root == :bare { continue }
     wanted[id] = true
     wanted[joint.parent] = true

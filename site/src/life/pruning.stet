@@ -44,14 +44,36 @@ pub fn choice_near(joints: [Joint], x: Int, height: Int) -> Cut? {
     }
   }
 
+  joint = nearest(joints, :joint, x, height)
+  root = nearest(joints, :root, x, height) else return joint
+  if joint is some(cut) and miss(joints, cut, x, height) <= miss(joints, root, x, height) {
+    cut
+  } else {
+    root
+  }
+}
+
+fn nearest(joints: [Joint], part: Part, x: Int, height: Int) -> Cut? {
   var best: Cut? = none, least = widest_miss * widest_miss + 1
-  for part in [Part.joint, :root] {
-    for id in 0..joints.size {
-      cut = Cut { id, part }
-      if not is_choice(joints, cut) { continue }
-      missed = miss(joints, cut, x, height)
-      if missed < least { (best, least) = (cut, missed) }
+  for id in 0..joints.size {
+    invariant if best is some(cut) {
+      cut.part == part
+        and is_choice(joints, cut)
+        and least == miss(joints, cut, x, height) <= 100 * 100
+    } else {
+      least == 100 * 100 + 1
     }
+
+    invariant every other: Cut {
+      if other.id < id and other.part == part and is_choice(joints, other) {
+        least <= miss(joints, other, x, height)
+      }
+    }
+
+    cut = Cut { id, part }
+    if not is_choice(joints, cut) { continue }
+    missed = miss(joints, cut, x, height)
+    if missed < least { (best, least) = (cut, missed) }
   }
 
   best
@@ -92,6 +114,12 @@ pub fn plan(tree: Tree, cut: Cut) -> Plan {
 
 // The share of the standing joints outside the first trunk that are marked, rounded up.
 pub fn percent_of_limbs(joints: [Joint], marks: [Bool]) -> Int {
+  require marks.size <= joints.size
+  spec whole = range_list(0, marks.size).count(id => id > stem_top and joints[id].is_standing())
+  spec part =
+    range_list(0, marks.size).count(id => id > stem_top and joints[id].is_standing() and marks[id])
+  claim if part == 0 { result == 0 } else { (result - 1) * whole < part * 100 <= result * whole }
+
   var standing = 0, marked = 0
   for id, is_marked in marks {
     if id <= stem_top or not joints[id].is_standing() { continue }

@@ -51,6 +51,12 @@ pub spec fn lists_only(hanging: [Hanging], joints: [Joint]) -> Bool {
   }
 }
 
+spec fn are_distinct(hanging: [Hanging]) -> Bool {
+  every k, root in hanging {
+    every earlier in 0..k { hanging[earlier].joint != root.joint }
+  }
+}
+
 pub spec fn has_no_new_roots(before: [Joint], after: [Joint]) -> Bool {
   every id, joint in after {
     joint.root == :bare or (id < before.size and before[id].root != :bare)
@@ -115,8 +121,8 @@ pub fn Roots.lower(edit self, edit tree: Tree) -> List<Outcome> {
 
 // After a cut, each root that it took is ready again.
 pub fn Roots.recount(edit self, joints: [Joint]) {
-  proved require lists_all(@hanging, joints)
-  claim lists_all(@hanging, joints)
+  proved require lists_all(@hanging, joints) and are_distinct(@hanging)
+  claim lists_all(@hanging, joints) and lists_only(@hanging, joints)
 
   @hanging.retain(root => joints[root.joint].root is :hanging(_))
 }

@@ -14,7 +14,7 @@ table Command | label: Str                | keys: Str {
   pause       | "Pause"                   | "p"
   hurry       | "Hurry"                   | "f"
   garden      | "Let the gardener choose" | "g"
-  prune | "Prune" | "c"
+  prune       | "Prune"                   | "c"
   replant     | "Plant again"             | "n"
   help        | "How to play"             | "?"
 }
@@ -27,7 +27,12 @@ pub live has_open_dialog = @shows_help or replant.running or game.is_asking
 
 // This captures, since a tooltip keeps Escape to itself. In a dialog, Escape only closes that.
 task hear_escape {
-  window.on_keydown(event => if event.key == "Escape" and not event.repeat and not @has_open_dialog { game.set_pruning(false) }, capture: true)
+  window.on_keydown(
+    event => if event.key == "Escape" and not event.repeat and not @has_open_dialog {
+      game.set_pruning(false)
+    },
+    capture: true,
+  )
 }
 
 pub fn press(event: KeyEvent) {
@@ -35,8 +40,8 @@ pub fn press(event: KeyEvent) {
   if @listener.press(event, @commands) is some(command) { run(command) }
 }
 
-// Enter drops a root or cuts wherever the focus is, so each box that holds buttons has to call this. The
-// box itself gets the focus when one of its buttons goes away.
+// Enter drops a root or cuts wherever the focus is, so each box that holds buttons has to call
+// this. The box itself gets the focus when one of its buttons goes away.
 pub fn keep_for_button(event: KeyEvent) {
   if not event.target_is_self { event.stop_propagation() }
 }

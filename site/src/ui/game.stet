@@ -103,7 +103,12 @@ action cut() {
   plan = @world.plan() else return
   if plan.percent > most_unasked {
     @world.pointer = :held(plan.cut)
-    if not await dialog.confirm("Make this cut?", detail: report.cost_of(plan), accept: "Cut", is_destructive: true) {
+    if not await dialog.confirm(
+      "Make this cut?",
+      detail: report.cost_of(plan),
+      accept: "Cut",
+      is_destructive: true,
+    ) {
       return
     }
   }

@@ -48,7 +48,9 @@ fn wheel_motion(event: PointerEvent) -> gestures.Motion {
   gestures.Motion { ..motion, dx: motion.dx + motion.dy }
 }
 
-fn place_of(event: PointerEvent) -> Vec2 { vec2(F32(event.x / event.width), F32(event.y / event.height)) }
+fn place_of(event: PointerEvent) -> Vec2 {
+  vec2(F32(event.x / event.width), F32(event.y / event.height))
+}
 
 // A finger slips a little as it taps, which mustn't unchoose the cut that its last tap chose.
 fn aim_with(event: PointerEvent) {
