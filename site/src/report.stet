@@ -35,11 +35,14 @@ pub fn hint(world: World) -> Text {
   }
 
   match world.settings.lens {
+    _ if not is_alive(grove) => advice(grove, world.camera)
     some(:load) => "Green wood could reach much further. Red wood is at the limit of its supports."
     some(:water) => "Each part of the tree shares what its own trunks draw. Brown wood gets none."
     none => advice(grove, world.camera, is_pruning: world.is_pruning)
   }
 }
+
+fn is_alive(grove: Grove) -> Bool { grove.tree.joints.any(joint => joint.is_living()) }
 
 pub fn cost_of(plan: Plan) -> Text {
   if plan.percent == 0 { return "No limb would fall." }
@@ -47,7 +50,7 @@ pub fn cost_of(plan: Plan) -> Text {
 }
 
 fn advice(grove: Grove, camera: Camera, is_pruning: Bool = false) -> Text {
-  if not grove.tree.joints.any(joint => joint.is_living()) {
+  if not is_alive(grove) {
     return "Nothing is left alive. Plant again, and drop roots early."
   }
 

@@ -1,7 +1,7 @@
 import shading { vec2 }
 import ./life/pruning { cut_bare, joint_at, with_pillar }
 import ./life/roots
-import ./world { pruning_in, uv_of }
+import ./world { Lens, pruning_in, uv_of }
 
 test "the hint follows an untended tree through its life" {
   var world = World(1)
@@ -15,6 +15,7 @@ test "the hint follows an untended tree through its life" {
   expect world.advance(100) == [:rain, :aged(:ailing)]
   expect hint(world).starts_with("The first trunk is failing, and 100% of the tree would fall")
   world.advance(60)
+  world.settings.lens = each(none, some(Lens.water))
   expect hint(world) == "Nothing is left alive. Plant again, and drop roots early."
   expect news(:aged(:fallen), world.grove)
     == "The first trunk has fallen, and the whole tree with it."
