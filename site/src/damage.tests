@@ -114,6 +114,8 @@ test "a pillar in a pond is refused, and so are a fifth leader and a tree of ove
   set_time_limit(2m)
   var largest = world_from(row_of_pillars(7492, -519, 4)) else panic("it's just within the limits")
   play(edit largest, 1)
+  prune(edit largest, 0)
+  play(edit largest, 1)
   expect world_from(row_of_pillars(1, -520, 4)) is none
   expect world_from(row_of_pillars(1, -519, 5)) is none
   expect world_from(row_of_pillars(7493, -519, 4)) is none

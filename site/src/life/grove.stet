@@ -322,6 +322,9 @@ fn Grove.grow_older(edit self) -> Stage? {
   if stage != before {
     aging.enter(stage, edit @tree)
     if stage == :fallen { @crown.recover(@tree) }
+
+    // This replaces a leader that the fall would leave stranded.
+    if stage == :fallen and is_pruned(@histories) { @crown.resprout(@tree) }
   }
 
   has_withered = wither(edit @tree, edit @histories, @flow.shares)
