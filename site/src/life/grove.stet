@@ -327,6 +327,8 @@ fn Grove.grow_older(edit self) -> Stage? {
     if stage == :fallen and is_pruned(@histories) { @crown.resprout(@tree) }
   }
 
+  // Only a new stage changes the first trunk, and withering can't undo that.
+  prove has_stem_for(stage, @tree.joints)
   has_withered = wither(edit @tree, edit @histories, @flow.shares)
   if stage != before or has_withered or is_raining != was_raining {
     @flow = water.flow(@tree.joints, is_raining)
