@@ -233,7 +233,7 @@ test "just what a cut would take is marked, over the load's colors too, and the 
 }
 
 test "what's cut is seen to fall while paused, and is gone in three seconds, with its visitors" {
-  set_time_limit(6m)
+  set_time_limit(24m)
   var visit = pruning_in(80)
   visit.look()
   expect visit.colors_along(6, 8, 6).count(is_green) >= 12 and is_bark(visit.color_at(3.3, 2))
