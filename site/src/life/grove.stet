@@ -9,6 +9,7 @@ import ../rules/water { Flow, is_flow_of, most_joints_watered }
 import ../rules/wood { Joint, Point, has_only_grown, keeps_frame }
 import ./aging { Stage, has_stem_for, is_forecast_of, is_safe, spares_safe_wood, stays_safe }
 import ./crown { Crown, KeptCrown, are_on_tree }
+import ./last_cut { LastCut }
 import ./looks { Look }
 import ./pruning { is_choice }
 import ./roots { Roots, has_no_new_roots, lists_all, lists_only }
@@ -217,6 +218,32 @@ fn KeptGrove.forget_cut_wood(edit self) -> Numbering {
   @crown.shoots =
     @crown.shoots.filter_map(shoot => Shoot { ..shoot, tip: try numbers.new_ids[shoot.tip] })
   numbers
+}
+
+// Returns the numbering that it has undone, so each joint's number is now its entry in `old_ids`.
+pub fn Grove.put_back(edit self, last: LastCut) -> ignorable Numbering {
+  numbers = last.numbers.grown_to(@tree.joints.size)
+
+  // Mending would give the same wood, but not the same shoots in the same order.
+  if last.is_all_that_happened(self) {
+    self = last.before
+    return numbers
+  }
+
+  var mended = @kept()
+  mended.put_back(last, numbers)
+  self = Grove.restore(mended)
+  numbers
+}
+
+fn KeptGrove.put_back(edit self, last: LastCut, numbers: Numbering) {
+  returning = last.returning(stage_at(@now))
+  tree = Tree.of(last.mended(@tree.joints, numbers, returning))
+  @histories = last.histories_for(tree.joints, @tree.joints, @histories, numbers)
+  @tree = tree
+  @roots.renumber_back(numbers)
+  @roots.recount(@tree.joints)
+  @crown.shoots = @crown.shoots.map(shoot => Shoot { ..shoot, tip: numbers.old_ids[shoot.tip] })
 }
 
 pub fn Grove.tick(edit self) -> ignorable List<Event> {

@@ -40,7 +40,7 @@ pub fn standing(grove: Grove) -> List<Joint> {
   grove.tree.joints.filter(joint => joint.is_standing())
 }
 
-fn spread(grove: Grove) -> Int { (grove.crown.east - grove.crown.west) / 100 }
+pub fn spread(grove: Grove) -> Int { (grove.crown.east - grove.crown.west) / 100 }
 
 // Where the waiting tips are, from west to east.
 fn glowing(grove: Grove) -> List<Int> { grove.straining_tips().map(tip => Int(tip.x)).sorted() }

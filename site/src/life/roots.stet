@@ -131,6 +131,10 @@ pub fn Roots.renumber(edit self, numbers: Numbering) {
   @hanging = @hanging.map(root => Hanging { ..root, joint: numbers.of(root.joint) })
 }
 
+pub fn Roots.renumber_back(edit self, numbers: Numbering) {
+  @hanging = @hanging.map(root => Hanging { ..root, joint: numbers.old_ids[root.joint] })
+}
+
 // The joint that someone means by pointing here. Being straight above the place matters most, so
 // pointing at the ground chooses the lowest limb over it.
 pub fn site_near(joints: [Joint], x: Int, height: Int) -> Size? {

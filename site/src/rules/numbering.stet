@@ -43,6 +43,22 @@ pub fn Numbering.moved(self, joint: Joint) -> Joint {
   Joint { ..joint, parent: @new_ids[joint.parent] else 0 }
 }
 
+// The same numbering for a list that has since grown to `size` joints. Those that were added come
+// last in both lists.
+pub fn Numbering.grown_to(self, size: Size) -> Numbering {
+  require size >= @old_ids.size
+
+  added = size - @old_ids.size
+  Numbering {
+    old_ids: @old_ids + List.filled_by(added, k => @new_ids.size + k),
+    new_ids: @new_ids + List.filled_by(added, k => some(@old_ids.size + k)),
+  }
+}
+
+pub fn Numbering.moved_back(self, joint: Joint) -> Joint {
+  Joint { ..joint, parent: @old_ids[joint.parent] }
+}
+
 // Whether every standing joint stays, and so does its parent.
 pub spec fn spares_standing_wood(numbering: Numbering, joints: [Joint]) -> Bool {
   numbering.new_ids.size == joints.size and every id, joint in joints {

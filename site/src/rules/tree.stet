@@ -50,6 +50,37 @@ pub fn Tree.new() -> Tree {
   Tree { joints, holds: find_holds(joints) }
 }
 
+// The tree that this wood makes, once all that no trunk can bear has fallen.
+pub fn Tree.of(joints: [Joint]) -> Tree {
+  proved require is_tree(joints) and every joint in joints { is_well_rooted(joint) }
+  claim result.joints.size == joints.size
+  claim every id, joint in joints {
+    result.joints[id] == if joint.is_standing() and not is_supported(joints, id) {
+      Joint { ..joint, state: :fallen, root: :bare }
+    } else {
+      joint
+    }
+  }
+
+  holds = find_holds(joints)
+  proof held_is_supported(joints, holds)
+  left = List.filled_by(joints.size, id => if holds[id] is none and joints[id].is_standing() {
+    Joint { ..joints[id], state: :fallen, root: :bare }
+  } else {
+    joints[id]
+  })
+
+  Tree { joints: left, holds }
+}
+
+pub spec fn is_well_rooted(joint: Joint) -> Bool {
+  match joint.root {
+    :bare => true
+    :hanging(length) => length <= longest_hang(joint.at)
+    :trunk(_) => ground_at(joint.at.x) == :soil
+  }
+}
+
 fn find_holds(joints: [Joint]) -> List<Hold?> {
   proved require is_tree(joints)
   claim is_sound(joints, result) and is_best(joints, result)
@@ -270,15 +301,7 @@ pub fn Tree.cut(edit self, cut: Cut) {
   var remains = copy @joints
   remains[cut.id].root = :bare
   if cut.part == :joint { remains[cut.id].state = :fallen }
-  holds = find_holds(remains)
-  proof held_is_supported(remains, holds)
-  @joints = List.filled_by(remains.size, id => if holds[id] is none and @joints[id].is_standing() {
-    Joint { ..remains[id], state: :fallen, root: :bare }
-  } else {
-    remains[id]
-  })
-
-  @holds = holds
+  self = Tree.of(remains)
 }
 
 // For each joint, whether the cut would take it.
