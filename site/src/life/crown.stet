@@ -181,9 +181,9 @@ pub fn Crown.recover(edit self, tree: Tree) {
   }
 }
 
-fn Crown.has_leader(self, side: Int) -> Bool {
-  @shoots.any(shoot => shoot.habit == :leader and side_of(shoot) == side)
-}
+fn Crown.has_leader(self, side: Int) -> Bool { @shoots.any(shoot => leads(shoot, side)) }
+
+fn leads(shoot: Shoot, side: Int) -> Bool { shoot.habit == :leader and side_of(shoot) == side }
 
 // After a cut, a bare first trunk sprouts, and a side that has lost its leader gets a new one.
 pub fn Crown.resprout(edit self, tree: Tree) {
@@ -212,6 +212,19 @@ pub fn Crown.resprout(edit self, tree: Tree) {
     if @has_leader(side) or joints[tip].at.x * side >= last_place { continue }
     @shoots.push(Shoot { tip, habit: :leader, heading: F32(side) * 1.4 })
   }
+}
+
+// The shoots that were on a cut's `losses` grow again, if their wood has returned alive.
+pub fn KeptCrown.put_back(edit self, before: Crown, losses: [Bool], joints: [Joint]) {
+  returning = before.shoots.filter(shoot => losses[shoot.tip] and joints[shoot.tip].is_living())
+  for edit shoot in @shoots {
+    // A side that had no leader, as at the land's end, only has one because of the cut.
+    side = side_of(shoot)
+    is_stand_in = returning.any(other => leads(other, side)) or not before.has_leader(side)
+    if shoot.habit == :leader and is_stand_in { shoot.habit = :branch }
+  }
+
+  @shoots.append(returning)
 }
 
 // Whether a leader could walk from this joint to soil, given a stout pillar on the last soil behind

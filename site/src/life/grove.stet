@@ -233,6 +233,9 @@ pub fn Grove.put_back(edit self, last: LastCut) -> ignorable Numbering {
   var mended = @kept()
   mended.put_back(last, numbers)
   self = Grove.restore(mended)
+
+  // The fall may have kept a leading tip from returning, or left it stranded.
+  if last.spans_the_fall(@stage()) { @crown.resprout(@tree) }
   numbers
 }
 
@@ -243,7 +246,14 @@ fn KeptGrove.put_back(edit self, last: LastCut, numbers: Numbering) {
   @tree = tree
   @roots.renumber_back(numbers)
   @roots.recount(@tree.joints)
+  for root in last.before.roots.hanging {
+    if last.plan.takes_root(root.joint) and last.before.tree.joints[root.joint].root is :hanging(length) {
+      @roots.put_back(edit @tree, root, length)
+    }
+  }
+
   @crown.shoots = @crown.shoots.map(shoot => Shoot { ..shoot, tip: numbers.old_ids[shoot.tip] })
+  @crown.put_back(last.before.crown, last.plan.losses, @tree.joints)
 }
 
 pub fn Grove.tick(edit self) -> ignorable List<Event> {

@@ -1,8 +1,10 @@
 // The grove and its places are those of pruning.tests.
 import ../rules/wood { Point }
-import ./gardener
+import ./gardener { tend_until }
 import ./grove { expect_the_same, reloaded }
-import ./pruning { any_choice, grow_to, joint_at, spread, standing, the_pillar, with_pillar }
+import ./pruning {
+  any_choice, glowing, grow_to, joint_at, spread, standing, the_pillar, with_pillar,
+}
 import ./roots
 
 fn liters(grove: Grove) -> Int { grove.flow.drawn.sum() / 1000 }
@@ -153,4 +155,120 @@ test "dead wood returns dead, but not once it would have fallen" {
   for _ in 0..ticks { grove.tick() }
   grove.put_back(last)
   expect grove.tree.joints[dead].state == state
+}
+
+// Where the leading tips are, from west to east.
+fn leaders(grove: Grove) -> List<Int> {
+  grove.crown.shoots
+    .filter(shoot => shoot.habit == :leader)
+    .map(shoot => Int(grove.tree.joints[shoot.tip].at.x))
+    .sorted()
+}
+
+test "a leading tip that returns leads again, and the one that replaced it becomes a twig" {
+  var grove = with_pillar(50)
+  last = make(edit grove, the_pillar(grove))
+  grow_to(edit grove, 53)
+  [west, 700] = glowing(grove) else panic("the new tip should be waiting at 7 meters")
+  grove.put_back(last)
+  expect glowing(grove) == [west, 996] and leaders(grove) == [west, 996]
+  expect grove.crown.shoots.any(
+    shoot => shoot.habit == :branch and grove.tree.joints[shoot.tip].at.x == 700
+  )
+  expect tend_until(edit grove)
+}
+
+fn cut_eastern_pillar(edit grove: Grove) -> LastCut {
+  top = standing(grove).filter(joint => joint.has_trunk()).max_by(joint => joint.at.x)
+    else panic("there's no pillar")
+  make(edit grove, Cut { ..joint_at(grove, top.at.x, top.at.height), part: :root })
+}
+
+test "a side whose wood returns to the land's end needs no leading tip" {
+  set_time_limit(2m)
+  var grove = Grove(1)
+  expect tend_until(edit grove)
+  tend(edit grove, 400)
+  expect leaders(grove).is_empty()
+
+  // Its pillars go one by one, until the eastern end comes down.
+  var last = cut_eastern_pillar(edit grove)
+  while leaders(grove).is_empty() { last = cut_eastern_pillar(edit grove) }
+  grove.tick()
+  expect leaders(grove).size == 1
+  grove.put_back(last)
+  expect leaders(grove).is_empty()
+}
+
+test "a pillar that returns alone after the fall walks on both ways" {
+  set_time_limit(2m)
+  var grove = with_pillar(105)
+  last = make(edit grove, the_pillar(grove))
+  grow_to(edit grove, 112)
+  grove.put_back(last)
+  expect leaders(grove) == [315, 315] and tend_until(edit grove)
+}
+
+// Each hanging root's place and length, from west to east.
+fn hanging(grove: Grove) -> List<(Int, Int)> {
+  standing(grove)
+    .filter_map(joint => if joint.root is :hanging(length) {
+      (Int(joint.at.x), Int(length))
+    } else {
+      none
+    })
+    .sorted()
+}
+
+test "a joint keeps whichever of its two roots has grown further" {
+  var grove = with_pillar(50)
+  drop_at(edit grove, -300)
+  cut = Cut { id: grove.roots.hanging[0].joint, part: :root }
+  for _ in 0..10 { grove.tick() }
+  last = make(edit grove, cut)
+  (is_dropped_again, ticks, root) = each(
+    (false, 30, Root.hanging(90)),
+    (true, 0, Root.hanging(90)),
+    (true, 9, Root.hanging(90)),
+    (true, 11, Root.hanging(99)),
+  )
+
+  if is_dropped_again { expect grove.drop_root(cut.id) }
+  for _ in 0..ticks { grove.tick() }
+  grove.put_back(last)
+  expect grove.tree.joints[cut.id].root == root and grove.roots.ready() == 2
+  grow_to(edit grove, 56)
+  expect pillars(grove).size == 2 and grove.roots.ready() == 3
+}
+
+test "a hanging root doesn't return in place of a pillar" {
+  var grove = with_pillar(50)
+  drop_at(edit grove, -300)
+  cut = Cut { id: grove.roots.hanging[0].joint, part: :root }
+  grow_to(edit grove, 52)
+  last = make(edit grove, cut)
+  expect grove.drop_root(cut.id)
+  grow_to(edit grove, 55)
+  grove.put_back(last)
+  expect pillars(grove).size == 2 and grove.roots.ready() == 3
+}
+
+test "cut roots return at their lengths, the oldest first, but never as a fourth" {
+  var grove = with_pillar(50)
+  for x in [750, 850] {
+    drop_at(edit grove, x)
+    for _ in 0..5 { grove.tick() }
+  }
+
+  taken = hanging(grove)
+  expect taken is [(_, 90), (_, 45)]
+  last = make(edit grove, joint_at(grove, 315, 472))
+  expect grove.roots.ready() == 3
+  grove.tick()
+  new_roots = each(0..=3)
+  for k in 0..new_roots { drop_at(edit grove, -100 - k * 100) }
+  newer = hanging(grove)
+  grove.put_back(last)
+  expect hanging(grove) == newer + taken[..min(3 - new_roots, 2)]
+  expect grove.roots.ready() == max(1 - new_roots, 0) and pillars(grove).size == 1
 }

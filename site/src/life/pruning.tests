@@ -43,7 +43,7 @@ pub fn standing(grove: Grove) -> List<Joint> {
 pub fn spread(grove: Grove) -> Int { (grove.crown.east - grove.crown.west) / 100 }
 
 // Where the waiting tips are, from west to east.
-fn glowing(grove: Grove) -> List<Int> { grove.straining_tips().map(tip => Int(tip.x)).sorted() }
+pub fn glowing(grove: Grove) -> List<Int> { grove.straining_tips().map(tip => Int(tip.x)).sorted() }
 
 test "pointing chooses the nearest joint, root or pillar within a meter, and a joint wins a tie" {
   var joints = List.filled(stem_top + 1, Joint { at: Point { x: 0, height: 100 }, parent: 0 })

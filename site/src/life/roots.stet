@@ -4,7 +4,7 @@ import shading { random }
 import ../rules/land { Ground }
 import ../rules/numbering { Numbering }
 import ../rules/tree { Tree }
-import ../rules/wood { Girth, Joint, has_only_grown }
+import ../rules/wood { Girth, Height, Joint, has_only_grown }
 import ./crown { stem_top }
 import ./grove { History, is_pruned }
 
@@ -125,6 +125,18 @@ pub fn Roots.recount(edit self, joints: [Joint]) {
   claim lists_all(@hanging, joints) and lists_only(@hanging, joints)
 
   @hanging.retain(root => joints[root.joint].root is :hanging(_))
+}
+
+// A root that was cut hangs again, unless it would be a fourth, or its joint has died or has a new
+// root that has grown as far.
+pub fn Roots.put_back(edit self, edit tree: Tree, root: Hanging, length: Height) {
+  joint = tree.joints[root.joint]
+  if joint.is_living() and joint.root is :hanging(newer) and newer < length {
+    tree.shed_root(root.joint)
+    @recount(tree.joints)
+  }
+
+  if @ready() > 0 and tree.drop_root(root.joint, length: length) { @hanging.push(root) }
 }
 
 pub fn Roots.renumber(edit self, numbers: Numbering) {

@@ -28,7 +28,7 @@ pub Tree is Json
 
 pub proof fn reads_back(tree: Tree) { claim json.try_decode<Tree>(json.encode(tree)) == tree }
 
-spec fn longest_hang(at: Point) -> Int {
+fn longest_hang(at: Point) -> Int {
   ground = ground_at(at.x)
   max(at.height - (if ground == :soil { 1 } else { surface_height(ground) }), 0)
 }
@@ -55,11 +55,12 @@ pub fn Tree.of(joints: [Joint]) -> Tree {
   proved require is_tree(joints) and every joint in joints { is_well_rooted(joint) }
   claim result.joints.size == joints.size
   claim every id, joint in joints {
-    result.joints[id] == if joint.is_standing() and not is_supported(joints, id) {
-      Joint { ..joint, state: :fallen, root: :bare }
-    } else {
-      joint
-    }
+    result.joints[id]
+      == if joint.is_standing() and not is_supported(joints, id) {
+        Joint { ..joint, state: :fallen, root: :bare }
+      } else {
+        joint
+      }
   }
 
   holds = find_holds(joints)
@@ -145,14 +146,14 @@ pub fn Tree.extend(edit self, parent: Size, at: Point) -> Bool {
   true
 }
 
-// Starts a root from a living joint that has none.
-pub fn Tree.drop_root(edit self, id: Size) -> Bool {
-  require id < @joints.size
+// Starts a root from a living joint that has none. Only one that's put back has any length.
+pub fn Tree.drop_root(edit self, id: Size, length: Height = 0) -> Bool {
+  require id < @joints.size and length <= longest_hang(@joints[id].at)
   spec joint = old @joints[id]
   claim result == (joint.is_living() and joint.root == :bare)
   claim @joints
     == if result {
-      (old @joints).with_item_at(id, Joint { ..joint, root: :hanging(0) })
+      (old @joints).with_item_at(id, Joint { ..joint, root: :hanging(length) })
     } else {
       old @joints
     }
@@ -160,7 +161,7 @@ pub fn Tree.drop_root(edit self, id: Size) -> Bool {
   claim @holds == old @holds
 
   if not @joints[id].is_living() or @joints[id].root != :bare { return false }
-  @joints[id].root = :hanging(0)
+  @joints[id].root = :hanging(length)
   true
 }
 
