@@ -28,11 +28,11 @@ pub fn pruning_in(
   visit
 }
 
-fn hint(visit: Visit) -> Text { visit.tab.texts(css(".hint"))[0] }
+pub fn hint(visit: Visit) -> Text { visit.tab.texts(css(".hint"))[0] }
 
 fn share(percent: Int) -> Text { "This cut would bring down {percent}% of the tree." }
 
-fn figures(visit: Visit) -> List<Text> { visit.tab.texts(css(".readout dd"))[1..] }
+pub fn figures(visit: Visit) -> List<Text> { visit.tab.texts(css(".readout dd"))[1..] }
 
 fn is_pruning(visit: Visit) -> Bool { visit.tab.attribute("Prune", "aria-pressed") == "true" }
 

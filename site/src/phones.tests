@@ -17,7 +17,7 @@ test "the panels and the news fit a phone, upright or sideways, and none covers 
   expect_all_to_fit(visit)
 }
 
-fn expect_all_to_fit(visit: Visit) {
+pub fn expect_all_to_fit(visit: Visit) {
   expect not visit.tab.overflows_horizontally(css(".panel"))
   boxes = visit.tab.bounding_boxes(css(".panel, .toast"))
   for k, box in boxes {

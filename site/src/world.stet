@@ -3,6 +3,7 @@ import shading { Vec2 }
 import ./camera { Camera }
 import ./life/gardener
 import ./life/grove { Event, Grove, ticks_per_second }
+import ./life/last_cut { LastCut }
 import ./life/pruning { Plan }
 import ./life/roots
 import ./rules/cuts { Cut }
@@ -31,6 +32,7 @@ pub type World {
   pub settings: Settings = Settings {},
   pub pointer: Pointer? = none,
   pub readonly is_pruning: Bool = false,
+  latest_cut: LastCut? = none,
 }
 
 // The joint that a root would drop from, and what it would land on.
@@ -178,7 +180,18 @@ pub fn World.cut(edit self) -> Event? {
   cut = try @choice()
   before = @grove.flow.tree_count(@grove.tree.joints)
   @let_go()
-  @grove.cut(cut)
+  @latest_cut = last_cut.make(edit @grove, cut)
   after = @grove.flow.tree_count(@grove.tree.joints)
   if after > before { :split(after) } else { none }
+}
+
+pub fn World.can_put_back(self) -> Bool { @latest_cut is some(last) and last.is_recent(@grove.now) }
+
+// Returns false if there's no cut that can be put back.
+pub fn World.put_back(edit self) -> Bool {
+  last = @latest_cut.take() else return false
+  if not last.is_recent(@grove.now) { return false }
+  @let_go()
+  @grove.put_back(last)
+  true
 }

@@ -99,3 +99,34 @@ test "only a cut that adds a tree that has water is news" {
   world.pointer = :held(joint_at(world.grove, x, height))
   expect world.cut() == news and world.pointer is none
 }
+
+fn cut_in(edit world: World, cut: Cut) {
+  world.pointer = :held(cut)
+  _ = world.cut()
+}
+
+test "a cut can be put back once, until the very tick in which ten years have passed" {
+  var world = pruning_in(50)
+  expect not world.can_put_back() and not world.put_back()
+  world.settings.is_paused = false
+  world.advance(0.75)
+  cut_in(edit world, the_pillar(world.grove))
+
+  // The gardener never puts it back.
+  world.settings.has_gardener = each(false, true)
+  ticks = each(0, 199, 200)
+  while world.grove.now < 1007 + ticks { world.advance(0.05) }
+  expect world.can_put_back() == (ticks < 200)
+  cut_tree = copy world.grove.tree
+  expect world.put_back() == (ticks < 200) and (world.grove.tree == cut_tree) == (ticks == 200)
+
+  tree = copy world.grove.tree
+  expect not world.can_put_back() and not world.put_back() and world.grove.tree == tree
+}
+
+test "putting back renumbers the joints, so a choice isn't left to name another joint" {
+  var world = pruning_in(50)
+  cut_in(edit world, joint_at(world.grove, 315, 472))
+  world.pointer = :held(Cut { id: world.grove.tree.joints.size - 1, part: :joint })
+  expect world.put_back() and world.choice() is none and world.is_pruning
+}

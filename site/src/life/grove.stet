@@ -247,7 +247,8 @@ fn KeptGrove.put_back(edit self, last: LastCut, numbers: Numbering) {
   @roots.renumber_back(numbers)
   @roots.recount(@tree.joints)
   for root in last.before.roots.hanging {
-    if last.plan.takes_root(root.joint) and last.before.tree.joints[root.joint].root is :hanging(length) {
+    if last.plan.takes_root(root.joint)
+        and last.before.tree.joints[root.joint].root is :hanging(length) {
       @roots.put_back(edit @tree, root, length)
     }
   }

@@ -5,9 +5,12 @@ import ../rules/numbering { Numbering }
 import ../rules/wood { Joint, Root }
 import ./aging { Stage }
 import ./crown { stem_top }
-import ./grove { Grove, History }
+import ./grove { Grove, History, ticks_per_year }
 import ./looks { Look }
 import ./pruning { Plan, is_choice }
+
+// A cut can be put back until this many years have passed.
+pub const years_to_put_back = 10
 
 // `left` is the wood just after the cut, which gave it its new `numbers`.
 pub type LastCut {
@@ -24,6 +27,10 @@ pub fn make(edit grove: Grove, cut: Cut) -> LastCut {
   before = copy grove
   numbers = grove.cut(cut)
   LastCut { plan: pruning.plan(before.tree, cut), before, numbers, left: grove.tree.joints }
+}
+
+pub fn LastCut.is_recent(self, now: Size) -> Bool {
+  now - @before.now < years_to_put_back * ticks_per_year
 }
 
 // Whether no time has passed since the cut, and no root has been dropped.

@@ -5,6 +5,7 @@ import widgets/dialog
 import widgets/shortcuts
 import ../life/aging
 import ../life/grove
+import ../life/last_cut
 import ../world { Lens, Settings }
 import ./game
 
@@ -15,6 +16,7 @@ table Command | label: Str                | keys: Str {
   hurry       | "Hurry"                   | "f"
   garden      | "Let the gardener choose" | "g"
   prune       | "Prune"                   | "c"
+  put_back    | "Put back"                | "u"
   replant     | "Plant again"             | "n"
   help        | "How to play"             | "?"
 }
@@ -55,6 +57,7 @@ fn run(command: Command) {
     :hurry => game.choose(Settings { ..settings, is_hurried: not settings.is_hurried })
     :garden => game.choose(Settings { ..settings, has_gardener: not settings.has_gardener })
     :prune => game.set_pruning(not game.is_pruning)
+    :put_back => game.put_back()
     :replant => replant()
     :help => @shows_help = true
   }
@@ -92,6 +95,7 @@ pub view Controls() {
     <Control command={:hurry} icon={icons.fast_forward} is_on={game.settings.is_hurried}/>
     <Control command={:garden} icon={icons.shovel} is_on={game.settings.has_gardener}/>
     <Control command={:prune} icon={icons.scissors} is_on={game.is_pruning}/>
+    <Control command={:put_back} icon={icons.undo_2} is_dimmed={not game.can_put_back}/>
     <Control command={:replant} icon={icons.sprout}/>
     <Control command={:help} icon={icons.info}/>
   </div>
@@ -99,11 +103,13 @@ pub view Controls() {
   if @shows_help { <Help/> }
 }
 
-view Control(command: Command, icon: icons.Drawing, is_on: Bool? = none) {
+// A button that was really disabled would lose the focus, and the keys couldn't reach its tooltip.
+view Control(command: Command, icon: icons.Drawing, is_on: Bool? = none, is_dimmed: Bool = false) {
   <button
     class="ghost icon"
     aria-label={command.label}
     aria-pressed={is_on}
+    aria-disabled={is_dimmed}
     data-tip={command.label}
     data-tip-keys={command.keys.upper_ascii()}
     on.click={run(command)}
@@ -128,6 +134,9 @@ view Help() {
       </p>
       <p>
         "With Prune on, a click or Enter cuts a limb, a root or a pillar, and all that no trunk can then bear falls. What would go is marked in violet first. With a finger, tap once to choose and again to cut. Wood that's cut off on its own pillars lives on, and limbs regrow into the open sky. Escape stops pruning."
+      </p>
+      <p>
+        "Put back returns what your last cut took, and whatever has grown since then stays. It works once, within {last_cut.years_to_put_back} years of the cut, and not after a reload. If the first trunk has fallen meanwhile, only what pillars can bear returns."
       </p>
       <p>
         "Drag, scroll or press ← and → to travel. Pinch, or press + and −, to zoom. Enter drops a root in the middle of the window, and ↑ and ↓ choose its limb, or what to cut."

@@ -1,10 +1,22 @@
-import test_tabs { open_tab }
+import test_tabs { BrowserTab, open_blank_tab }
+import ../keepsake
+import ../life/pruning { with_pillar }
+import ../world { World }
 
 with test_tabs
 
+// Put back only does something after a cut, so the keys cut the pillar first.
+fn tab_after_a_cut(browser: Str) -> BrowserTab {
+  tab = open_blank_tab(browser: browser)
+  tab.store(:local, "banyan.grove", keepsake.text_of(World.of(with_pillar(50))))
+  tab.visit("/")
+  for key in ["c", "right", "right", "enter", "c"] { tab.press(key) }
+  tab
+}
+
 test "holding any shortcut does just what pressing it does" {
   key = each(Command.all).keys
-  (pressed, held) = (open_tab("/"), open_tab("/"))
+  (pressed, held) = (tab_after_a_cut("first"), tab_after_a_cut("second"))
   untouched = pressed.screen()
   pressed.press(key)
   expect pressed.screen() != untouched

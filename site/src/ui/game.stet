@@ -41,6 +41,7 @@ fn is_typing(event: KeyboardEvent) -> Bool {
 
 pub live settings = @world.settings
 pub live is_pruning = @world.is_pruning
+pub live can_put_back = @world.can_put_back()
 pub live is_asking = cut.running
 pub live figures = report.figures(@world.grove)
 pub live hint = report.hint(@world)
@@ -118,6 +119,15 @@ action cut() {
     toasts.show(text, duration: 7s)
   }
 
+  shelf.keep(@world)
+}
+
+pub fn put_back() {
+  if not @world.put_back() { return }
+
+  // Each cut's wood falls for the same time, so if any is still falling, the last is this cut's.
+  _ = @falling.pop()
+  toasts.show("The cut has been put back.", duration: 7s)
   shelf.keep(@world)
 }
 

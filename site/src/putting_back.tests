@@ -1,0 +1,207 @@
+// Putting a cut back in the page. The grove and its places are those of life/pruning.tests.
+import test_tabs { TestColor, css, open_tab, wait }
+import ./cutting { figures, hint, pruning_in }
+import ./keepsake
+import ./life/grove { Grove, expect_the_same }
+import ./life/pruning { with_pillar }
+import ./phones { expect_all_to_fit }
+import ./visits { Visit, is_bark, is_blue }
+
+with test_tabs
+
+const news = "The cut has been put back."
+
+fn is_dimmed(visit: Visit) -> Bool { visit.tab.is_disabled("Put back") }
+
+fn kept_grove(visit: Visit) -> Grove {
+  text = visit.tab.stored(:local, "banyan.grove") else panic("nothing is kept")
+  keepsake.world_from(text)?.grove else panic("what's kept can't be read")
+}
+
+fn cut_the_pillar(edit visit: Visit) { visit.click_at(3.15, 2.36) }
+
+fn live_until(edit visit: Visit, year: Int) {
+  visit.toggle_pause()
+  visit.pause_in(year)
+}
+
+// A dimmed button still takes a click, so this one goes to its place.
+fn expect_nothing_to_put_back(visit: Visit) {
+  expect is_dimmed(visit)
+  (before, news_count) = (kept_grove(visit), visit.tab.count(css(".toast")))
+  shown = figures(visit)
+  visit.tab.press("u")
+  visit.tab.point_at(css("[aria-label='Put back']"), 10.0, 10.0)
+  visit.tab.pointer_down()
+  visit.tab.pointer_up()
+  expect figures(visit) == shown and visit.tab.count(css(".toast")) == news_count
+  expect_the_same(kept_grove(visit), before)
+}
+
+// The pillar, and the limb that it bears at each height that it falls through.
+fn colors_of_the_limb(edit visit: Visit) -> List<TestColor> {
+  visit.tab.hover(css("h1"))
+  visit.look()
+  List.filled_by(14, k => F32(k) / 2).flat_map(up => visit.colors_along(2.8, 10, up))
+}
+
+test "a cut that's put back while its wood is falling leaves no trace" {
+  set_time_limit(12m)
+  var visit = pruning_in(50)
+  expect_nothing_to_put_back(visit)
+  uncut = colors_of_the_limb(edit visit)
+  cut_the_pillar(edit visit)
+  expect not is_dimmed(visit) and figures(visit) == ["13 m", "0", "3", "121 L", "121 L"]
+
+  for _ in 0..2 { visit.next_frame() }
+  visit.tab.press("u")
+  expect figures(visit) == ["16 m", "1", "3", "212 L", "212 L"]
+  expect visit.tab.is_visible(news) and is_dimmed(visit)
+  expect colors_of_the_limb(edit visit) == uncut
+
+  live_until(edit visit, 80)
+  expect figures(visit) == ["20 m", "1", "3", "306 L", "306 L"]
+  expect_the_same(kept_grove(visit), with_pillar(80))
+}
+
+test "with Prune off, two trees are made one again" {
+  set_time_limit(6m)
+  var visit = pruning_in(50)
+  visit.click_at(1.59, 3.98)
+  expect visit.tab.is_visible("The grove is now 2 trees.")
+  visit.toggle_pruning()
+  visit.tab.click("Put back")
+  whole = kept_grove(visit)
+  expect whole.flow.tree_count(whole.tree.joints) == 1 and visit.figure("Shared") == "212 L"
+  expect whole.flow.shares.count(share => share > 0) == 165
+}
+
+test "the year doesn't go back, a new root still hangs, and the old tip leads again" {
+  set_time_limit(6m)
+  var visit = pruning_in(50)
+  cut_the_pillar(edit visit)
+  visit.toggle_pruning()
+  live_until(edit visit, 53)
+  visit.click_at(-3, 0)
+  expect figures(visit) == ["14 m", "0", "2", "127 L", "127 L"]
+  expect visit.tab.count(css(".waiting[cx='700']")) == 1
+
+  visit.tab.press("u")
+  expect visit.figure("Year") == "53" and figures(visit) == ["17 m", "1", "2", "218 L", "218 L"]
+  expect [".waiting", ".waiting[cx^='-']", ".waiting[cx='996']"].map(
+    tips => visit.tab.count(css(tips))
+  ) == [2, 1, 1]
+}
+
+test "the old pillar stands in place of a new root" {
+  set_time_limit(6m)
+  var visit = pruning_in(50)
+  cut_the_pillar(edit visit)
+  visit.toggle_pruning()
+  visit.click_at(3.15, 4.72)
+  live_until(edit visit, 51)
+  expect figures(visit)[1..3] == ["0", "2"]
+  visit.tab.press("u")
+  expect figures(visit)[1..4] == ["1", "3", "214 L"] and visit.trunks() == [0, 315]
+}
+
+test "the forecast, the map and the tea drinkers follow at once, and the grove is kept" {
+  set_time_limit(6m)
+  var visit = pruning_in(80)
+  cut_the_pillar(edit visit)
+  visit.toggle_pruning()
+  visit.tab.hover("Put back")
+  expect hint(visit).contains("100% of the tree") and visit.tab.count(css(".canopy.green")) == 0
+
+  visit.tab.click("Put back")
+  expect hint(visit).contains("69% of the tree") and visit.tab.count(css(".canopy.green")) > 0
+  visit.look()
+  expect is_blue(visit.color_at(13.48, 0)) and is_bark(visit.color_at(3.3, 2))
+
+  // The grove is kept each second anyway, so this time there's no wait.
+  visit.toggle_pruning()
+  cut_the_pillar(edit visit)
+  expect visit.trunks() == [0]
+  visit.tab.press("u")
+  visit.tab.reload()
+  expect visit.trunks() == [0, 315] and visit.figure("Spread") == "20 m" and is_dimmed(visit)
+}
+
+test "only the last cut is put back, even if it left nothing alive" {
+  set_time_limit(6m)
+  var visit = pruning_in(120)
+  for (x, up) in [(F32(2.72), F32(4.64)), (3.15, 2.36)] {
+    visit.click_at(x, up)
+    wait(1s)
+    visit.tab.click("Cut")
+  }
+
+  expect hint(visit).starts_with("Nothing is left alive.")
+  visit.tab.press("u")
+  expect figures(visit) == ["8 m", "1", "3", "125 L", "125 L"]
+  expect visit.tab.count(css("dialog")) == 0
+  expect_nothing_to_put_back(visit)
+}
+
+test "a cut can be put back in its tenth year, but not after that" {
+  set_time_limit(6m)
+  var visit = pruning_in(50)
+  cut_the_pillar(edit visit)
+  year = each(59, 60)
+  live_until(edit visit, year)
+  if year == 59 { visit.tab.press("u") } else { expect_nothing_to_put_back(visit) }
+  expect visit.figure("Pillars") == (if year == 59 { "1" } else { "0" })
+}
+
+test "a reload or a new seedling forgets the cut" {
+  set_time_limit(6m)
+  var visit = pruning_in(50)
+  cut_the_pillar(edit visit)
+  if each(true, false) {
+    visit.tab.reload()
+  } else {
+    visit.tab.click("Plant again")
+    visit.tab.click("Plant")
+  }
+
+  expect_nothing_to_put_back(visit)
+  expect visit.figure("Pillars") == "0"
+}
+
+test "U does nothing behind a question, and a cut that's declined isn't the last cut" {
+  set_time_limit(6m)
+  var visit = pruning_in(50)
+  cut_the_pillar(edit visit)
+  visit.click_at(0.58, 3.79)
+  expect visit.tab.has_text(css("dialog"), "Make this cut?")
+  wait(1s)
+  visit.tab.press("u")
+  expect visit.figure("Pillars") == "0"
+  visit.tab.click("Cancel")
+  visit.tab.press("u")
+  expect figures(visit) == ["16 m", "1", "3", "212 L", "212 L"]
+}
+
+test "on the smallest phones, every button is in sight, and one tap puts a cut back" {
+  set_time_limit(6m)
+  (width, height) = each((320, 568), (568, 320))
+  var visit = pruning_in(50, width: width, height: height, has_touch: true)
+  for _ in 0..2 { visit.tap_at(3.15, 2.36) }
+  expect visit.figure("Pillars") == "0"
+  visit.tab.tap("Put back")
+  expect figures(visit) == ["16 m", "1", "3", "212 L", "212 L"] and visit.tab.is_visible(news)
+
+  expect_all_to_fit(visit)
+  buttons = visit.tab.bounding_boxes(css(".controls button"))
+  expect buttons.size == 9
+  for button in buttons {
+    expect button.width >= 24.0 and 0.0 <= button.x and button.x + button.width <= F64(width)
+  }
+}
+
+test "the help explains Put back, and gives its key" {
+  tab = open_tab("/")
+  tab.click("How to play")
+  expect tab.has_text(css("dialog"), "It works once, within 10 years of the cut")
+  expect tab.has_text(css("dialog dl"), "Put back")
+}
