@@ -116,6 +116,8 @@ test "a pillar in a pond is refused, and so are a fifth leader and a tree of ove
   play(edit largest, 1)
   prune(edit largest, 0)
   play(edit largest, 1)
+  expect largest.put_back()
+  play(edit largest, 1)
   expect world_from(row_of_pillars(1, -520, 4)) is none
   expect world_from(row_of_pillars(1, -519, 5)) is none
   expect world_from(row_of_pillars(7493, -519, 4)) is none
@@ -196,6 +198,8 @@ test "any field with any odd value is refused, or gives a grove that plays on by
         play(edit world, 3)
         prune(edit world, which)
         play(edit world, 1)
+        _ = world.put_back()
+        play(edit world, 1)
       }
     }
   }
@@ -230,6 +234,10 @@ test "so is any odd value in what's remembered of a cut" {
         play(edit world, 1)
         prune(edit world, choice)
       }
+
+      play(edit world, 1)
+      _ = world.put_back()
+      play(edit world, 1)
     }
   }
 }

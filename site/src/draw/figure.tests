@@ -1,4 +1,5 @@
 import ../life/gardener
+import ../life/last_cut
 import ../life/pruning { any_choice }
 
 // The pieces that are drawn, apart from the losses.
@@ -28,14 +29,46 @@ test "a cut takes its wood out of the picture, and the rest keeps its place and 
     cut = any_choice(grove, k * k * 7 % 97 + 3) else panic("there's nothing to cut")
     before = drawn(grove, grove.tree.losses(cut))
     grove.cut(cut)
-    after = drawn(grove, [])
-    expect after.size == before.size
-    for n, piece in after {
-      was = before[n]
-      expect piece.id == was.id and (piece.mass - was.mass).abs() < 0.01
-      expect (piece.from - was.from).length() < 0.001 and (piece.to - was.to).length() < 0.001
+    expect_alike(drawn(grove, []), before)
+  }
+}
+
+fn expect_alike(after: [Piece], before: [Piece]) {
+  expect after.size == before.size
+  for n, piece in after {
+    was = before[n]
+    expect piece.id == was.id and (piece.mass - was.mass).abs() < 0.01
+    expect (piece.from - was.from).length() < 0.001 and (piece.to - was.to).length() < 0.001
+    expect (piece.radius - was.radius).abs() < 0.001
+    expect (piece.from_radius - was.from_radius).abs() < 0.001
+  }
+}
+
+// A root that's dropped in between changes no wood, but the grove then has to be mended.
+test "wood that's put back looks as it did, and what has grown since doesn't move or change" {
+  set_time_limit(2m)
+  (seed, year) = (each(1, 2), each(12, 40, 100, 111))
+  var grove = Grove(seed)
+  last_cut.tend(edit grove, year * 20 - grove.now)
+  for k in 0..12 {
+    cut = any_choice(grove, k * k * 7 % 97 + 3) else panic("there's nothing to cut")
+    uncut = drawn(grove, [])
+    last = last_cut.make(edit grove, cut)
+    if k % 2 == 0 {
+      _ = grove.drop_root(grove.tree.joints.size - 1)
+      grove.put_back(last)
+      expect_alike(drawn(grove, []), uncut)
+      continue
+    }
+
+    last_cut.tend(edit grove, 25)
+    before = pieces(grove, F64(grove.now), 7)[last.left.size..].list()
+    numbers = grove.put_back(last)
+    after = pieces(grove, F64(grove.now), 7)
+    for n, was in before {
+      piece = after[numbers.old_ids[last.left.size + n]]
+      expect (piece.id, piece.from, piece.to, piece.mass) == (was.id, was.from, was.to, was.mass)
       expect (piece.radius - was.radius).abs() < 0.001
-      expect (piece.from_radius - was.from_radius).abs() < 0.001
     }
   }
 }

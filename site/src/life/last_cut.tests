@@ -1,9 +1,10 @@
 // The grove and its places are those of pruning.tests.
 import ../rules/wood { Point }
+import ./crown { last_place }
 import ./gardener { tend_until }
 import ./grove { expect_the_same, reloaded }
 import ./pruning {
-  any_choice, glowing, grow_to, joint_at, spread, standing, the_pillar, with_pillar,
+  any_choice, glowing, grow_to, joint_at, spread, standing, survivors, the_pillar, with_pillar,
 }
 import ./roots
 
@@ -271,4 +272,144 @@ test "cut roots return at their lengths, the oldest first, but never as a fourth
   grove.put_back(last)
   expect hanging(grove) == newer + taken[..min(3 - new_roots, 2)]
   expect grove.roots.ready() == max(1 - new_roots, 0) and pillars(grove).size == 1
+}
+
+// A slow model, which knows a joint by when and where it grew, and not by its number.
+data Name { born: Size, at: Point }
+data Limb { from: Name, state: wood.State, root: Root }
+
+fn name_of(grove: Grove, id: Size) -> Name {
+  Name { born: grove.histories[id].born, at: grove.tree.joints[id].at }
+}
+
+fn limbs_of(grove: Grove) -> Map<Name, Limb> {
+  var limbs = Map<Name, Limb>()
+  for id, joint in grove.tree.joints {
+    if not joint.is_standing() { continue }
+    limbs[name_of(grove, id)] = Limb {
+      from: name_of(grove, joint.parent),
+      state: joint.state,
+      root: joint.root,
+    }
+  }
+
+  limbs
+}
+
+fn growth(root: Root) -> Int {
+  match root {
+    :bare => -1
+    :hanging(length) => length
+    :trunk(girth) => 10_000 + girth
+  }
+}
+
+// The limbs that some trunk bears.
+fn borne(limbs: Map<Name, Limb>) -> Map<Name, Limb> {
+  names = limbs.keys()
+  var joints = List<Joint>()
+  for name, limb in limbs {
+    parent = names.find(limb.from) else joints.size
+    joints.push(Joint { at: name.at, parent, state: limb.state, root: limb.root })
+  }
+
+  is_borne = survivors(joints, Cut { id: joints.size, part: :root })
+  var kept = Map<Name, Limb>()
+  for id, name in names {
+    if is_borne[id] { kept[name] = limbs.get(name) else panic("it's listed") }
+  }
+
+  kept
+}
+
+fn modeled(before: Grove, just_after: Grove, today: Grove) -> Map<Name, Limb> {
+  (uncut, left) = (limbs_of(before), limbs_of(just_after))
+  has_fallen = before.year() < 110 <= today.year()
+  var limbs = limbs_of(today)
+  for name, was in uncut {
+    if left.get(name) == was or (has_fallen and was.state == :dead) { continue }
+    root = limbs.get(name)?.root else :bare
+    if was.root is :trunk(_) {
+      limbs[name] = Limb {
+        ..was,
+        root: if growth(root) > growth(was.root) { root } else { was.root },
+      }
+    } else if not left.has(name) {
+      limbs[name] = Limb { ..was, root: :bare }
+    }
+  }
+
+  if has_fallen { limbs = borne(limbs) }
+  for root in before.roots.hanging {
+    (name, was) = (name_of(before, root.joint), before.tree.joints[root.joint].root)
+    if left.get(name)?.root == was { continue }
+    others = limbs.count((other, limb) => other != name and limb.root is :hanging(_))
+    if edit limbs.get(name) is some(limb) {
+      if limb.state == :living and others < 3 and growth(was) > growth(limb.root) {
+        limb.root = was
+      }
+    }
+  }
+
+  limbs
+}
+
+type Wait = Int where 0 <= it < 200
+data Step { choice: u16, is_root: Bool, roots: [u8; 4], wait: Wait }
+
+// Half of the roots are dropped near the cut, where it may take them.
+fn drop_some(edit grove: Grove, near: Size, picks: [u8]) {
+  for pick in picks {
+    size = grove.tree.joints.size
+    _ = grove.drop_root(
+      if pick % 2 == 0 { min(near + pick / 64, size - 1) } else { pick * size / 256 }
+    )
+    for _ in 0..pick % 3 { grove.tick() }
+  }
+}
+
+test "whatever is cut, and whatever happens next, putting it back agrees with a model" (
+  seed: u16,
+  start: u8,
+  steps: [Step; 6],
+) {
+  set_time_limit(5m)
+  var grove = Grove(seed)
+  tend(edit grove, [200, 1400, 1800, 2020, 2140][start % 5])
+  for k, step in steps {
+    pillared = List
+      .filled_by(grove.tree.joints.size, id => id)
+      .filter(id => id > stem_top and grove.tree.joints[id].has_trunk())
+    number = Int(step.choice) + k * k + Int(seed)
+    cut = if step.is_root and not pillared.is_empty() {
+      Cut { id: pillared[number % pillared.size], part: cuts.Part.all[number / 7 % 2] }
+    } else {
+      any_choice(grove, number) else continue
+    }
+
+    drop_some(edit grove, cut.id, step.roots[..2])
+    if not is_choice(grove.tree.joints, cut) { continue }
+    last = make(edit grove, cut)
+    just_after = copy grove
+    drop_some(edit grove, last.numbers.new_ids[cut.id] else 0, step.roots[1..])
+    tend(edit grove, min((step.wait + k * 37) % 200, 193))
+    (expected, now) = (modeled(last.before, just_after, grove), grove.now)
+    grove.put_back(last)
+    expect limbs_of(grove) == expected and grove.now == now
+    expect_the_same(reloaded(grove), grove)
+    expect_one_leader_each_way(grove)
+    tend(edit grove, 10)
+  }
+}
+
+// While limbs are dying of thirst, a side can be without one until the fall.
+fn expect_one_leader_each_way(grove: Grove) {
+  living = standing(grove).filter(joint => joint.is_living())
+  for side in [-1, 1] {
+    count = grove.crown.shoots.count(
+      shoot => shoot.habit == :leader and shoot.heading.sign() == F32(side)
+    )
+    is_excused = living.is_empty() or living.any(joint => joint.at.x * side >= last_place)
+    expect count == 1 or (count == 0 and (is_excused or grove.year() is 108 | 109))
+  }
 }

@@ -191,7 +191,7 @@ test "visitors come back when the shade does" {
 }
 
 // A slow model: walks out from each trunk that's left, and spares whatever it can bear.
-fn survivors(joints: [Joint], cut: Cut) -> List<Bool> {
+pub fn survivors(joints: [Joint], cut: Cut) -> List<Bool> {
   var spared = List.filled(joints.size, false)
   for id, joint in joints {
     if id != cut.id and joint.root is :trunk(girth) {
