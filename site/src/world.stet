@@ -3,7 +3,7 @@ import shading { Vec2 }
 import ./camera { Camera }
 import ./life/gardener
 import ./life/grove { Event, Grove, ticks_per_second }
-import ./life/last_cut { LastCut }
+import ./life/last_cut { LastCut, has_lived_on }
 import ./life/pruning { Plan }
 import ./life/roots
 import ./rules/cuts { Cut }
@@ -34,6 +34,7 @@ pub type World {
   pub readonly is_pruning: Bool = false,
   latest_cut: LastCut? = none,
 }
+  claim if @latest_cut is some(last) { has_lived_on(last, @grove.tree.joints, @grove.now) }
 
 // The joint that a root would drop from, and what it would land on.
 pub data Aim { joint: Size, at: Point, ground: Ground }
@@ -47,13 +48,20 @@ pub fn World.of(take grove: Grove) -> World {
 pub fn World.ticks(self) -> F64 { @seconds * F64(ticks_per_second) }
 
 pub fn World.advance(edit self, seconds: F64) -> ignorable List<Event> {
+  // Neither time nor the gardener puts a cut back.
+  claim Grove.put_back never called
+
   if not @settings.is_paused {
     @seconds += if @settings.is_hurried { seconds * 4 } else { seconds }
   }
 
   var events = List<Event>()
   while F64(@grove.now + 1) <= @ticks() {
+    invariant if @latest_cut is some(last) { has_lived_on(last, @grove.tree.joints, @grove.now) }
+
+    spec earlier = @grove
     events.append(@grove.tick())
+    proof if @latest_cut is some(last) { last_cut.lives_on(last, earlier, @grove) }
     if @settings.has_gardener and gardener.choose(@grove) is some(joint) {
       _ = @grove.drop_root(joint)
     }
@@ -177,6 +185,14 @@ pub fn World.press_at(edit self, uv: Vec2, is_finger: Bool) -> Bool {
 
 // Makes the cut that's marked, if there is one.
 pub fn World.cut(edit self) -> Event? {
+  // It's this cut, and no earlier one, that can now be put back.
+  claim if old @choice() is some(chosen) {
+    @latest_cut is some(last)
+      and last.plan.cut == chosen
+      and identical(last.before, old @grove)
+      and last.is_all_that_happened(@grove)
+  }
+
   cut = try @choice()
   before = @grove.flow.tree_count(@grove.tree.joints)
   @let_go()
@@ -189,6 +205,18 @@ pub fn World.can_put_back(self) -> Bool { @latest_cut is some(last) and last.is_
 
 // Returns false if there's no cut that can be put back.
 pub fn World.put_back(edit self) -> Bool {
+  // Only the last cut is put back, only once, and only for ten years.
+  claim result
+    == (old @latest_cut is some(last)
+      and old @grove.now < last.before.now + 10 * grove.ticks_per_year)
+  claim result == old @can_put_back() and not @can_put_back()
+  claim result or identical(@grove, old @grove)
+  claim if old @latest_cut is some(last) and last.is_all_that_happened(old @grove) {
+    identical(@grove, last.before)
+  }
+
+  claim @grove.now == old @grove.now and identical(@seconds, old @seconds)
+
   last = @latest_cut.take() else return false
   if not last.is_recent(@grove.now) { return false }
   @let_go()

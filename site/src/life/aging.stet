@@ -1,10 +1,12 @@
 // The first trunk's old age, and what becomes of the limbs that depend on it.
 import ../rules/bearing { lever, longest_reach }
-import ../rules/load_path { is_borne, is_supported, stays_supported }
+import ../rules/load_path { is_borne, is_supported, stays_supported, stays_supported_within }
+import ../rules/numbering { Numbering }
 import ../rules/sap_path { is_fed }
 import ../rules/tree { Tree }
 import ../rules/wood { Joint, keeps_frame }
 import ./crown { stem_top }
+import ./last_cut { spares_all }
 
 pub const ailing_year = 75
 pub const death_year = 95
@@ -91,6 +93,16 @@ pub proof fn stays_safe(before: [Joint], after: [Joint]) {
   }
 
   stays_supported(living_limbs(before), living_limbs(after))
+}
+
+// The same, when wood is put back among it.
+pub proof fn stays_safe_within(small: [Joint], large: [Joint], numbers: Numbering) {
+  require spares_all(small, large, numbers) and numbers.old_ids.get(stem_top) == stem_top
+  claim every id, was in numbers.old_ids {
+    if is_safe(small, id) { is_safe(large, was) }
+  }
+
+  stays_supported_within(living_limbs(small), living_limbs(large), numbers)
 }
 
 pub spec fn spares_safe_wood(before: [Joint], after: [Joint]) -> Bool {

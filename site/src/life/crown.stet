@@ -216,6 +216,9 @@ pub fn Crown.resprout(edit self, tree: Tree) {
 
 // The shoots that were on a cut's `losses` grow again, if their wood has returned alive.
 pub fn KeptCrown.put_back(edit self, before: Crown, losses: [Bool], joints: [Joint]) {
+  proved require are_on_tree(@shoots, joints)
+  claim are_on_tree(@shoots, joints)
+
   returning = before.shoots.filter(shoot => losses[shoot.tip] and joints[shoot.tip].is_living())
   for edit shoot in @shoots {
     // A side that had no leader, as at the land's end, only has one because of the cut.

@@ -2,14 +2,14 @@
 import json { Json }
 import ../rules/cuts { Cut, after_cut, is_lost }
 import ../rules/land { Ground }
-import ../rules/numbering { Numbering, spares_standing_wood }
+import ../rules/numbering { Numbering, is_grown_from, spares_standing_wood }
 import ../rules/sap_path { is_fed, stays_fed }
 import ../rules/tree { Tree }
 import ../rules/water { Flow, is_flow_of, most_joints_watered }
 import ../rules/wood { Joint, Point, has_only_grown, keeps_frame }
 import ./aging { Stage, has_stem_for, is_forecast_of, is_safe, spares_safe_wood, stays_safe }
 import ./crown { Crown, KeptCrown, are_on_tree }
-import ./last_cut { LastCut }
+import ./last_cut { LastCut, has_its_pillar, has_lived_on, has_returned, spares_all }
 import ./looks { Look }
 import ./pruning { is_choice }
 import ./roots { Roots, has_no_new_roots, lists_all, lists_only }
@@ -168,6 +168,9 @@ pub fn Grove.cut(edit self, cut: Cut) -> ignorable Numbering {
     }
   }
 
+  // The first trunk's joints keep their numbers.
+  claim every id in 0..=crown.stem_top { result.new_ids[id] == id }
+
   var left = @kept()
   left.cut(cut, looks.before_cut(self, @tree.losses(cut)))
   numbers = left.forget_cut_wood()
@@ -200,6 +203,8 @@ fn KeptGrove.forget_cut_wood(edit self) -> Numbering {
     @tree.joints[new] == result.moved((old @tree.joints)[was])
   }
 
+  claim every id in 0..min(crown.stem_top + 1, old @tree.joints.size) { result.new_ids[id] == id }
+
   var wanted = List.filled(@tree.joints.size, false)
   for id, joint in @tree.joints {
     invariant wanted.size == @tree.joints.size and every done, other in @tree.joints[..id] {
@@ -222,6 +227,23 @@ fn KeptGrove.forget_cut_wood(edit self) -> Numbering {
 
 // Returns the numbering that it has undone, so each joint's number is now its entry in `old_ids`.
 pub fn Grove.put_back(edit self, last: LastCut) -> ignorable Numbering {
+  proved require has_lived_on(last, @tree.joints, @now)
+
+  // If nothing else has happened, the cut leaves no trace.
+  claim if last.is_all_that_happened(old self) { identical(self, last.before) }
+
+  // It never turns the year back, and never takes a limb away, kills one or narrows a trunk.
+  claim @now == old @now and spares_all(old @tree.joints, @tree.joints, result)
+  claim every id, was in result.old_ids {
+    if is_safe(old @tree.joints, id) { is_safe(@tree.joints, was) }
+  } by {
+    aging.stays_safe_within(old @tree.joints, @tree.joints, result)
+  }
+
+  // All the wood that the cut took returns, unless the first trunk has fallen since. A living
+  // pillar does even then.
+  claim has_returned(last, @tree.joints, @now) and has_its_pillar(last, @tree.joints)
+
   numbers = last.numbers.grown_to(@tree.joints.size)
 
   // Mending would give the same wood, but not the same shoots in the same order.
@@ -235,13 +257,17 @@ pub fn Grove.put_back(edit self, last: LastCut) -> ignorable Numbering {
   self = Grove.restore(mended)
 
   // The fall may have kept a leading tip from returning, or left it stranded.
-  if last.spans_the_fall(@stage()) { @crown.resprout(@tree) }
+  if last.spans_the_fall(@now) { @crown.resprout(@tree) }
   numbers
 }
 
 fn KeptGrove.put_back(edit self, last: LastCut, numbers: Numbering) {
-  returning = last.returning(stage_at(@now))
-  tree = Tree.of(last.mended(@tree.joints, numbers, returning))
+  proved require has_lived_on(last, @tree.joints, @now)
+  proved require is_grown_from(numbers, last.numbers, @tree.joints.size)
+  claim @now == old @now and spares_all(old @tree.joints, @tree.joints, numbers)
+  claim has_returned(last, @tree.joints, @now) and has_its_pillar(last, @tree.joints)
+
+  tree = last.mend(@tree, numbers, @now)
   @histories = last.histories_for(tree.joints, @tree.joints, @histories, numbers)
   @tree = tree
   @roots.renumber_back(numbers)

@@ -1,13 +1,18 @@
 // What's remembered of the last cut, and what it gives back to a grove that has lived on since.
 // Joints go by the numbers that they had before the cut, and those that are newer come after them.
-import ../rules/cuts { Cut }
-import ../rules/numbering { Numbering }
-import ../rules/wood { Joint, Root }
-import ./aging { Stage }
+import ../rules/cuts { Cut, after_cut, is_lost }
+import ../rules/load_path {
+  is_supported, keeps_supported_wood, stays_supported, stays_supported_within,
+}
+import ../rules/numbering { Numbering, is_grown_from, is_part_of }
+import ../rules/tree { Tree, every_limb_is_supported, is_well_rooted }
+import ../rules/wood { Joint, Root, is_tree, keeps_frame }
+import ./aging { fall_year }
 import ./crown { stem_top }
 import ./grove { Grove, History, ticks_per_year }
 import ./looks { Look }
 import ./pruning { Plan, is_choice }
+import ./roots { has_no_new_roots }
 
 // A cut can be put back until this many years have passed.
 pub const years_to_put_back = 10
@@ -19,10 +24,55 @@ pub type LastCut {
   pub readonly numbers: Numbering,
   pub readonly left: List<Joint>,
 }
+  // The plan, the numbers and what's left are all those of one cut.
+  claim is_choice(@before.tree.joints, @plan.cut) and @plan.losses.size == @before.tree.joints.size
+  claim every id, is_marked in @plan.losses {
+    is_marked == is_lost(@before.tree.joints, @plan.cut, id)
+  }
+  claim @numbers.new_ids.size == @plan.losses.size and @left.size == @numbers.old_ids.size
+  claim every id in 0..=stem_top { @numbers.new_ids[id] == id }
+  claim every new, was in @numbers.old_ids {
+    @left[new] == @numbers.moved(after_cut(@before.tree.joints, @plan.cut, was))
+  }
+  claim every id, joint in @before.tree.joints {
+    if joint.is_standing() and not @plan.losses[id] {
+      @numbers.new_ids[id] is not none and @numbers.new_ids[joint.parent] is not none
+    }
+  }
+
+// Whether these joints could be what the cut left, by the tick `now`. Only the fall takes any away.
+pub spec fn has_lived_on(last: LastCut, joints: [Joint], now: Size) -> Bool {
+  now >= last.before.now and keeps_frame(last.left, joints) and every id, joint in last.left {
+    if joint.is_standing() {
+      joints[id].is_standing() or last.spans_the_fall(now)
+    } else {
+      not joints[id].is_standing() and (joint.root != :bare or joints[id].root == :bare)
+    }
+  }
+}
+
+// A tick keeps that true. These requirements are among its claims.
+pub proof fn lives_on(last: LastCut, earlier: Grove, later: Grove) {
+  require has_lived_on(last, earlier.tree.joints, earlier.now) and later.now == earlier.now + 1
+  require keeps_frame(earlier.tree.joints, later.tree.joints)
+  require has_no_new_roots(earlier.tree.joints, later.tree.joints)
+  require every id, joint in earlier.tree.joints {
+    later.tree.joints[id].is_standing()
+      == if later.now == fall_year * ticks_per_year {
+        not earlier.at_risk[id]
+      } else {
+        joint.is_standing()
+      }
+  }
+
+  claim has_lived_on(last, later.tree.joints, later.now)
+}
 
 // Makes a cut, and remembers it.
 pub fn make(edit grove: Grove, cut: Cut) -> LastCut {
   require is_choice(grove.tree.joints, cut)
+  claim identical(result.before, old grove) and result.plan.cut == cut
+  claim result.is_all_that_happened(grove) and has_lived_on(result, grove.tree.joints, grove.now)
 
   before = copy grove
   numbers = grove.cut(cut)
@@ -39,31 +89,111 @@ pub fn LastCut.is_all_that_happened(self, grove: Grove) -> Bool {
 }
 
 // Whether the first trunk has fallen since the cut.
-pub fn LastCut.spans_the_fall(self, stage: Stage) -> Bool {
-  stage == :fallen and @before.stage() != :fallen
+pub fn LastCut.spans_the_fall(self, now: Size) -> Bool {
+  @before.now < fall_year * ticks_per_year <= now
 }
 
-// For each joint, whether it gets back the wood or the pillar that the cut took. Dead wood doesn't
-// if it would have fallen since.
-pub fn LastCut.returning(self, stage: Stage) -> List<Bool> {
-  joints = @before.tree.joints
-  List.filled_by(joints.size, id => {
-    is_taken = @plan.losses[id] or (id == @plan.cut.id and joints[id].has_trunk())
-    is_taken and id > stem_top and (joints[id].is_living() or not @spans_the_fall(stage))
-  })
+// Whether the `mended` wood has all that stands `today`, all that lives is still alive, and each
+// hanging root is still there, unless one that has grown further has taken its place.
+pub spec fn spares_all(today: [Joint], mended: [Joint], numbers: Numbering) -> Bool {
+  is_part_of(today, mended, numbers) and every id, joint in today {
+    other = mended[numbers.old_ids[id]]
+    (if joint.is_living() { other.is_living() })
+      and (if joint.is_standing() and joint.root is :hanging(was) {
+        other.root is :trunk(_) or (other.root is :hanging(length) and length >= was)
+      })
+  }
 }
 
-// Today's joints, with all that's returning, whether or not a trunk can still bear it.
-pub fn LastCut.mended(self, today: [Joint], numbers: Numbering, returning: [Bool]) -> List<Joint> {
-  List.filled_by(numbers.new_ids.size, id => {
+// Whether all that the cut took is back as it was, but for its hanging roots. Only an edited grove
+// has a first trunk that a cut could bring down.
+pub spec fn has_returned(last: LastCut, joints: [Joint], now: Size) -> Bool {
+  before = last.before.tree.joints
+  is_owed = not last.spans_the_fall(now) and every id in 0..=stem_top { not last.plan.losses[id] }
+  before.size <= joints.size and every id, was in before {
+    if is_owed and last.plan.losses[id] {
+      joints[id].at == was.at
+        and joints[id].parent == was.parent
+        and joints[id].state == was.state
+        and (if was.root is :trunk(_) { joints[id].root == was.root })
+    }
+  }
+}
+
+// Whether the pillar that was cut, if any, stands again, at least as wide. A dead one may have
+// fallen.
+pub spec fn has_its_pillar(last: LastCut, joints: [Joint]) -> Bool {
+  (was, joint) = (last.before.tree.joints[last.plan.cut.id], joints[last.plan.cut.id])
+  if was.is_living() and was.root is :trunk(old_girth) {
+    joint.is_living() and joint.at == was.at and joint.root is :trunk(girth) and girth >= old_girth
+  }
+}
+
+// Today's tree, with the wood and the pillar that the cut took, as far as its trunks can bear them.
+pub fn LastCut.mend(self, today: Tree, numbers: Numbering, now: Size) -> Tree {
+  proved require has_lived_on(self, today.joints, now)
+  proved require is_grown_from(numbers, @numbers, today.joints.size)
+  claim spares_all(today.joints, result.joints, numbers)
+  claim has_returned(self, result.joints, now) and has_its_pillar(self, result.joints)
+
+  // It moves no joint, leaves the first trunk alone, and gives no root or life that isn't owed.
+  claim every id, was in @before.tree.joints { result.joints[id].at == was.at }
+  claim every id in 0..=stem_top {
+    result.joints[id].state == today.joints[id].state
+      and result.joints[id].root == today.joints[id].root
+  }
+
+  claim every id, joint in result.joints {
+    if joint.root is :hanging(_) {
+      numbers.new_ids[id] is some(new) and today.joints[new].root == joint.root
+    }
+  }
+
+  claim every id, joint in result.joints {
+    if joint.is_living() {
+      (numbers.new_ids[id] is some(new) and today.joints[new].is_living())
+        or (id < @before.tree.joints.size and @before.tree.joints[id].is_living())
+    }
+  }
+
+  before = @before.tree.joints
+  joints = List.filled_by(numbers.new_ids.size, id => {
     joint = if numbers.new_ids[id] is some(new) {
-      numbers.moved_back(today[new])
+      numbers.moved_back(today.joints[new])
     } else {
-      Joint { ..@before.tree.joints[id], state: :fallen, root: :bare }
+      Joint { ..before[id], state: :fallen, root: :bare }
     }
 
-    if returning.get(id) == true { returned(@before.tree.joints[id], joint) } else { joint }
+    if @gives_back(id, now) { returned(before[id], joint) } else { joint }
   })
+
+  prove is_tree(joints)
+  prove every joint in joints { is_well_rooted(joint) }
+
+  // Adding wood takes no support away, so nothing that stands today falls.
+  prove spares_all(today.joints, joints, numbers)
+  proof every_limb_is_supported(today)
+  proof stays_supported_within(today.joints, joints, numbers)
+
+  // Until the fall, all that bore the cut wood is still there to bear it.
+  proof every_limb_is_supported(@before.tree)
+  prove if not @spans_the_fall(now) and (every id in 0..=stem_top { not @plan.losses[id] }) {
+    every id, was in before {
+      if was.is_standing() { is_supported(joints, id) }
+    }
+  } by {
+    prove keeps_supported_wood(before, joints)
+    stays_supported(before, joints)
+  }
+
+  Tree.of(joints)
+}
+
+// Whether a joint is owed its wood or its pillar. Dead wood isn't, if it would have fallen since.
+fn LastCut.gives_back(self, id: Size, now: Size) -> Bool {
+  was = @before.tree.joints.get(id) else return false
+  is_taken = @plan.losses[id] or (id == @plan.cut.id and was.has_trunk())
+  is_taken and id > stem_top and (was.is_living() or not @spans_the_fall(now))
 }
 
 // A pillar needs its joint, so that comes back too, even if it has died or fallen since.

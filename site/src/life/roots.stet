@@ -3,7 +3,7 @@ import json { Json }
 import shading { random }
 import ../rules/land { Ground }
 import ../rules/numbering { Numbering }
-import ../rules/tree { Tree }
+import ../rules/tree { Tree, is_well_rooted }
 import ../rules/wood { Girth, Height, Joint, has_only_grown }
 import ./crown { stem_top }
 import ./grove { History, is_pruned }
@@ -130,6 +130,24 @@ pub fn Roots.recount(edit self, joints: [Joint]) {
 // A root that was cut hangs again, unless it would be a fourth, or its joint has died or has a new
 // root that has grown as far.
 pub fn Roots.put_back(edit self, edit tree: Tree, root: Hanging, length: Height) {
+  require root.joint < tree.joints.size
+  proved require is_well_rooted(Joint { ..tree.joints[root.joint], root: :hanging(length) })
+  proved require lists_all(@hanging, tree.joints) and lists_only(@hanging, tree.joints)
+  claim lists_all(@hanging, tree.joints) and lists_only(@hanging, tree.joints)
+  spec was = (old tree.joints)[root.joint]
+  spec has_room = if was.root is :hanging(newer) {
+    newer < length
+  } else {
+    was.root == :bare and old @hanging.size < most_hanging
+  }
+
+  claim tree.joints
+    == if was.is_living() and has_room {
+      (old tree.joints).with_item_at(root.joint, Joint { ..was, root: :hanging(length) })
+    } else {
+      old tree.joints
+    }
+
   joint = tree.joints[root.joint]
   if joint.is_living() and joint.root is :hanging(newer) and newer < length {
     tree.shed_root(root.joint)

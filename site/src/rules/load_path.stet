@@ -1,7 +1,8 @@
 // What sound holds mean for the tree: each joint's weight has an unbroken path to a trunk that's
 // strong enough for it.
 import ./bearing { Hold, is_best, is_sound, lever, leverage, longest_reach, spare_of, strength }
-import ./wood { Joint, are_joined, is_tree, keeps_frame }
+import ./numbering { Numbering, is_part_of }
+import ./wood { Joint, are_joined, is_tree, stands_for }
 
 // Whether a trunk bears this joint, along with a limb that overhangs it by `beyond`. The trunk is
 // at most `steps` joints away, through standing wood.
@@ -75,8 +76,10 @@ pub proof fn stays_supported(before: [Joint], after: [Joint]) {
 }
 
 pub spec fn keeps_supported_wood(before: [Joint], after: [Joint]) -> Bool {
-  keeps_frame(before, after) and every id in 0..before.size {
-    if is_supported(before, id) { after[id].is_standing() }
+  before.size <= after.size and every id in 0..before.size {
+    if is_supported(before, id) {
+      stands_for(after[id], before[id]) and after[id].parent == before[id].parent
+    }
   }
 }
 
@@ -90,12 +93,48 @@ proof fn stays_borne(before: [Joint], after: [Joint], id: Int, beyond: Int, step
   prove every next in 0..before.size {
     further = beyond + lever(before[id].at, before[next].at)
     if steps > 0 and is_borne(before, next, further, steps - 1) {
-      is_borne(after, next, further, steps - 1)
+      is_supported(before, next) and is_borne(after, next, further, steps - 1)
     }
   } by {
     further = beyond + lever(before[id].at, before[next].at)
     if steps > 0 and is_borne(before, next, further, steps - 1) {
+      bears_less(before, next, further, steps - 1, 0, longest_reach)
       stays_borne(before, after, next, further, steps - 1)
+    }
+  }
+}
+
+// Adding wood takes no support away, though it changes the joints' numbers.
+pub proof fn stays_supported_within(small: [Joint], large: [Joint], numbers: Numbering) {
+  require is_part_of(small, large, numbers)
+  claim every id in 0..small.size {
+    if is_supported(small, id) { is_supported(large, numbers.old_ids[id]) }
+  } by {
+    stays_borne_within(small, large, numbers, id, 0, longest_reach)
+  }
+}
+
+proof fn stays_borne_within(
+  small: [Joint],
+  large: [Joint],
+  numbers: Numbering,
+  id: Int,
+  beyond: Int,
+  steps: Int,
+) {
+  require is_part_of(small, large, numbers) and is_borne(small, id, beyond, steps)
+  claim is_borne(large, numbers.old_ids[id], beyond, steps)
+  decreases max(steps, 0)
+
+  prove every next in 0..small.size {
+    further = beyond + lever(small[id].at, small[next].at)
+    if steps > 0 and is_borne(small, next, further, steps - 1) {
+      is_borne(large, numbers.old_ids[next], further, steps - 1)
+    }
+  } by {
+    further = beyond + lever(small[id].at, small[next].at)
+    if steps > 0 and is_borne(small, next, further, steps - 1) {
+      stays_borne_within(small, large, numbers, next, further, steps - 1)
     }
   }
 }

@@ -28,7 +28,7 @@ pub Tree is Json
 
 pub proof fn reads_back(tree: Tree) { claim json.try_decode<Tree>(json.encode(tree)) == tree }
 
-fn longest_hang(at: Point) -> Int {
+spec fn longest_hang(at: Point) -> Int {
   ground = ground_at(at.x)
   max(at.height - (if ground == :soil { 1 } else { surface_height(ground) }), 0)
 }
@@ -148,7 +148,8 @@ pub fn Tree.extend(edit self, parent: Size, at: Point) -> Bool {
 
 // Starts a root from a living joint that has none. Only one that's put back has any length.
 pub fn Tree.drop_root(edit self, id: Size, length: Height = 0) -> Bool {
-  require id < @joints.size and length <= longest_hang(@joints[id].at)
+  require id < @joints.size
+  proved require length == 0 or length <= longest_hang(@joints[id].at)
   spec joint = old @joints[id]
   claim result == (joint.is_living() and joint.root == :bare)
   claim @joints

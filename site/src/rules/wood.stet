@@ -56,3 +56,10 @@ pub spec fn keeps_frame(before: [Joint], after: [Joint]) -> Bool {
 pub spec fn has_only_grown(before: [Joint], after: [Joint]) -> Bool {
   keeps_frame(before, after) and every id in 0..before.size { after[id].state == before[id].state }
 }
+
+// Whether a joint stands in another's place, with a trunk that's at least as wide if that had one.
+pub spec fn stands_for(joint: Joint, other: Joint) -> Bool {
+  joint.is_standing()
+    and joint.at == other.at
+    and (if other.root is :trunk(was) { joint.root is :trunk(girth) and girth >= was })
+}
