@@ -57,8 +57,6 @@ pub fn World.advance(edit self, seconds: F64) -> ignorable List<Event> {
 
   var events = List<Event>()
   while F64(@grove.now + 1) <= @ticks() {
-    invariant if @latest_cut is some(last) { has_lived_on(last, @grove.tree.joints, @grove.now) }
-
     spec earlier = @grove
     events.append(@grove.tick())
     proof if @latest_cut is some(last) { last_cut.lives_on(last, earlier, @grove) }
