@@ -59,9 +59,9 @@ dialog h2 { outline: none; }
   .readout dd { font-size: 0.8rem; }
 }
 
-/* A small window only has room for the latest news. */
+/* A small window only has room for the latest news, which comes first in the list. */
 @media (max-width: 32rem), (max-height: 32rem) {
-  .toast:not(:last-child) { display: none; }
+  .toast:not(:first-child) { display: none; }
 }
 
 /* On a sideways phone, the panels shrink to one row above the limbs and one below the ground. */

@@ -199,6 +199,15 @@ test "on the smallest phones, every button is in sight, and one tap puts a cut b
   }
 }
 
+test "a phone has room for one piece of news, and shows this in place of the cut's own" {
+  set_time_limit(6m)
+  var visit = pruning_in(50, width: 320, height: 568, has_touch: true)
+  for _ in 0..2 { visit.tap_at(1.59, 3.98) }
+  expect visit.tab.is_visible("The grove is now 2 trees.")
+  visit.tab.tap("Put back")
+  expect visit.tab.is_visible(news) and not visit.tab.is_visible("The grove is now 2 trees.")
+}
+
 test "the help explains Put back, and gives its key" {
   tab = open_tab("/")
   tab.click("How to play")
