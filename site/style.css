@@ -44,7 +44,7 @@ dialog h2 { outline: none; }
 .waiting { fill: #fff3cf; stroke: #3a2408; stroke-width: 36; }
 
 /* Below this width the controls may wrap onto a second row, which the news has to clear. */
-@media (max-width: 48rem) {
+@media (max-width: 51rem) {
   .toasts { --toasts-inset: 9.5rem 0.75rem auto auto; }
 }
 

@@ -208,6 +208,20 @@ test "a phone has room for one piece of news, and shows this in place of the cut
   expect visit.tab.is_visible(news) and not visit.tab.is_visible("The grove is now 2 trees.")
 }
 
+// A touch screen has larger buttons, which wrap onto a second row in a wider window.
+test "on a tablet, the news doesn't cover the buttons" {
+  set_time_limit(6m)
+  var visit = pruning_in(50, width: 770, height: 1024, has_touch: true)
+  for _ in 0..2 { visit.tap_at(3.15, 2.36) }
+  visit.tab.tap("Put back")
+  expect visit.tab.is_visible(news)
+  for width in [770, 800, 820] {
+    visit.tab.resize(width, 1024)
+    visit.width = width
+    expect_all_to_fit(visit)
+  }
+}
+
 test "the help explains Put back, and gives its key" {
   tab = open_tab("/")
   tab.click("How to play")
