@@ -21,7 +21,8 @@ h1 { margin: 0 0 0.2rem; font-size: 1.2rem; font-weight: 500; color: #f6d98e; }
 .toasts { --toasts-inset: 4.5rem 0.75rem auto auto; }
 .toast { border: 0; color: #fbf3df; background: rgb(14 30 22 / 0.9); }
 
-.controls { display: flex; gap: 2px; max-width: 100%; padding: 4px; }
+/* The buttons narrow a little before they wrap onto a second row, where they would hide limbs. */
+.controls { display: flex; flex: 1 1 17.25rem; gap: 2px; min-width: 0; max-width: max-content; padding: 4px; }
 .controls button { flex-shrink: 1; min-width: 0; color: inherit; }
 .controls button[aria-pressed="true"] { color: #22300f; background: #f0cb78; }
 dialog { pointer-events: auto; user-select: text; }
@@ -44,7 +45,7 @@ dialog h2 { outline: none; }
 .waiting { fill: #fff3cf; stroke: #3a2408; stroke-width: 36; }
 
 /* Below this width the controls may wrap onto a second row, which the news has to clear. */
-@media (max-width: 51rem) {
+@media (max-width: 48rem) {
   .toasts { --toasts-inset: 9.5rem 0.75rem auto auto; }
 }
 
@@ -72,7 +73,7 @@ dialog h2 { outline: none; }
   .title { padding: 0.3rem 0.6rem; }
   .readout { gap: 0.5rem; }
   .readout dd { font-size: 0.8rem; }
-  .controls { min-width: 0; padding: 2px; }
+  .controls { padding: 2px; }
   .hint { flex: 4; padding: 0.25rem 0.6rem; font-size: 0.8rem; line-height: 1.25; }
   .overview { flex: 3; }
   .toasts { --toasts-inset: 3.25rem 0.75rem auto auto; }

@@ -208,7 +208,7 @@ test "a phone has room for one piece of news, and shows this in place of the cut
   expect visit.tab.is_visible(news) and not visit.tab.is_visible("The grove is now 2 trees.")
 }
 
-// A touch screen has larger buttons, which wrap onto a second row in a wider window.
+// A touch screen has larger buttons, which mustn't wrap onto a second row under the news.
 test "on a tablet, the news doesn't cover the buttons" {
   set_time_limit(6m)
   var visit = pruning_in(50, width: 770, height: 1024, has_touch: true)
