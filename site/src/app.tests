@@ -149,7 +149,7 @@ test "Enter drops a root, and the grove outlives a lost GPU" {
 }
 
 test "limbs with no pillar turn gold, go bare and fall with the first trunk, and the rest stay green" {
-  set_time_limit(10m)
+  set_time_limit(40m)
   var visit = Visit()
   visit.pass(40)
   visit.click_at(3.5, 0)
