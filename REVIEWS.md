@@ -31,3 +31,45 @@ I found two small bugs, and neither loses a grove. The first two questions below
 - **In a native build of the rules:** the gardener crossed the land from 3,300 seeds, and from every grove that outlived the fall on one pillar, for 69 seeds. In 2,400 groves that were cut and put back at random, no tip was stranded or doubled, and none was refused on a reload.
 - **The 7,500 joints that a reload accepts:** 2,300 cuts, each chosen to crowd the grove and put back in its tenth year, levelled off near 2,630.
 - I didn't try a real GPU or phone, and I left damaged text and several tabs to the existing tests.
+
+## 2027-01-08, a second look, at 8002264
+
+I looked where the review above didn't: at keeping a grove in a real browser, at other kinds of input, and at groves that nobody tends well. I found four bugs. The first two lose a grove without warning. The code hasn't changed, so all that's above is still open.
+
+Each case was seen in the built page in headless Chromium. That has no keys of its own, so for F5 and Ctrl+R I sent the key to the page, and then reloaded it.
+
+### Bugs
+
+1. **Reloading an old tab by F5 destroys the newer grove.**
+   - Input: open the page, and leave that tab. Open it in a second tab, press G and F, pause in year 51, and close that tab. Go back to the first, which shows year 2, and press F5.
+   - Right: the grove of year 51 comes back, as it does after Ctrl+R. Opening the page brings back what's kept, and the browser's own keys aren't typing (fcc4a55).
+   - Seen: the seedling of year 2 comes back. The 49 m grove and its 17 pillars are gone for good, and the page says nothing.
+   - F11, Caps Lock and a volume key also make the old tab's grove the kept one. So does Ctrl+Enter or Command+Enter, which drops a root, though README.md says that a shortcut with those keys doesn't count.
+2. **Back can bring up an old grove, which then replaces the newer one.** It takes only one tab.
+   - Input: in year 30, go to another page. Open the game again in the same tab by its address, and play until year 70. Press Back twice, and click anywhere.
+   - Right: the page shows year 70, since that's how the grove stood when this tab last left it. It's still in the storage until the click.
+   - Seen: the browser restores the earlier page, in year 30, with no message. After the click, a reload gives year 30 too, with a Spread of 25 m and not 65 m.
+3. **A stylus that doesn't hover can cut on its first tap.** I used Chromium's simulated pen.
+   - Input: in year 50 of the ticket's grove, turn Prune on. Put the pen down on the pillar (3.15, 2.36), let it slip by one pixel, and lift it.
+   - Right: that only chooses the pillar, which wasn't marked before the tap. The hint says "On a touch screen, tap it twice." A finger that slips only chooses, and so does a pen that doesn't slip.
+   - Seen: the pillar is cut, and Spread goes from 16 m to 13 m.
+4. **With large text, the Year is off the edge of a phone's screen.**
+   - Input: set the browser's font size to 24 pixels, and open a gardener's grove of year 80 in a window 360 pixels wide.
+   - Right: all six figures can be read. The Year matters, since a root has to land before year 108.
+   - Seen: the Year's number is out of sight to the left, and the title and Shared are cut off. The page can't be scrolled to them. A 20-pixel font clips both numbers at 320 pixels wide.
+
+### For the owner to decide
+
+README.md gives the rules behind the first three, but each can cost a player a grove.
+
+1. **Should an old tab ask before it replaces a newer grove?** One click on it, even on the title, replaced a grove of year 200 with one of year 30. Nothing shows that it's out of date.
+2. **Should the only tab that's left be kept?** With the gardener on in year 30, open a second tab and close it. Watch the first until year 91, only scrolling, and then close it and open the page. It's year 30 again, and nothing had said that the grove wasn't being kept.
+3. **Should text that can't be read be put aside?** The seedling overwrites it as the page opens. A grove of year 200 that had lost only its last five characters left nothing to mend.
+4. **Should Enter cut after Prune was turned on by the mouse?** Click Prune, point at the pillar so that it's marked, and press Enter. That turns Prune off, since the button has the focus. A test asks for this, but README.md says that Enter cuts what's marked.
+
+### What I tried
+
+- **In the built page:** blocked storage, a crash of the GPU's process, windows from 1 to 9,000 pixels wide, turning a phone between two taps, a tap by two fingers, drags that end over a panel, and Enter held down or pressed twice on Plant again. Nothing else failed.
+- **Long play:** a grove that spans the land ran for 300 years with the gardener, Hurry, the water and a marked cut all on, and its frames got no slower. In six minutes of ordinary play, the page's memory stayed level.
+- **In a native build of the rules:** 5,200 groves had random roots, random cuts, or a gardener who left early or came late. All 4,739 that outlived the fall then reached both ends, both with the gardener and with a player who only clicks the ground under a glowing tip or at an obstacle's edge. A root that lands in the last tick of year 107 saves its limb, and one dropped a tick later doesn't.
+- I didn't try a real GPU, phone or stylus, or any browser but Chromium. As the issue asked, I didn't check what README.md calls proved.
