@@ -1,11 +1,13 @@
 import test_tabs { BrowserTab, becomes_true, css, open_blank_tab, open_tab, wait }
 import ../life/grove { Grove, expect_the_same }
+import ../life/pruning { with_pillar }
 import ../visits { Visit, is_bark }
 
 with test_tabs
 
 const lost = "Your last grove couldn't be brought back."
 const refused = "This browser can't keep your grove."
+const elsewhere = "Your grove has been opened somewhere else."
 
 fn kept_in(tab: BrowserTab) -> World {
   text = tab.stored(:local, grove_key) else panic("nothing is kept")
@@ -238,4 +240,82 @@ test "of three tabs that all go on saving, the one that was last used is kept" {
       wait(400ms)
     }
   }
+}
+
+// The first visit's grove, with a pillar that was begun in year 21.
+fn kept_in_year(year: Int, is_paused: Bool = true) -> Text {
+  var world = World.of(with_pillar(year))
+  world.settings.is_paused = is_paused
+  keepsake.text_of(world)
+}
+
+fn year_spread_and_water(visit: Visit) -> List<Text> {
+  ["Year", "Spread", "Drawn"].map(name => visit.figure(name))
+}
+
+// Hurries a paused grove on, and pauses it again.
+fn play_to(visit: Visit, year: Int) {
+  for key in ["f", "p"] { visit.tab.press(key) }
+  hurry_to(visit, year)
+  for key in ["p", "f"] { visit.tab.press(key) }
+}
+
+// The message may cover the page, so this clicks whatever is in that place.
+fn click_where(tab: BrowserTab, target: Str) {
+  box = tab.bounding_box(target)
+  tab.point_at(css("html"), box.x + 10.0, box.y + 10.0)
+  tab.pointer_down()
+  tab.pointer_up()
+}
+
+test "a click, F11 and F5 in an old tab leave the grove that was played in a newer one" {
+  set_time_limit(10m)
+  first = Visit(kept: kept_in_year(30))
+  expect first.figure("Spread") == "12 m"
+  second = Visit()
+  play_to(second, 70)
+  second.tab.close()
+
+  click_where(first.tab, css("h1"))
+  for key in ["F11", "F5"] { first.tab.press(key) }
+  expect kept_in(first.tab).grove.year() == 70 and first.tab.is_visible(elsewhere)
+  first.tab.reload()
+  expect year_spread_and_water(first) == ["70", "19 m", "572 L"]
+  expect not first.tab.is_visible(elsewhere)
+}
+
+test "a running grove stands still once a second tab opens it, until it's carried on here" {
+  set_time_limit(10m)
+  first = Visit(kept: kept_in_year(30, is_paused: false))
+  first.tab.press("c")
+  second = Visit()
+  second.tab.press("p")
+  wait(1500ms)
+  year = first.figure("Year")
+  wait(1m)
+  expect first.figure("Year") == year and first.tab.is_visible(elsewhere)
+  expect first.tab.texts(css("dialog button")) == ["Carry on here"]
+
+  // The second tab opened in the middle of a year.
+  second.tab.press("p")
+  while second.figure("Year") != "50" { wait(250ms) }
+  second.tab.press("p")
+  if each(true, false) { first.tab.click("Carry on here") } else { first.tab.press("escape") }
+  expect becomes_true(2s, () => second.tab.is_visible(elsewhere))
+  expect year_spread_and_water(first) == ["50", "16 m", "212 L"]
+  expect first.figure("Roots ready") == "3" and first.tab.count(css("dialog")) == 0
+  expect first.tab.count(css("[aria-pressed=true]")) == 1
+  expect first.tab.attribute("Pause", "aria-pressed") == "true"
+}
+
+// Back brings a page up just as it was left, and it has heard nothing of the later visit.
+test "a click on an earlier visit's page leaves the later visit's grove" {
+  set_time_limit(6m)
+  var visit = Visit(kept: kept_in_year(30))
+  visit.tab.store(:local, keeper_key, "a later visit", is_heard: false)
+  visit.tab.store(:local, grove_key, kept_in_year(70), is_heard: false)
+  visit.click_at(-2, 0)
+  expect kept_in(visit.tab).grove.year() == 70 and visit.tab.is_visible(elsewhere)
+  visit.tab.reload()
+  expect visit.figure("Year") == "70" and visit.figure("Roots ready") == "3"
 }
