@@ -5,7 +5,11 @@ import ./ui/controls { Controls }
 import ./ui/game
 import ./ui/overview { Overview }
 import ./ui/readout { Readout }
+import ./ui/shelf
 import ./ui/stage { Stage }
+
+// No click, key or timer can get round the check that `keep` makes.
+claim never uses Storage.set except [shelf.keep]
 
 view Page() {
   <main

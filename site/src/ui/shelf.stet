@@ -32,6 +32,9 @@ pub fn is_keeper() -> Bool {
 
 // This tab becomes the keeper, if it wasn't.
 pub fn keep(world: World) {
+  // A page that's out of date writes nothing.
+  claim before Storage.set(_, _, _) { last is_keeper() returned true }
+
   keeper = Storage.get(:local, keeper_key)
   is_named = keeper == @name or Storage.set(:local, keeper_key, @name)
   @known_keeper = if is_named { @name } else { keeper }

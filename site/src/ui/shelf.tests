@@ -1,7 +1,9 @@
 import test_tabs { BrowserTab, becomes_true, css, open_blank_tab, open_tab, wait }
 import ../life/grove { Grove, expect_the_same }
 import ../life/pruning { with_pillar }
+import ../rules/tree { Tree }
 import ../visits { Visit, is_bark }
+import ../world { Settings }
 
 with test_tabs
 
@@ -197,51 +199,6 @@ test "a seedling that's planted in a second tab is kept, while the first tab's t
   expect Visit().figure("Year") is "5" | "6"
 }
 
-type Use = opening | click | right_click | tap | key | key_in_help | click_in_help | wheel | hover
-
-// With no GPU nothing grows, so each tab is known by the year of the grove that it opened with.
-fn open_in_year(tab: BrowserTab, year: Int) {
-  var world = World(1)
-  world.advance(F64(year - 1) * 2)
-  tab.store(:local, grove_key, keepsake.text_of(world))
-  tab.visit("/")
-}
-
-test "of three tabs that all go on saving, the one that was last used is kept" {
-  set_time_limit(10m)
-  use = each(Use.all)
-  tabs = List.filled_by(3, _ => open_blank_tab())
-  for k, tab in tabs {
-    open_in_year(tab, k + 1)
-    wait(300ms)
-  }
-
-  var keeper = 2
-  for k in [0, 1, 1, 2, 0] {
-    tab = tabs[k]
-    match use {
-      :opening => open_in_year(tab, k + 1)
-      :click => tab.click(css("h1"))
-      :right_click => tab.right_click(css("h1"))
-      :tap => tab.tap(css(".overview svg"))
-      :key => tab.press("x")
-      :key_in_help | :click_in_help => {
-        tab.click("How to play")
-        tabs[(k + 1) % 3].press("x")
-        if use == :key_in_help { tab.press("escape") } else { tab.click("Back to the tree") }
-      }
-      :wheel => tab.scroll_by(css("canvas"), 0.0, 100.0)
-      :hover => tab.hover(css("h1"))
-    }
-
-    if use is not :wheel | :hover { keeper = k }
-    for _ in 0..4 {
-      expect kept_in(tab).grove.year() == keeper + 1
-      wait(400ms)
-    }
-  }
-}
-
 // The first visit's grove, with a pillar that was begun in year 21.
 fn kept_in_year(year: Int, is_paused: Bool = true) -> Text {
   var world = World.of(with_pillar(year))
@@ -318,4 +275,70 @@ test "a click on an earlier visit's page leaves the later visit's grove" {
   expect kept_in(visit.tab).grove.year() == 70 and visit.tab.is_visible(elsewhere)
   visit.tab.reload()
   expect visit.figure("Year") == "70" and visit.figure("Roots ready") == "3"
+}
+
+type TabNumber = Int where 0 <= it < 3
+type Use = open | key(Key) | help | click | tap | plant | carry_on | pause
+type Key = l | w | p | f | g | c | u | n | enter | escape | right | x
+
+fn act(tab: BrowserTab, use: Use) {
+  is_clear = tab.count(css("dialog")) == 0
+  match use {
+    :open => tab.visit("/")
+    :key(key) => tab.press(key.name)
+    :help => tab.press("?")
+    :click => if is_clear { tab.click(css("h1")) }
+    :tap => if is_clear { tab.tap(css("canvas")) }
+    :plant => if is_clear {
+      tab.click("Plant again")
+      tab.click("Plant")
+    }
+    :carry_on => if tab.is_visible(elsewhere) { tab.click("Carry on here") }
+    :pause => wait(2s)
+  }
+}
+
+// All but the view, which can be kept a second after it has moved.
+fn grove_kept(tab: BrowserTab) -> (Tree, Settings) {
+  world = kept_in(tab)
+  (world.grove.tree, world.settings)
+}
+
+// The figures, and the buttons that are kept.
+fn grove_shown(tab: BrowserTab) -> List<Text> {
+  tab.texts(css(".readout dd"))
+    + List.filled_by(5, k => "{tab.count(css(".controls :nth-child({k + 1})[aria-pressed=true]"))}")
+}
+
+// With no GPU nothing grows, so only what's done to a page can change its grove. A page may be used
+// before it has noticed another, or with its help or a question open.
+test "whatever is done in three tabs, only the one that last opened the grove can change it" (
+  steps: [(TabNumber, Use); 12],
+) {
+  set_time_limit(10m)
+  tabs = List.filled_by(3, _ => open_blank_tab())
+  tabs[0].store(:local, grove_key, kept_in_year(30))
+  for tab in tabs { tab.visit("/") }
+
+  var latest = 2
+  for (k, use) in steps {
+    (kept, shown) = (grove_kept(tabs[k]), grove_shown(tabs[latest]))
+    is_answer = use is :carry_on | :key(:enter | :escape) and tabs[k].is_visible(elsewhere)
+    is_opening = use == :open or is_answer
+    act(tabs[k], use)
+    if is_opening {
+      latest = k
+      expect grove_shown(tabs[k]) == shown and tabs[k].count(css("dialog")) == 0
+    }
+
+    if use == :pause {
+      for other, tab in tabs { expect tab.is_visible(elsewhere) == (other != latest) }
+    } else if is_opening or k != latest {
+      expect grove_kept(tabs[k]) == kept
+    }
+  }
+
+  // What's kept is the grove of the page that was last played.
+  shown = grove_shown(tabs[latest])
+  expect grove_shown(open_tab("/")) == shown
 }
