@@ -8,6 +8,7 @@ import ../life/grove
 import ../life/last_cut
 import ../world { Lens, Settings }
 import ./game
+import ./shelf
 
 table Command | label: Str                | keys: Str {
   load        | "Show the load"           | "l"
@@ -25,7 +26,16 @@ live commands = Command.all.map(id => shortcuts.Command { id, label: id.label, k
 var listener = shortcuts.Listener()
 var shows_help = false
 
-pub live has_open_dialog = @shows_help or replant.running or game.is_asking
+pub live has_open_dialog = @shows_help or replant.running or game.is_asking or shelf.is_out_of_date
+
+// A question about this page's grove mustn't be answered for the one that it brings back.
+task close_dialogs {
+  run while shelf.is_out_of_date
+
+  @shows_help = false
+  replant.stop()
+  game.cut.stop()
+}
 
 // This captures, since a tooltip keeps Escape to itself. In a dialog, Escape only closes that.
 task hear_escape {
@@ -101,6 +111,7 @@ pub view Controls() {
   </div>
   <dialog.ConfirmDialog/>
   if @shows_help { <Help/> }
+  if shelf.is_out_of_date { <OutOfDate/> }
 }
 
 // A button that was really disabled would lose the focus, and the keys couldn't reach its tooltip.
@@ -116,6 +127,20 @@ view Control(command: Command, icon: icons.Drawing, is_on: Bool? = none, is_dimm
   >
     <Icon name={icon}/>
   </button>
+}
+
+view OutOfDate() {
+  fn carry_on() {
+    game.open_grove()
+    Window.focus("stage")
+  }
+
+  <dialog.AlertDialog aria-labelledby="elsewhere" on.close={carry_on()}>
+    <div class="stack">
+      <p id="elsewhere">"Your grove has been opened somewhere else."</p>
+      <button class="primary" on.click={carry_on()}>"Carry on here"</button>
+    </div>
+  </dialog.AlertDialog>
 }
 
 view Help() {

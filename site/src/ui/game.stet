@@ -17,26 +17,24 @@ const most_unasked = 25
 var world = World(1)
 var falling: List<Debris> = []
 
+// This is also how a page that's left alone finds out that it's out of date.
 task keep_grove {
-  if shelf.bring_back() is some(kept) { @world = kept }
-  shelf.keep(@world)
-
-  // These capture, since a dialog keeps its events to itself.
-  window.on_pointerdown(_ => take_over(), capture: true)
-  window.on_keydown(event => if is_typing(event) { take_over() }, capture: true)
+  open_grove()
   loop {
     await sleep(1s)
-    if shelf.is_keeper() { shelf.keep(@world) }
+    shelf.keep(@world)
   }
 }
 
-fn take_over() {
-  if not shelf.is_keeper() { shelf.keep(@world) }
-}
+// Brings back what's kept, or else plants the first seedling.
+pub fn open_grove() { start(shelf.bring_back() else World(1)) }
 
-// A tab also hears the start of the browser's own shortcuts, such as those that leave or close it.
-fn is_typing(event: KeyboardEvent) -> Bool {
-  not (event.ctrl_key or event.meta_key or event.alt_key or event.key == "Shift")
+pub fn plant(seed: Size) { start(World(seed)) }
+
+fn start(take world: World) {
+  @world = world
+  @falling = []
+  shelf.keep(@world)
 }
 
 pub live settings = @world.settings
@@ -59,7 +57,7 @@ pub fn show_frame(canvas: HTMLCanvasElement, seconds: F64, elapsed: F64) {
   for text in news { toasts.show(text, duration: 7s) }
 
   // Otherwise a reload could go back to just before the news, and tell it again.
-  if not news.is_empty() and shelf.is_keeper() { shelf.keep(@world) }
+  if not news.is_empty() { shelf.keep(@world) }
   debris.advance(edit @falling, F32(elapsed))
   scene.draw(canvas, @world, @falling)
 }
@@ -98,7 +96,7 @@ pub fn prune_by_key() {
   if @world.choice() is none { @world.aim_by_keys(:stay) } else { cut() }
 }
 
-action cut() {
+pub action cut() {
   skip if running
 
   plan = @world.plan() else return
@@ -133,11 +131,5 @@ pub fn put_back() {
 
 pub fn choose(chosen: Settings) {
   @world.settings = chosen
-  shelf.keep(@world)
-}
-
-pub fn plant(seed: Size) {
-  @world = World(seed)
-  @falling = []
   shelf.keep(@world)
 }

@@ -1,4 +1,5 @@
 import test_tabs { BrowserTab, becomes_true, css, open_blank_tab, open_tab, wait }
+import ../cutting { pruning_in }
 import ../life/grove { Grove, expect_the_same }
 import ../life/pruning { with_pillar }
 import ../rules/tree { Tree }
@@ -177,7 +178,7 @@ test "with the storage full, play goes on, the page says so once, and it keeps t
   expect kept_in(visit.tab).grove.year() >= 31
 }
 
-test "a seedling that's planted in a second tab is kept, while the first tab's tree grows on" {
+test "a seedling that's planted in a second tab is kept, and the first tab never replaces it" {
   set_time_limit(10m)
   var first = Visit()
   first.pass(98)
@@ -188,9 +189,9 @@ test "a seedling that's planted in a second tab is kept, while the first tab's t
   wait(10s)
   second.tab.close()
 
-  // The first tab has news in year 68, and then hears the keys that close it.
+  // The first tab is left alone, and then hears the keys that close it.
   first.pass(30)
-  expect first.tab.has_text(css(".toast"), "The monsoon has come")
+  expect first.figure("Year") == "50" and first.tab.is_visible(elsewhere)
   first.tab.key_down("shift")
   first.tab.key_up("shift")
   first.tab.press("ctrl+w")
@@ -217,10 +218,10 @@ fn play_to(visit: Visit, year: Int) {
   for key in ["p", "f"] { visit.tab.press(key) }
 }
 
-// The message may cover the page, so this clicks whatever is in that place.
+// The message's backdrop covers the page, so that's what takes a click in the target's place.
 fn click_where(tab: BrowserTab, target: Str) {
-  box = tab.bounding_box(target)
-  tab.point_at(css("html"), box.x + 10.0, box.y + 10.0)
+  (box, message) = (tab.bounding_box(target), tab.bounding_box(css("dialog")))
+  tab.point_at(css("dialog"), box.x + 10.0 - message.x, box.y + 10.0 - message.y)
   tab.pointer_down()
   tab.pointer_up()
 }
@@ -257,7 +258,7 @@ test "a running grove stands still once a second tab opens it, until it's carrie
   second.tab.press("p")
   while second.figure("Year") != "50" { wait(250ms) }
   second.tab.press("p")
-  if each(true, false) { first.tab.click("Carry on here") } else { first.tab.press("escape") }
+  first.tab.click("Carry on here")
   expect becomes_true(2s, () => second.tab.is_visible(elsewhere))
   expect year_spread_and_water(first) == ["50", "16 m", "212 L"]
   expect first.figure("Roots ready") == "3" and first.tab.count(css("dialog")) == 0
@@ -266,19 +267,93 @@ test "a running grove stands still once a second tab opens it, until it's carrie
 }
 
 // Back brings a page up just as it was left, and it has heard nothing of the later visit.
-test "a click on an earlier visit's page leaves the later visit's grove" {
+test "a click, a tap or Enter on an earlier visit's page leaves the later visit's grove" {
   set_time_limit(6m)
   var visit = Visit(kept: kept_in_year(30))
   visit.tab.store(:local, keeper_key, "a later visit", is_heard: false)
   visit.tab.store(:local, grove_key, kept_in_year(70), is_heard: false)
-  visit.click_at(-2, 0)
+  match each("click", "tap", "enter") {
+    "click" => visit.click_at(-2, 0)
+
+    // The message's button appears right under this tap, which mustn't press it.
+    "tap" => visit.tap_at(1.5, 2.1)
+    key => visit.tab.press(key)
+  }
+
   expect kept_in(visit.tab).grove.year() == 70 and visit.tab.is_visible(elsewhere)
   visit.tab.reload()
   expect visit.figure("Year") == "70" and visit.figure("Roots ready") == "3"
 }
 
+test "carrying on here drops an open question and the last cut, and leaves the keys to the grove" {
+  set_time_limit(6m)
+  var visit = pruning_in(50)
+  visit.click_at(3.15, 2.36)
+  wait(1s)
+  match each("cut", "Plant again", "How to play") {
+    "cut" => visit.click_at(0.58, 3.79)
+    button => visit.tab.click(button)
+  }
+
+  expect visit.tab.count(css("dialog")) == 1
+  _ = open_tab("/")
+  wait(2s)
+  expect visit.tab.texts(css("dialog button")) == ["Carry on here"]
+  visit.tab.press("escape")
+  expect visit.tab.count(css("dialog")) == 0 and visit.tab.is_disabled("Put back")
+  visit.tab.press("enter")
+  expect visit.figure("Spread") == "13 m" and visit.figure("Roots ready") == "2"
+}
+
+test "two pages that can't be kept both play on, and the later is kept once there's room" {
+  first = open_blank_tab()
+  first.store(:local, grove_key, kept_in_year(30))
+  first.visit("/")
+  first.set_storage_full(true)
+  wait(1s)
+  second = open_blank_tab()
+  second.set_storage_full(true)
+  second.visit("/")
+  second.press("l")
+  wait(3s)
+  for tab in [first, second] {
+    expect tab.is_visible(refused) and not tab.is_visible(elsewhere)
+  }
+
+  for tab in [first, second] { tab.set_storage_full(false) }
+  wait(3s)
+  expect kept_in(second).settings.lens == :load and not second.is_visible(elsewhere)
+}
+
+test "a page that couldn't be kept plays on, but never replaces a grove that was kept since" {
+  tab = open_blank_tab()
+  tab.store(:local, grove_key, kept_in_year(30))
+  tab.store(:local, keeper_key, "another page")
+
+  // It may have been refused from the start, so that the other page never heard of it.
+  is_named = each(true, false)
+  if is_named { tab.visit("/") }
+  tab.set_storage_full(true)
+  if not is_named { tab.visit("/") }
+  tab.press("l")
+  tab.set_storage_full(false)
+  tab.store(:local, keeper_key, "another page", is_heard: false)
+  tab.store(:local, grove_key, kept_in_year(70), is_heard: false)
+  tab.press("enter")
+  wait(3s)
+  expect tab.texts(css(".readout dd"))[..4] == ["30", "12 m", "1", "2"]
+  expect kept_in(tab).grove.year() == 70 and not tab.is_visible(elsewhere)
+}
+
+test "the grove is kept again after the storage has been cleared" {
+  tab = open_tab("/")
+  for key in [grove_key, keeper_key] { tab.store(:local, key, none) }
+  wait(2s)
+  expect kept_in(tab).grove.year() == 1 and not tab.is_visible(elsewhere)
+}
+
 type TabNumber = Int where 0 <= it < 3
-type Use = open | key(Key) | help | click | tap | plant | carry_on | pause
+type Use = open | key(Key) | help | click | plant | carry_on | pause
 type Key = l | w | p | f | g | c | u | n | enter | escape | right | x
 
 fn act(tab: BrowserTab, use: Use) {
@@ -288,7 +363,6 @@ fn act(tab: BrowserTab, use: Use) {
     :key(key) => tab.press(key.name)
     :help => tab.press("?")
     :click => if is_clear { tab.click(css("h1")) }
-    :tap => if is_clear { tab.tap(css("canvas")) }
     :plant => if is_clear {
       tab.click("Plant again")
       tab.click("Plant")

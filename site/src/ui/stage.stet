@@ -92,12 +92,9 @@ pub fn steer(event: KeyEvent) {
 }
 
 pub fn press_enter(event: KeyEvent) {
-  if game.is_pruning {
-    // Otherwise this same press would answer the question that it may bring up.
-    event.prevent_default()
-    return game.prune_by_key()
-  }
-
+  // Otherwise this same press would answer the dialog that it may bring up.
+  event.prevent_default()
+  if game.is_pruning { return game.prune_by_key() }
   game.aim_by_keys(:stay)
   game.drop_root()
 }
@@ -112,8 +109,8 @@ pub view Stage() {
     on.pointerdown={if event.button == 0 { @pointers.press(event) }}
     on.pointermove={move_pointer(event)}
     on.pointerup={lift_pointer(event)}
-    // A tap is followed by a click, which would land on a question that the tap had brought up.
-    on.touchend={if game.is_asking { event.prevent_default() }}
+    // A tap is followed by a click, which would land on a dialog that the tap had brought up.
+    on.touchend={if controls.has_open_dialog { event.prevent_default() }}
     on.pointerleave={game.point(none)}
     on.pointercancel={@pointers.cancel(event)}
     on.wheel={turn_wheel(event)}
