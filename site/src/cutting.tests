@@ -1,7 +1,8 @@
 // Pruning in the page. The grove and its places are those of life/pruning.tests.
 import test_tabs { TestColor, css, wait }
 import ./keepsake { text_of }
-import ./life/pruning { joint_at, the_pillar, with_pillar }
+import ./life/grove { Grove }
+import ./life/pruning { joint_at, standing, the_pillar, with_pillar }
 import ./visits { Visit, is_bark, is_blue, is_green, is_sky }
 import ./world { World }
 
@@ -33,6 +34,13 @@ pub fn hint(visit: Visit) -> Text { visit.tab.texts(css(".hint"))[0] }
 fn share(percent: Int) -> Text { "This cut would bring down {percent}% of the tree." }
 
 pub fn figures(visit: Visit) -> List<Text> { visit.tab.texts(css(".readout dd"))[1..] }
+
+pub fn kept_grove(visit: Visit) -> Grove {
+  text = visit.tab.stored(:local, "banyan.grove") else panic("nothing is kept")
+  keepsake.world_from(text)?.grove else panic("what's kept can't be read")
+}
+
+pub fn joint_count(visit: Visit) -> Int { standing(kept_grove(visit)).size }
 
 fn is_pruning(visit: Visit) -> Bool { visit.tab.attribute("Prune", "aria-pressed") == "true" }
 
@@ -203,6 +211,41 @@ test "Enter cuts only what's marked, and doesn't answer its own question" {
   visit.point_at(3.15, 4.76)
   visit.tab.press("enter")
   expect visit.tab.has_text(css("dialog"), share(29)) and visit.figure("Pillars") == "1"
+}
+
+type Press = click | tap | enter
+
+// Once the pillar has gone, this place is nearest to one of the limb's joints.
+fn press_high_on_the_pillar(edit visit: Visit, press: Press) {
+  match press {
+    :click => visit.click_at(3.15, 3.8)
+    :tap => visit.tap_at(3.15, 3.8)
+    :enter => {
+      visit.point_at(3.15, 3.8)
+      visit.tab.press("enter")
+    }
+  }
+}
+
+test "a double click, or two presses of Enter, cuts only the pillar, and that can be put back" {
+  set_time_limit(6m)
+  var visit = pruning_in(50)
+  press = each(Press.click, Press.enter)
+  for _ in 0..2 {
+    press_high_on_the_pillar(edit visit, press)
+    wait(100ms)
+  }
+
+  expect visit.figure("Spread") == "13 m" and joint_count(visit) == 145
+  visit.tab.press("u")
+  expect figures(visit)[..2] == ["16 m", "1"] and joint_count(visit) == 165
+
+  for _ in 0..2 {
+    wait(1s)
+    press_high_on_the_pillar(edit visit, press)
+  }
+
+  expect visit.figure("Spread") == "11 m" and joint_count(visit) == 121
 }
 
 fn is_violet(color: TestColor) -> Bool {

@@ -1,8 +1,7 @@
 // Putting a cut back in the page. The grove and its places are those of life/pruning.tests.
 import test_tabs { TestColor, css, open_tab, wait }
-import ./cutting { figures, hint, pruning_in }
-import ./keepsake
-import ./life/grove { Grove, expect_the_same }
+import ./cutting { figures, hint, kept_grove, pruning_in }
+import ./life/grove { expect_the_same }
 import ./life/pruning { with_pillar }
 import ./phones { expect_all_to_fit }
 import ./visits { Visit, is_bark, is_blue }
@@ -12,11 +11,6 @@ with test_tabs
 const news = "The cut has been put back."
 
 fn is_dimmed(visit: Visit) -> Bool { visit.tab.is_disabled("Put back") }
-
-fn kept_grove(visit: Visit) -> Grove {
-  text = visit.tab.stored(:local, "banyan.grove") else panic("nothing is kept")
-  keepsake.world_from(text)?.grove else panic("what's kept can't be read")
-}
 
 fn cut_the_pillar(edit visit: Visit) { visit.click_at(3.15, 2.36) }
 
