@@ -248,6 +248,31 @@ test "a double click, or two presses of Enter, cuts only the pillar, and that ca
   expect visit.figure("Spread") == "11 m" and joint_count(visit) == 121
 }
 
+// With no first press, the cut is one that's asked about, and its half second starts at the answer.
+test "however a cut is made, every press only chooses for half a second, and then cuts again" {
+  set_time_limit(6m)
+  var visit = pruning_in(50)
+  if each(none, some(Press.click), some(Press.tap), some(Press.enter)) is some(first) {
+    while visit.figure("Pillars") == "1" { press_high_on_the_pillar(edit visit, first) }
+  } else {
+    visit.click_at(3.15, 4.76)
+    wait(1s)
+    visit.tab.click("Cut")
+  }
+
+  (next, left) = (each(Press.all), joint_count(visit))
+  for gap in [0ms, 50ms, 200ms, 200ms] {
+    wait(gap)
+    press_high_on_the_pillar(edit visit, next)
+    expect joint_count(visit) == left and visit.tab.count(css("dialog")) == 0
+  }
+
+  expect hint(visit).starts_with("This cut would bring down")
+  wait(60ms)
+  press_high_on_the_pillar(edit visit, next)
+  expect joint_count(visit) < left
+}
+
 fn is_violet(color: TestColor) -> Bool {
   color.b > 220 and color.r > 150 and color.g < color.r - 50
 }
