@@ -121,6 +121,7 @@ test "a grove can be cut down to nothing, and a new seedling turns Prune off" {
   set_time_limit(6m)
   var visit = pruning_in(120)
   for (x, up, percent, spread) in [(F32(2.72), F32(4.64), 54, "8 m"), (3.15, 2.36, 100, "0 m")] {
+    visit.pass(1)
     visit.click_at(x, up)
     expect hint(visit) == share(percent)
     wait(1s)

@@ -112,7 +112,8 @@ test "the forecast, the map and the tea drinkers follow at once, and the grove i
   visit.look()
   expect is_blue(visit.color_at(13.48, 0)) and is_bark(visit.color_at(3.3, 2))
 
-  // The grove is kept each second anyway, so this time there's no wait.
+  // The grove is kept each second anyway, so this time there's no wait before the reload.
+  visit.pass(1)
   visit.toggle_pruning()
   cut_the_pillar(edit visit)
   expect visit.trunks() == [0]
@@ -125,6 +126,7 @@ test "only the last cut is put back, even if it left nothing alive" {
   set_time_limit(6m)
   var visit = pruning_in(120)
   for (x, up) in [(F32(2.72), F32(4.64)), (3.15, 2.36)] {
+    visit.pass(1)
     visit.click_at(x, up)
     wait(1s)
     visit.tab.click("Cut")
@@ -166,6 +168,7 @@ test "U does nothing behind a question, and a cut that's declined isn't the last
   set_time_limit(6m)
   var visit = pruning_in(50)
   cut_the_pillar(edit visit)
+  visit.pass(1)
   visit.click_at(0.58, 3.79)
   expect visit.tab.has_text(css("dialog"), "Make this cut?")
   wait(1s)

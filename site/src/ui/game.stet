@@ -14,8 +14,14 @@ import ./shelf
 // A cut that would bring down more than this percent of the tree is asked about first.
 const most_unasked = 25
 
+// For this many milliseconds after a cut, a press only chooses, so a double click is one cut.
+const pause_after_cut = 500.0
+
 var world = World(1)
 var falling: List<Debris> = []
+
+// On the clock that stamps events, so a press that a busy page hears late still counts as early.
+var may_cut_from = 0.0
 
 // This is also how a page that's left alone finds out that it's out of date.
 task keep_grove {
@@ -87,18 +93,19 @@ pub fn drop_root() {
 
 pub fn set_pruning(is_on: Bool) { @world.set_pruning(is_on) }
 
-pub fn prune_at(at: Vec2, is_finger: Bool) {
-  if @world.press_at(at, is_finger) { cut() }
+pub fn prune_at(at: Vec2, is_finger: Bool, pressed_at: F64) {
+  if @world.press_at(at, is_finger) { cut(pressed_at) }
 }
 
 // Enter cuts whatever is marked, however it was chosen, and otherwise only chooses.
-pub fn prune_by_key() {
-  if @world.choice() is none { @world.aim_by_keys(:stay) } else { cut() }
+pub fn prune_by_key(pressed_at: F64) {
+  if @world.choice() is none { @world.aim_by_keys(:stay) } else { cut(pressed_at) }
 }
 
-pub action cut() {
+pub action cut(pressed_at: F64) {
   skip if running
 
+  if pressed_at < @may_cut_from { return }
   plan = @world.plan() else return
   if plan.percent > most_unasked {
     @world.pointer = :held(plan.cut)
@@ -112,6 +119,7 @@ pub action cut() {
     }
   }
 
+  @may_cut_from = window.performance.now() + pause_after_cut
   @falling.push(Debris(@world, plan))
   if @world.cut() is some(event) and report.news(event, @world.grove) is some(text) {
     toasts.show(text, duration: 7s)

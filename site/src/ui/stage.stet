@@ -66,7 +66,7 @@ fn move_pointer(event: PointerEvent) {
 fn lift_pointer(event: PointerEvent) {
   if @pointers.lift(event) {
     if game.is_pruning {
-      game.prune_at(place_of(event), event.touch)
+      game.prune_at(place_of(event), event.touch, event.time_stamp)
     } else {
       aim_with(event)
       game.drop_root()
@@ -94,7 +94,7 @@ pub fn steer(event: KeyEvent) {
 pub fn press_enter(event: KeyEvent) {
   // Otherwise this same press would answer the dialog that it may bring up.
   event.prevent_default()
-  if game.is_pruning { return game.prune_by_key() }
+  if game.is_pruning { return game.prune_by_key(event.time_stamp) }
   game.aim_by_keys(:stay)
   game.drop_root()
 }
