@@ -274,6 +274,24 @@ test "however a cut is made, every press only chooses for half a second, and the
   expect joint_count(visit) < left
 }
 
+test "letting go of the mouse behind a question doesn't change the cut that's made" {
+  set_time_limit(6m)
+  (year, up, percent, pillars, drawn) =
+    each((120, F32(2.36), 32, "1", "125 L"), (50, F32(4.76), 29, "0", "121 L"))
+
+  var visit = pruning_in(year)
+  visit.point_at(3.15, up)
+  visit.tab.pointer_down()
+  if year == 120 { visit.tab.press("up") }
+  visit.tab.press("enter")
+  visit.tab.pointer_up()
+  expect visit.tab.has_text(css("dialog"), share(percent)) and hint(visit) == share(percent)
+  expect visit.figure("Spread") == "16 m"
+  wait(1s)
+  visit.tab.click("Cut")
+  expect figures(visit)[..4] == ["11 m", pillars, "3", drawn]
+}
+
 fn is_violet(color: TestColor) -> Bool {
   color.b > 220 and color.r > 150 and color.g < color.r - 50
 }
