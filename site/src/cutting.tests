@@ -1,7 +1,7 @@
 // Pruning in the page. The grove and its places are those of life/pruning.tests.
 import test_tabs { TestColor, css, wait }
 import ./keepsake { text_of }
-import ./life/grove { Grove }
+import ./life/grove { Grove, expect_the_same }
 import ./life/pruning { joint_at, standing, the_pillar, with_pillar }
 import ./visits { Visit, is_bark, is_blue, is_green, is_sky }
 import ./world { World }
@@ -290,6 +290,56 @@ test "letting go of the mouse behind a question doesn't change the cut that's ma
   wait(1s)
   visit.tab.click("Cut")
   expect figures(visit)[..4] == ["11 m", pillars, "3", drawn]
+}
+
+type Meddling = slip | lift | drag | keys | time
+
+// A press that began before the question opened still reaches the land.
+test "whatever is done behind a question, the hint stays, and Cut makes exactly that cut" {
+  set_time_limit(6m)
+  var visit = pruning_in(120)
+  (is_finger, first) = (each(false, true), each(0..Meddling.all.size))
+  (column, row) = visit.pixel_of(3.15, 2.36)
+  if is_finger {
+    visit.tab.finger_down(css("canvas"), column, row)
+  } else {
+    visit.point_at(3.15, 2.36)
+    visit.tab.pointer_down()
+  }
+
+  for key in ["up", "enter"] { visit.tab.press(key) }
+  visit.twin.aim_by_keys(:up)
+  asked = visit.twin.plan() else panic("nothing is marked")
+  var is_down = true
+  for k in 0..Meddling.all.size {
+    match Meddling.all[(first + k) % Meddling.all.size] {
+      :slip => if is_down { slide_to(visit, column + 2.0, row, is_finger) }
+      :drag => if is_down { slide_to(visit, column + 150.0, row, is_finger) }
+      :lift => {
+        if is_finger { visit.tab.finger_up() } else { visit.tab.pointer_up() }
+        is_down = false
+      }
+      :keys => for key in ["up", "right", "c", "u", "p", "n"] { visit.tab.press(key) }
+      :time => wait(1s)
+    }
+
+    expect hint(visit) == share(asked.percent) and visit.tab.has_text(css("dialog"), hint(visit))
+  }
+
+  visit.tab.click("Cut")
+  var expected = copy visit.twin.grove
+  expected.cut(asked.cut)
+  expect_the_same(kept_grove(visit), expected)
+}
+
+fn slide_to(visit: Visit, column: F64, row: F64, is_finger: Bool) {
+  // A test can't name what's behind a dialog, so this measures from the dialog's corner.
+  box = visit.tab.bounding_box(css("dialog"))
+  if is_finger {
+    return visit.tab.finger_move(css("dialog"), column - box.x, row - box.y)
+  }
+
+  visit.tab.point_at(css("dialog"), column - box.x, row - box.y)
 }
 
 fn is_violet(color: TestColor) -> Bool {
