@@ -332,6 +332,18 @@ test "whatever is done behind a question, the hint stays, and Cut makes exactly 
   expect_the_same(kept_grove(visit), expected)
 }
 
+test "letting go of the mouse behind the help or another question neither cuts nor drops a root" {
+  set_time_limit(6m)
+  var visit = pruning_in(50)
+  if each(true, false) { visit.toggle_pruning() }
+  visit.point_at(3.15, 2.36)
+  visit.tab.pointer_down()
+  visit.tab.press(each("?", "n"))
+  visit.tab.pointer_up()
+  expect visit.tab.count(css("dialog")) == 1
+  expect_the_same(kept_grove(visit), with_pillar(50))
+}
+
 fn slide_to(visit: Visit, column: F64, row: F64, is_finger: Bool) {
   // A test can't name what's behind a dialog, so this measures from the dialog's corner.
   box = visit.tab.bounding_box(css("dialog"))

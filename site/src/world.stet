@@ -4,7 +4,7 @@ import ./camera { Camera }
 import ./life/gardener
 import ./life/grove { Event, Grove, ticks_per_second }
 import ./life/last_cut { LastCut, has_lived_on }
-import ./life/pruning { Plan }
+import ./life/pruning { Plan, is_plan_for }
 import ./life/roots
 import ./rules/cuts { Cut }
 import ./rules/land { Ground }
@@ -32,8 +32,11 @@ pub type World {
   pub settings: Settings = Settings {},
   pub pointer: Pointer? = none,
   pub readonly is_pruning: Bool = false,
+  asked: Plan? = none,
   latest_cut: LastCut? = none,
 }
+  // While a cut is being `asked` about, nothing can change what it would take.
+  claim if @asked is some(plan) { is_plan_for(plan, @grove.tree.joints) }
   claim if @latest_cut is some(last) { has_lived_on(last, @grove.tree.joints, @grove.now) }
 
 // The joint that a root would drop from, and what it would land on.
@@ -51,6 +54,7 @@ pub fn World.advance(edit self, seconds: F64) -> ignorable List<Event> {
   // Neither time nor the gardener puts a cut back.
   claim Grove.put_back never called
 
+  if @asked is not none { return [] }
   if not @settings.is_paused {
     @seconds += if @settings.is_hurried { seconds * 4 } else { seconds }
   }
@@ -70,7 +74,7 @@ pub fn World.advance(edit self, seconds: F64) -> ignorable List<Event> {
 }
 
 pub fn World.aim(self) -> Aim? {
-  if @is_pruning { return none }
+  if @is_pruning or @asked is not none { return none }
   (x, height) = try @pointed_place()
   joint = try roots.site_near(@grove.tree.joints, x, height)
   at = @grove.tree.joints[joint].at
@@ -127,6 +131,9 @@ fn World.let_go(edit self) {
 
 // The cut that's marked.
 pub fn World.choice(self) -> Cut? {
+  claim if @asked is some(plan) { result == plan.cut }
+
+  if @asked is some(plan) { return plan.cut }
   if not @is_pruning { return none }
   joints = @grove.tree.joints
   (x, height) = try @pointed_place()
@@ -181,8 +188,23 @@ pub fn World.press_at(edit self, uv: Vec2, is_finger: Bool) -> Bool {
   chosen == marked
 }
 
+// The plan's cut stays marked, wherever the pointer goes, until it's made or declined.
+pub fn World.ask_about(edit self, take plan: Plan) {
+  proved require is_plan_for(plan, @grove.tree.joints)
+
+  @pointer = :held(plan.cut)
+  @asked = plan
+}
+
+pub fn World.decline(edit self) { @asked = none }
+
 // Makes the cut that's marked, if there is one.
 pub fn World.cut(edit self) -> Event? {
+  // A cut that was asked about is the one that's made, and it takes just what was marked then.
+  claim if old @asked is some(plan) {
+    @latest_cut is some(last) and last.plan.cut == plan.cut and last.plan.losses == plan.losses
+  }
+
   // It's this cut, and no earlier one, that can now be put back.
   claim if old @choice() is some(chosen) {
     @latest_cut is some(last)
@@ -193,6 +215,7 @@ pub fn World.cut(edit self) -> Event? {
 
   cut = try @choice()
   before = @grove.flow.tree_count(@grove.tree.joints)
+  @asked = none
   @let_go()
   @latest_cut = last_cut.make(edit @grove, cut)
   after = @grove.flow.tree_count(@grove.tree.joints)
@@ -205,16 +228,20 @@ pub fn World.can_put_back(self) -> Bool { @latest_cut is some(last) and last.is_
 pub fn World.put_back(edit self) -> Bool {
   // Only the last cut is put back, only once, and only for ten years.
   claim result
-    == (old @latest_cut is some(last)
+    == (old @asked is none
+      and old @latest_cut is some(last)
       and old @grove.now < last.before.now + 10 * grove.ticks_per_year)
-  claim result == old @can_put_back() and not @can_put_back()
+  claim if old @asked is none { result == old @can_put_back() and not @can_put_back() }
   claim result or identical(@grove, old @grove)
-  claim if old @latest_cut is some(last) and last.is_all_that_happened(old @grove) {
+  claim if old @asked is none
+      and old @latest_cut is some(last)
+      and last.is_all_that_happened(old @grove) {
     identical(@grove, last.before)
   }
 
   claim @grove.now == old @grove.now and identical(@seconds, old @seconds)
 
+  if @asked is not none { return false }
   last = @latest_cut.take() else return false
   if not last.is_recent(@grove.now) { return false }
   @let_go()

@@ -103,6 +103,13 @@ pub data Plan { cut: Cut, losses: List<Bool>, percent: Int }
 // Whether a joint's root or pillar would go, if it has one.
 pub fn Plan.takes_root(self, id: Size) -> Bool { id == @cut.id or @losses[id] }
 
+// Whether it's a cut that can be made, and marks exactly the joints that it would take.
+pub spec fn is_plan_for(plan: Plan, joints: [Joint]) -> Bool {
+  is_choice(joints, plan.cut)
+    and plan.losses.size == joints.size
+    and every id, is_marked in plan.losses { is_marked == is_lost(joints, plan.cut, id) }
+}
+
 pub fn plan(tree: Tree, cut: Cut) -> Plan {
   require is_choice(tree.joints, cut)
   claim result.cut == cut and result.losses.size == tree.joints.size

@@ -108,14 +108,14 @@ pub action cut(pressed_at: F64) {
   if pressed_at < @may_cut_from { return }
   plan = @world.plan() else return
   if plan.percent > most_unasked {
-    @world.pointer = :held(plan.cut)
+    @world.ask_about(plan)
     if not await dialog.confirm(
       "Make this cut?",
       detail: report.cost_of(plan),
       accept: "Cut",
       is_destructive: true,
     ) {
-      return
+      return @world.decline()
     }
   }
 

@@ -63,8 +63,9 @@ fn move_pointer(event: PointerEvent) {
   game.pan(motion, event.width)
 }
 
+// A press that began before a dialog opened still ends here.
 fn lift_pointer(event: PointerEvent) {
-  if @pointers.lift(event) {
+  if @pointers.lift(event) and not controls.has_open_dialog {
     if game.is_pruning {
       game.prune_at(place_of(event), event.touch, event.time_stamp)
     } else {
