@@ -1,6 +1,6 @@
 // Putting a cut back in the page. The grove and its places are those of life/pruning.tests.
 import test_tabs { TestColor, css, open_tab, wait }
-import ./cutting { figures, hint, kept_grove, pruning_in }
+import ./cutting { figures, hint, joint_count, kept_grove, pruning_in }
 import ./life/grove { expect_the_same }
 import ./life/pruning { with_pillar }
 import ./phones { expect_all_to_fit }
@@ -9,6 +9,8 @@ import ./visits { Visit, is_bark, is_blue }
 with test_tabs
 
 const news = "The cut has been put back."
+const news_of_part = "Only part of the cut could be put back."
+const news_of_none = "None of the cut could be put back."
 
 fn is_dimmed(visit: Visit) -> Bool { visit.tab.is_disabled("Put back") }
 
@@ -147,6 +149,50 @@ test "a cut can be put back in its tenth year, but not after that" {
   live_until(edit visit, year)
   if year == 59 { visit.tab.press("u") } else { expect_nothing_to_put_back(visit) }
   expect visit.figure("Pillars") == (if year == 59 { "1" } else { "0" })
+}
+
+test "when none of a cut would return, the news says so, and the grove doesn't change" {
+  set_time_limit(6m)
+  var visit = pruning_in(105)
+  visit.click_at(-2.5, 4.6)
+  live_until(edit visit, 112)
+  before = kept_grove(visit)
+  visit.tab.press("u")
+  expect visit.tab.is_visible(news_of_none) and not visit.tab.is_visible(news)
+  expect joint_count(visit) == 71 and not is_dimmed(visit)
+  expect_the_same(kept_grove(visit), before)
+}
+
+test "when a pillar returns after the fall without its limbs, the news says that it's only part" {
+  set_time_limit(6m)
+  var visit = pruning_in(109)
+  cut_the_pillar(edit visit)
+  live_until(edit visit, 110)
+  expect figures(visit)[..2] == ["0 m", "0"]
+  visit.tab.press("u")
+  expect visit.tab.is_visible(news_of_part) and not visit.tab.is_visible(news)
+  expect figures(visit)[..2] == ["0 m", "1"] and is_dimmed(visit)
+}
+
+test "a root that there's no room for can be put back later" {
+  set_time_limit(6m)
+  var visit = pruning_in(50)
+  visit.toggle_pruning()
+  for x in [F32(-3), -2, 8] { visit.click_at(x, 0) }
+  live_until(edit visit, 51)
+  visit.toggle_pruning()
+  visit.click_at(7.79, 4.5)
+  visit.toggle_pruning()
+  visit.click_at(-4.2, 0)
+  visit.tab.press("u")
+  expect visit.tab.is_visible(news_of_none) and not is_dimmed(visit)
+
+  live_until(edit visit, 55)
+  expect visit.figure("Roots ready") == "3"
+  visit.tab.press("u")
+  expect visit.tab.is_visible(news) and visit.figure("Roots ready") == "2"
+  expect kept_grove(visit).tree.joints
+    .any(joint => joint.at.x == 779 and joint.root == :hanging(180))
 }
 
 test "a reload or a new seedling forgets the cut" {
