@@ -3,7 +3,7 @@ import shading { Vec2 }
 import ./camera { Camera }
 import ./life/gardener
 import ./life/grove { Event, Grove, ticks_per_second }
-import ./life/last_cut { LastCut, has_lived_on }
+import ./life/last_cut { LastCut, has_lived_on, is_all_back }
 import ./life/pruning { Plan, is_plan_for }
 import ./life/roots
 import ./rules/cuts { Cut }
@@ -240,6 +240,9 @@ pub fn World.put_back(edit self) -> Bool {
   }
 
   claim @grove.now == old @grove.now and identical(@seconds, old @seconds)
+
+  // It only says that the cut is back when all that it took has returned.
+  claim if result and old @latest_cut is some(last) { is_all_back(last, @grove.tree.joints) }
 
   if @asked is not none { return false }
   last = @latest_cut.take() else return false

@@ -129,6 +129,18 @@ pub spec fn has_its_pillar(last: LastCut, joints: [Joint]) -> Bool {
   }
 }
 
+// Whether every joint, pillar and hanging root that the cut took is back as it was, with no
+// exceptions.
+pub spec fn is_all_back(last: LastCut, joints: [Joint]) -> Bool {
+  last.before.tree.joints.size <= joints.size and every id, was in last.before.tree.joints {
+    is_there = joints[id].is_standing() and joints[id].at == was.at
+    (if last.plan.losses[id] { is_there and joints[id].state == was.state })
+      and (if was.root != :bare and (last.plan.losses[id] or id == last.plan.cut.id) {
+        is_there and joints[id].root == was.root
+      })
+  }
+}
+
 // Today's tree, with the wood and the pillar that the cut took, as far as its trunks can bear them.
 pub fn LastCut.mend(self, today: Tree, numbers: Numbering, now: Size) -> Tree {
   proved require has_lived_on(self, today.joints, now)
