@@ -116,7 +116,7 @@ test "a pillar in a pond is refused, and so are a fifth leader and a tree of ove
   play(edit largest, 1)
   prune(edit largest, 0)
   play(edit largest, 1)
-  expect largest.put_back()
+  expect largest.put_back() == :all
   play(edit largest, 1)
   expect world_from(row_of_pillars(1, -520, 4)) is none
   expect world_from(row_of_pillars(1, -519, 5)) is none

@@ -2,6 +2,7 @@
 import ./camera { Camera }
 import ./life/crown { last_place, stem_top }
 import ./life/grove { Event, Grove }
+import ./life/last_cut { Returned }
 import ./life/pruning { Plan, percent_of_limbs }
 import ./rules/land { Ground }
 import ./rules/wood { Joint }
@@ -129,6 +130,12 @@ pub fn news(event: Event, grove: Grove) -> Text? {
     :split(trees) => "The grove is now {trees} trees."
     :root(:rooted(_)) | :aged(:thriving) => none
   }
+}
+
+pub table news_of_putting_back(returned: Returned) -> Str {
+  :all     => "The cut has been put back."
+  :part    => "Only part of the cut could be put back."
+  :nothing => "None of the cut could be put back."
 }
 
 // The tree as the map shows it. `treetops` has the highest wood in each meter and a half.

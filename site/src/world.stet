@@ -1,9 +1,10 @@
 // The grove, its clock and the camera. It holds nothing on the GPU, so it outlives a lost one.
 import shading { Vec2 }
 import ./camera { Camera }
+import ./life/crown { stem_top }
 import ./life/gardener
 import ./life/grove { Event, Grove, ticks_per_second }
-import ./life/last_cut { LastCut, has_lived_on, is_all_back }
+import ./life/last_cut { LastCut, Returned, has_lived_on, is_all_back }
 import ./life/pruning { Plan, is_plan_for }
 import ./life/roots
 import ./rules/cuts { Cut }
@@ -224,30 +225,46 @@ pub fn World.cut(edit self) -> Event? {
 
 pub fn World.can_put_back(self) -> Bool { @latest_cut is some(last) and last.is_recent(@grove.now) }
 
-// Returns false if there's no cut that can be put back.
-pub fn World.put_back(edit self) -> Bool {
+// Returns how much of the cut has returned, or none if there's no cut that can be put back.
+pub fn World.put_back(edit self) -> Returned? {
+  spec is_put_back = result is some(:all | :part)
+
   // Only the last cut is put back, only once, and only for ten years.
-  claim result
+  claim (result is not none)
     == (old @asked is none
       and old @latest_cut is some(last)
       and old @grove.now < last.before.now + 10 * grove.ticks_per_year)
-  claim if old @asked is none { result == old @can_put_back() and not @can_put_back() }
-  claim result or identical(@grove, old @grove)
+  claim if old @asked is none { (result is not none) == old @can_put_back() }
+  claim if is_put_back { not @can_put_back() } else { identical(self, old self) }
   claim if old @asked is none
       and old @latest_cut is some(last)
       and last.is_all_that_happened(old @grove) {
-    identical(@grove, last.before)
+    result == :all and identical(@grove, last.before)
   }
 
   claim @grove.now == old @grove.now and identical(@seconds, old @seconds)
 
   // It only says that the cut is back when all that it took has returned.
-  claim if result and old @latest_cut is some(last) { is_all_back(last, @grove.tree.joints) }
+  claim if result == :all and old @latest_cut is some(last) {
+    is_all_back(last, @grove.tree.joints)
+  }
 
-  if @asked is not none { return false }
-  last = @latest_cut.take() else return false
-  if not last.is_recent(@grove.now) { return false }
+  // It never says that none could be if any limb is owed, which each is until the fall.
+  claim if result == :nothing and old @latest_cut is some(last) {
+    last.spans_the_fall(@grove.now)
+      or (any id in 0..=stem_top { last.plan.losses[id] })
+      or not last.plan.losses.has(true)
+  }
+
+  last = @latest_cut else return none
+  if @asked is not none or not last.is_recent(@grove.now) { return none }
+  var mended = @grove
+  mended.put_back(last)
+  returned = last.returned_in(mended.tree.joints, @grove.tree.joints)
+  if returned == :nothing { return returned }
+
   @let_go()
-  @grove.put_back(last)
-  true
+  @latest_cut = none
+  @grove = mended
+  returned
 }

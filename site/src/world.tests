@@ -107,7 +107,7 @@ fn cut_in(edit world: World, cut: Cut) {
 
 test "a cut can be put back once, until the very tick in which ten years have passed" {
   var world = pruning_in(50)
-  expect not world.can_put_back() and not world.put_back()
+  expect not world.can_put_back() and world.put_back() is none
   world.settings.is_paused = false
   world.advance(0.75)
   cut_in(edit world, the_pillar(world.grove))
@@ -118,15 +118,16 @@ test "a cut can be put back once, until the very tick in which ten years have pa
   while world.grove.now < 1007 + ticks { world.advance(0.05) }
   expect world.can_put_back() == (ticks < 200)
   cut_tree = copy world.grove.tree
-  expect world.put_back() == (ticks < 200) and (world.grove.tree == cut_tree) == (ticks == 200)
+  expect world.put_back() == (if ticks < 200 { some(Returned.all) } else { none })
+  expect (world.grove.tree == cut_tree) == (ticks == 200)
 
   tree = copy world.grove.tree
-  expect not world.can_put_back() and not world.put_back() and world.grove.tree == tree
+  expect not world.can_put_back() and world.put_back() is none and world.grove.tree == tree
 }
 
 test "putting back renumbers the joints, so a choice isn't left to name another joint" {
   var world = pruning_in(50)
   cut_in(edit world, joint_at(world.grove, 315, 472))
   world.pointer = :held(Cut { id: world.grove.tree.joints.size - 1, part: :joint })
-  expect world.put_back() and world.choice() is none and world.is_pruning
+  expect world.put_back() == :all and world.choice() is none and world.is_pruning
 }

@@ -243,6 +243,7 @@ pub fn Grove.put_back(edit self, last: LastCut) -> ignorable Numbering {
   // All the wood that the cut took returns, unless the first trunk has fallen since. A living
   // pillar does even then.
   claim has_returned(last, @tree.joints, @now) and has_its_pillar(last, @tree.joints)
+  claim every id, was in last.before.tree.joints { @tree.joints[id].at == was.at }
 
   numbers = last.numbers.grown_to(@tree.joints.size)
 
@@ -266,6 +267,7 @@ fn KeptGrove.put_back(edit self, last: LastCut, numbers: Numbering) {
   proved require is_grown_from(numbers, last.numbers, @tree.joints.size)
   claim @now == old @now and spares_all(old @tree.joints, @tree.joints, numbers)
   claim has_returned(last, @tree.joints, @now) and has_its_pillar(last, @tree.joints)
+  claim every id, was in last.before.tree.joints { @tree.joints[id].at == was.at }
 
   tree = last.mend(@tree, numbers, @now)
   @histories = last.histories_for(tree.joints, @tree.joints, @histories, numbers)

@@ -141,6 +141,36 @@ pub spec fn is_all_back(last: LastCut, joints: [Joint]) -> Bool {
   }
 }
 
+pub type Returned = all | part | nothing
+
+// How much of what the cut took is in the `mended` wood. A root or a pillar hasn't returned if its
+// joint has kept a new one instead, even one that's just like it.
+pub fn LastCut.returned_in(self, mended: [Joint], today: [Joint]) -> Returned {
+  proved require @before.tree.joints.size <= mended.size
+  proved require every id, was in @before.tree.joints { mended[id].at == was.at }
+  claim if result == :all { is_all_back(self, mended) }
+  claim if result == :nothing {
+    every id, was in @before.tree.joints {
+      not (@plan.losses[id] and mended[id].state == was.state)
+    }
+  }
+
+  var has_all = true, has_any = false
+  for id, was in @before.tree.joints {
+    if @plan.losses[id] {
+      if mended[id].state == was.state { has_any = true } else { has_all = false }
+    }
+
+    if was.root != :bare and @plan.takes_root(id) {
+      newer = if @numbers.new_ids[id] is some(new) { today[new].root } else { :bare }
+      is_back = mended[id].is_standing() and mended[id].root == was.root and newer != was.root
+      if is_back { has_any = true } else { has_all = false }
+    }
+  }
+
+  if has_all { :all } else if has_any { :part } else { :nothing }
+}
+
 // Today's tree, with the wood and the pillar that the cut took, as far as its trunks can bear them.
 pub fn LastCut.mend(self, today: Tree, numbers: Numbering, now: Size) -> Tree {
   proved require has_lived_on(self, today.joints, now)

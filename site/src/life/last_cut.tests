@@ -22,6 +22,12 @@ fn drop_at(edit grove: Grove, x: Int, height: Int = 0) {
   )
 }
 
+fn put_back(edit grove: Grove, last: LastCut) -> Returned {
+  today = copy grove.tree.joints
+  grove.put_back(last)
+  last.returned_in(grove.tree.joints, today)
+}
+
 pub fn tend(edit grove: Grove, ticks: Int) {
   for _ in 0..ticks {
     grove.tick()
@@ -101,8 +107,10 @@ test "a new pillar that has grown wider than the old one stays" {
   grow_to(edit grove, 32)
   newer = pillars(grove)
   expect pillars(last.before) is [:trunk(..100)] and newer is [:trunk(200..)]
-  grove.put_back(last)
-  expect pillars(grove) == newer
+
+  // The limb that fell with the old pillar returns without it.
+  expect last.plan.losses.has(true)
+  expect put_back(edit grove, last) == :part and pillars(grove) == newer
 }
 
 test "the forecast follows at once, and a pillar that returns waters what the first trunk can't" {
@@ -227,16 +235,17 @@ test "a joint keeps whichever of its two roots has grown further" {
   cut = Cut { id: grove.roots.hanging[0].joint, part: :root }
   for _ in 0..10 { grove.tick() }
   last = make(edit grove, cut)
-  (is_dropped_again, ticks, root) = each(
-    (false, 30, Root.hanging(90)),
-    (true, 0, Root.hanging(90)),
-    (true, 9, Root.hanging(90)),
-    (true, 11, Root.hanging(99)),
+  (is_dropped_again, ticks, root, news) = each(
+    (false, 30, Root.hanging(90), Returned.all),
+    (true, 0, Root.hanging(90), Returned.all),
+    (true, 9, Root.hanging(90), Returned.all),
+    (true, 10, Root.hanging(90), Returned.nothing),
+    (true, 11, Root.hanging(99), Returned.nothing),
   )
 
   if is_dropped_again { expect grove.drop_root(cut.id) }
   for _ in 0..ticks { grove.tick() }
-  grove.put_back(last)
+  expect put_back(edit grove, last) == news
   expect grove.tree.joints[cut.id].root == root and grove.roots.ready() == 2
   grow_to(edit grove, 56)
   expect pillars(grove).size == 2 and grove.roots.ready() == 3
@@ -269,7 +278,7 @@ test "cut roots return at their lengths, the oldest first, but never as a fourth
   new_roots = each(0..=3)
   for k in 0..new_roots { drop_at(edit grove, -100 - k * 100) }
   newer = hanging(grove)
-  grove.put_back(last)
+  expect put_back(edit grove, last) == (if new_roots <= 1 { Returned.all } else { Returned.part })
   expect hanging(grove) == newer + taken[..min(3 - new_roots, 2)]
   expect grove.roots.ready() == max(1 - new_roots, 0) and pillars(grove).size == 1
 }
@@ -354,6 +363,21 @@ fn modeled(before: Grove, just_after: Grove, today: Grove) -> Map<Name, Limb> {
   limbs
 }
 
+// From the ticket's words. A root that's no further on than today's isn't one that has returned.
+fn modeled_news(before: Grove, just_after: Grove, today: Grove) -> Returned {
+  (left, present) = (limbs_of(just_after), limbs_of(today))
+  mended = modeled(before, just_after, today)
+  if mended == present { return :nothing }
+  for name, was in limbs_of(before) {
+    if left.get(name) == was { continue }
+    limb = mended.get(name) else return :part
+    if was.root == :bare { continue }
+    if limb.root != was.root or present.get(name)?.root == was.root { return :part }
+  }
+
+  :all
+}
+
 type Wait = Int where 0 <= it < 200
 data Step { choice: u16, is_root: Bool, roots: [u8; 4], wait: Wait }
 
@@ -394,8 +418,11 @@ test "whatever is cut, and whatever happens next, putting it back agrees with a 
     drop_some(edit grove, last.numbers.new_ids[cut.id] else 0, step.roots[1..])
     tend(edit grove, min((step.wait + k * 37) % 200, 193))
     (expected, now) = (modeled(last.before, just_after, grove), grove.now)
+    today = copy grove
     grove.put_back(last)
     expect limbs_of(grove) == expected and grove.now == now
+    expect last.returned_in(grove.tree.joints, today.tree.joints)
+      == modeled_news(last.before, just_after, today)
     expect_the_same(reloaded(grove), grove)
     expect_one_leader_each_way(grove)
     tend(edit grove, 10)

@@ -129,11 +129,12 @@ pub action cut(pressed_at: F64) {
 }
 
 pub fn put_back() {
-  if not @world.put_back() { return }
+  returned = @world.put_back() else return
+  toasts.show(report.news_of_putting_back(returned), duration: 7s)
+  if returned == :nothing { return }
 
   // Each cut's wood falls for the same time, so if any is still falling, the last is this cut's.
   _ = @falling.pop()
-  toasts.show("The cut has been put back.", duration: 7s)
   shelf.keep(@world)
 }
 
