@@ -1,0 +1,61 @@
+#!/usr/bin/env python3
+"""The page with a larger font in the browser's settings, which a Stet test's tab can't set."""
+import sys
+
+sys.dont_write_bytecode = True
+from support.chromium import open_tab
+
+# Lists what's wrong with the layout. Text is measured itself, since it can spill out of its box.
+FAULTS = """(() => {
+  const all = selector => [...document.querySelectorAll(selector)].filter(it => it.checkVisibility());
+  const name = it => it.ariaLabel ?? (it.className || it.textContent);
+  const box = it => it.getBoundingClientRect();
+  const textBox = it => { const text = new Range(); text.selectNodeContents(it); return box(text) };
+  const isIn = (a, b) =>
+    a.left > b.left - 1 && a.right < b.right + 1 && a.top > b.top - 1 && a.bottom < b.bottom + 1;
+  const overlap = (a, b) =>
+    Math.min(a.right, b.right) - Math.max(a.left, b.left) > 0.5
+    && Math.min(a.bottom, b.bottom) - Math.max(a.top, b.top) > 0.5;
+
+  const faults = [], panels = all('.panel, .toast'), buttons = all('.controls button');
+  const words = all('h1, .readout dt, .readout dd');
+  if (buttons.length != 9 || words.length != 13) faults.push('something is missing');
+  for (const [k, panel] of panels.entries()) {
+    if (!isIn(box(panel), new DOMRect(0, 0, innerWidth, innerHeight))) {
+      faults.push(`${name(panel)} leaves the window`);
+    }
+    for (const other of panels.slice(0, k)) {
+      if (overlap(box(panel), box(other))) faults.push(`${name(panel)} covers ${name(other)}`);
+    }
+  }
+  for (const it of [...words, ...buttons]) {
+    const shown = textBox(it), own = box(it);
+    const middle = document.elementFromPoint(shown.x + shown.width / 2, shown.y + shown.height / 2);
+    if (!isIn(shown, box(it.closest('.panel'))) || shown.width > own.width + 1 || !it.contains(middle)) {
+      faults.push(`${name(it)} isn't wholly in sight`);
+    }
+  }
+  return faults;
+})()"""
+
+
+def faults_in(tab, font, width, height):
+    tab.call("Page.setFontSizes", fontSizes={"standard": font})
+    tab.resize(width, height)
+    assert tab.run("getComputedStyle(document.documentElement).fontSize") == f"{font}px"
+    return [f"{font} px in {width} by {height}: {fault}" for fault in tab.run(FAULTS)]
+
+
+with open_tab() as tab:
+    # In this window, the click is on the ground 3 meters east of the seedling.
+    tab.resize(640, 400)
+    tab.visit()
+    tab.play_to(21)
+    tab.click(357, 295)
+    tab.play_to(70)
+    tab.press("p")
+    tab.visit()
+    assert tab.figures() == ["70", "19 m", "1", "3", "572 L", "572 L"], tab.figures()
+    faults = faults_in(tab, 24, 360, 640) + faults_in(tab, 24, 320, 568)
+
+sys.exit("\n".join(faults) or None)
