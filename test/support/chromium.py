@@ -11,11 +11,13 @@ import tempfile
 import threading
 import time
 
-# The page's frames come only when a script asks for them, a quarter of a second apart, and the
-# software GPU draws nothing.
+# The page's frames come only when a script asks for them, a quarter of a second apart. The
+# software GPU draws nothing, and the news stays up.
 HAND_CRANK = """
 let waiting = [], now = 0;
 window.requestAnimationFrame = callback => waiting.push(callback);
+const setTimer = setTimeout;
+window.setTimeout = (callback, delay) => setTimer(callback, delay > 5000 ? 1e9 : delay);
 GPUQueue.prototype.submit = () => {};
 window.runFrame = async () => {
   now += 250;
