@@ -11,20 +11,29 @@ main > header { inset: 0.75rem 0.75rem auto; flex-wrap: wrap; justify-content: s
 main > footer { inset: auto 0.75rem 0.75rem; flex-direction: column; align-items: center; }
 .panel { border-radius: 12px; color: #fbf3df; background: rgb(14 30 22 / 0.74); pointer-events: auto; }
 
-.title { padding: 0.5rem 0.9rem; }
+.title { --side: 0.9rem; padding: 0.5rem var(--side); }
 h1 { margin: 0 0 0.2rem; font-size: 1.2rem; font-weight: 500; color: #f6d98e; }
-.readout { display: flex; gap: 0.9rem; margin: 0; white-space: nowrap; }
+
+/* The figures wrap only when their panel would leave the window. */
+.readout { display: flex; flex-wrap: wrap; gap: 0 0.9rem; width: max-content; min-width: 100%; max-width: calc(100vw - 2 * var(--side)); margin: 0; white-space: nowrap; }
 .readout dt { font-size: 0.7rem; font-weight: 400; color: #c4d2b8; }
 .readout dd { margin: 0; font-size: 0.95rem; font-variant-numeric: tabular-nums; }
 
 .hint { margin: 0; padding: 0.35rem 1rem; text-align: center; text-wrap: balance; pointer-events: none; }
-.toasts { --toasts-inset: 4.5rem 0.75rem auto auto; }
+.toasts { --top: 4.5rem; --toasts-inset: var(--top) 0.75rem auto auto; }
 .toast { border: 0; color: #fbf3df; background: rgb(14 30 22 / 0.9); }
 
 /* The buttons narrow a little before they wrap onto a second row, where they would hide limbs. */
 .controls { display: flex; flex: 1 1 17.25rem; gap: 2px; min-width: 0; max-width: max-content; padding: 4px; }
 .controls button { flex-shrink: 1; min-width: 0; color: inherit; }
 .controls button[aria-pressed="true"] { color: #22300f; background: #f0cb78; }
+
+/* If the panels have wrapped, the news moves down to clear them. */
+.controls { anchor-name: --above-news; }
+@supports (top: anchor(bottom)) {
+  .toasts { --toasts-inset: max(var(--top), anchor(--above-news bottom) - 0.4rem) 0.75rem auto auto; }
+}
+
 dialog { pointer-events: auto; user-select: text; }
 dialog h2 { outline: none; }
 
@@ -46,17 +55,17 @@ dialog h2 { outline: none; }
 
 /* Below this width the controls may wrap onto a second row, which the news has to clear. */
 @media (max-width: 48rem) {
-  .toasts { --toasts-inset: 9.5rem 0.75rem auto auto; }
+  .toasts { --top: 9.5rem; }
 }
 
 @media (max-width: 32rem) {
   main > header { justify-content: center; }
   .title { flex: 1 1 100%; }
-  .readout { justify-content: space-between; gap: 0.4rem; }
+  .readout { justify-content: space-between; column-gap: 0.4rem; }
 }
 
 @media (max-width: 22rem) {
-  .title { padding-inline: 0.5rem; }
+  .title { --side: 0.5rem; }
   .readout dd { font-size: 0.8rem; }
 }
 
@@ -71,11 +80,39 @@ dialog h2 { outline: none; }
   main > footer { inset: auto 0.75rem 0.375rem; flex-direction: row; align-items: end; }
   h1 { position: absolute; clip-path: inset(50%); }
   .title { padding: 0.3rem 0.6rem; }
-  .readout { gap: 0.5rem; }
+  .readout { column-gap: 0.5rem; }
   .readout dd { font-size: 0.8rem; }
   .controls { padding: 2px; }
   .hint { flex: 4; padding: 0.25rem 0.6rem; font-size: 0.8rem; line-height: 1.25; }
   .overview { flex: 3; }
-  .toasts { --toasts-inset: 3.25rem 0.75rem auto auto; }
+  .toasts { --top: 3.25rem; }
   .toast { font-size: 0.8rem; }
+}
+
+/* This holds just when the browser's font is larger than the usual 16 pixels. */
+@media (min-width: calc((16.5px - 1rem) * 100000)) {
+  main > header { z-index: 1; anchor-name: --above-news; padding-bottom: 0.25rem; }
+  h1 { position: static; clip-path: none; }
+  .readout { width: auto; }
+  .controls { anchor-name: none; }
+
+  /* Such text fills a small window, so the margins and the less needed words give way. */
+  @media (max-width: 22rem), (max-height: 24.5rem) {
+    main > header { inset: 0.25rem 0.25rem auto; gap: 0.25rem; }
+    main > footer { inset: auto 0.25rem 0.25rem; gap: 0.25rem; }
+    h1 { margin: 0; font-size: 1rem; }
+    .title { --side: 0.5rem; padding-block: 0.25rem; }
+    .readout dd { font-size: 0.8rem; }
+    .controls { flex-basis: 12rem; }
+    .controls button { min-height: 44px; }
+    .hint { padding: 0.25rem 0.5rem; font-size: 0.75rem; line-height: 1.25; }
+    .toasts { --top: 0px; }
+    .toast { font-size: 0.75rem; line-height: 1.25; }
+  }
+
+  @media (max-height: 24.5rem) and (orientation: landscape) {
+    main > footer { flex-direction: row; align-items: end; }
+    .hint { flex: 2; }
+    .overview { flex: 1; }
+  }
 }

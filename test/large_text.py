@@ -11,6 +11,7 @@ WINDOWS = [(320, 480), (320, 568), (360, 640), (390, 800), (430, 900), (480, 320
 
 # Lists what's wrong with the layout. Text is measured itself, since it can spill out of its box.
 FAULTS = """(() => {
+  for (const animation of document.getAnimations()) animation.finish();
   const all = selector => [...document.querySelectorAll(selector)].filter(it => it.checkVisibility());
   const name = it => it.ariaLabel ?? (it.className || it.textContent);
   const box = it => it.getBoundingClientRect();
@@ -31,7 +32,10 @@ FAULTS = """(() => {
     for (const other of panels.slice(0, k)) {
       // A short window has nowhere else for the news but over the hint and the map.
       if (panel.matches('.toast') && other.matches('footer *') && innerHeight < 500) continue;
-      if (overlap(box(panel), box(other))) faults.push(`${name(panel)} covers ${name(other)}`);
+
+      // It may also touch the margin of the title's panel.
+      const covered = panel.matches('.toast') && other.matches('.title') ? textBox(other) : box(other);
+      if (overlap(box(panel), covered)) faults.push(`${name(panel)} covers ${name(other)}`);
     }
   }
   for (const it of [...words, ...buttons]) {
