@@ -37,6 +37,9 @@ h1 { margin: 0 0 0.2rem; font-size: 1.2rem; font-weight: 500; color: #f6d98e; }
 dialog { pointer-events: auto; user-select: text; }
 dialog h2 { outline: none; }
 
+/* The news is drawn over dialogs, and an out-of-date page's would hide its message. */
+body:has(#elsewhere) .toast { display: none; }
+
 .overview { width: min(100%, 46rem); padding: 0.2rem 0.6rem; }
 .overview svg { display: block; width: 100%; cursor: pointer; touch-action: none; }
 .window { fill: rgb(255 255 255 / 0.14); stroke: rgb(255 255 255 / 0.55); stroke-width: 14; }
@@ -78,7 +81,6 @@ dialog h2 { outline: none; }
 @media (max-height: 24.5rem) and (min-width: 34rem) {
   main > header { inset: 0.375rem 0.75rem auto; flex-wrap: nowrap; }
   main > footer { inset: auto 0.75rem 0.375rem; flex-direction: row; align-items: end; }
-  h1 { position: absolute; clip-path: inset(50%); }
   .title { padding: 0.3rem 0.6rem; }
   .readout { column-gap: 0.5rem; }
   .readout dd { font-size: 0.8rem; }
@@ -87,12 +89,16 @@ dialog h2 { outline: none; }
   .overview { flex: 3; }
   .toasts { --top: 3.25rem; }
   .toast { font-size: 0.8rem; }
+
+  /* The title goes only if the browser's font is no larger than the usual 16 pixels. */
+  @media (max-width: calc((16.5px - 1rem) * 100000)) {
+    h1 { position: absolute; clip-path: inset(50%); }
+  }
 }
 
 /* This holds just when the browser's font is larger than the usual 16 pixels. */
 @media (min-width: calc((16.5px - 1rem) * 100000)) {
   main > header { z-index: 1; anchor-name: --above-news; padding-bottom: 0.25rem; }
-  h1 { position: static; clip-path: none; }
   .readout { width: auto; }
   .controls { anchor-name: none; }
 

@@ -32,6 +32,10 @@ class QuietHandler(http.server.SimpleHTTPRequestHandler):
         pass
 
 
+class Refused(Exception):
+    pass
+
+
 class Tab:
     def __init__(self, address, commands, replies):
         self.address, self.commands, self.replies = address, commands, replies
@@ -55,7 +59,8 @@ class Tab:
             text, self.unread = self.unread.split(b"\0", 1)
             reply = json.loads(text)
             if reply.get("id") == self.sent:
-                assert "error" not in reply, reply
+                if "error" in reply:
+                    raise Refused(reply)
                 return reply["result"]
 
     def run(self, code):
@@ -65,7 +70,11 @@ class Tab:
 
     def wait_for(self, condition, seconds=60):
         deadline = time.monotonic() + seconds
-        while not self.run(f"Boolean({condition})"):
+        while True:
+            # A question is refused while one page is giving way to another.
+            with contextlib.suppress(Refused):
+                if self.run(f"Boolean({condition})"):
+                    return
             assert time.monotonic() < deadline, f"still false: {condition}"
             time.sleep(0.05)
 

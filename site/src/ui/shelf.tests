@@ -305,6 +305,16 @@ test "carrying on here drops an open question and the last cut, and leaves the k
   expect visit.figure("Spread") == "13 m" and visit.figure("Roots ready") == "2"
 }
 
+test "an out-of-date page shows its message, and not its old news" {
+  tab = open_blank_tab()
+  tab.store(:local, grove_key, "")
+  tab.visit("/")
+  expect tab.is_visible(lost)
+  _ = open_tab("/")
+  wait(2s)
+  expect tab.is_visible(elsewhere) and not tab.is_visible(lost)
+}
+
 test "two pages that can't be kept both play on, and the later is kept once there's room" {
   first = open_blank_tab()
   first.store(:local, grove_key, kept_in_year(30))
