@@ -1,5 +1,6 @@
 import ./life/gardener { cut_back, tend_until }
 import ./life/grove { expect_the_same }
+import ./life/pruning { any_choice }
 
 fn reloaded(world: World) -> World { world_from(text_of(world)) else panic("it was refused") }
 
@@ -67,6 +68,29 @@ test "a grove that's never cut grows just as it did before there was pruning" {
   world.settings.has_gardener = true
   advance_to(edit world, 250)
   expect fingerprint(json.encode(world.grove.kept())) == expected
+}
+
+// These cuts fall on both sides of the first trunk's fall, and one is put back across it.
+test "a grove that's cut and put back grows, and is written, just as it always was" {
+  set_time_limit(2m)
+  (seed, expected) = each(
+    (1, u64(10497268021943864468)),
+    (2, u64(7739857071038697013)),
+    (3, u64(14089058302422879418)),
+  )
+  var world = tended(seed, 8), texts = ""
+  world.set_pruning(true)
+  for k in 0..16 {
+    world.settings.has_gardener = k % 4 != seed
+    world.pointer = :held(any_choice(world.grove, k * k * 37) else panic("nothing stands"))
+    _ = world.cut()
+    advance_to(edit world, k * 10 + 13)
+    if k % 2 == 0 { _ = world.put_back() }
+    advance_to(edit world, k * 10 + 18)
+    texts.add(json.encode(world.grove.kept()))
+  }
+
+  expect fingerprint(texts) == expected
 }
 
 const kept_before_pruning: Str = embed "kept_before_pruning.json"
