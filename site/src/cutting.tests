@@ -1,8 +1,8 @@
 // Pruning in the page. The grove and its places are those of life/pruning.tests.
 import test_tabs { TestColor, css, wait }
+import ./helpers/groves { expect_the_same, joint_at, standing, the_pillar, with_pillar }
 import ./keepsake { text_of }
-import ./life/grove { Grove, expect_the_same }
-import ./life/pruning { joint_at, standing, the_pillar, with_pillar }
+import ./life/grove { Grove }
 import ./visits { Visit, is_bark, is_blue, is_green, is_sky }
 import ./world { World }
 

@@ -5,8 +5,8 @@ import ./draw/lenses
 import ./draw/light { Light }
 import ./draw/markers
 import ./draw/sketch { Sketch }
+import ./helpers/groves { any_choice, joint_at }
 import ./keepsake { text_of, world_from }
-import ./life/pruning { any_choice, joint_at }
 import ./life/roots
 import ./report
 import ./rules/land

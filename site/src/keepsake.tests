@@ -1,6 +1,4 @@
-import ./life/gardener { cut_back, tend_until }
-import ./life/grove { expect_the_same }
-import ./life/pruning { any_choice }
+import ./helpers/groves { any_choice, cut_back, expect_the_same, standing, tend_across }
 
 fn reloaded(world: World) -> World { world_from(text_of(world)) else panic("it was refused") }
 
@@ -101,23 +99,21 @@ test "a grove that was kept before there was pruning still opens" {
   expect text_of(world) == kept_before_pruning
 }
 
-fn standing_count(grove: Grove) -> Int { grove.tree.joints.count(joint => joint.is_standing()) }
-
 test "a grove that loses 30,000 joints to pruning regrows each time, stays small and comes back" {
   set_time_limit(10m)
   var pruned = Grove(1), gone = 0, round = 0
-  expect tend_until(edit pruned)
+  expect tend_across(edit pruned)
   while gone < 30_000 {
     // What's left is around the westernmost pillar, then the easternmost, and then one in between.
     pillars =
       pruned.tree.joints.filter(joint => joint.has_trunk()).map(joint => Int(joint.at.x)).sorted()
     spared = pillars[if round < 2 { round * (pillars.size - 1) } else { round * 37 % pillars.size }]
-    before = standing_count(pruned)
+    before = standing(pruned).size
     cut_back(edit pruned, spared - round * 30, spared + round * 30)
-    (gone, round) = (gone + before - standing_count(pruned), round + 1)
-    expect pruned.tree.joints.size < standing_count(pruned) * 2 + 150
+    (gone, round) = (gone + before - standing(pruned).size, round + 1)
+    expect pruned.tree.joints.size < standing(pruned).size * 2 + 150
 
-    expect tend_until(edit pruned)
+    expect tend_across(edit pruned)
     for id, joint in pruned.tree.joints { expect joint.is_living() == (pruned.flow.shares[id] > 0) }
     world = World.of(pruned)
     expect pruned.tree.joints.size < 2000 and text_of(world).size < 300_000

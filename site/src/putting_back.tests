@@ -1,8 +1,7 @@
 // Putting a cut back in the page. The grove and its places are those of life/pruning.tests.
 import test_tabs { TestColor, css, open_tab, wait }
 import ./cutting { figures, hint, joint_count, kept_grove, pruning_in }
-import ./life/grove { expect_the_same }
-import ./life/pruning { with_pillar }
+import ./helpers/groves { expect_the_same, with_pillar }
 import ./phones { expect_all_to_fit }
 import ./visits { Visit, is_bark, is_blue }
 

@@ -1,5 +1,5 @@
 import shading { vec2 }
-import ./life/pruning { cut_bare, joint_at, with_pillar }
+import ./helpers/groves { cut_bare, joint_at, with_pillar }
 import ./life/roots
 import ./world { Lens, pruning_in, uv_of }
 

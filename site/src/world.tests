@@ -1,5 +1,5 @@
 import shading { vec2 }
-import ./life/pruning { joint_at, the_pillar, with_pillar }
+import ./helpers/groves { joint_at, pillar_joint, the_pillar, with_pillar }
 
 type Seconds = Int where 10 <= it <= 260
 
@@ -127,7 +127,7 @@ test "a cut can be put back once, until the very tick in which ten years have pa
 
 test "putting back renumbers the joints, so a choice isn't left to name another joint" {
   var world = pruning_in(50)
-  cut_in(edit world, joint_at(world.grove, 315, 472))
+  cut_in(edit world, pillar_joint(world.grove))
   world.pointer = :held(Cut { id: world.grove.tree.joints.size - 1, part: :joint })
   expect world.put_back() == :all and world.choice() is none and world.is_pruning
 }

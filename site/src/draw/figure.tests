@@ -1,6 +1,5 @@
-import ../life/gardener
+import ../helpers/groves { any_choice, tend, tend_to }
 import ../life/last_cut
-import ../life/pruning { any_choice }
 
 // The pieces that are drawn, apart from the losses.
 fn drawn(grove: Grove, losses: [Bool]) -> List<Piece> {
@@ -16,11 +15,7 @@ test "a cut takes its wood out of the picture, and the rest keeps its place and 
   set_time_limit(2m)
   (seed, year) = (each(1, 2, 3), each(8, 40, 100, 111))
   var grove = Grove(seed)
-  while grove.year() < year {
-    grove.tick()
-    if gardener.choose(grove) is some(joint) { _ = grove.drop_root(joint) }
-  }
-
+  tend_to(edit grove, year)
   for k in 0..30 {
     for _ in 0..k % 4 * 3 { grove.tick() }
 
@@ -49,7 +44,7 @@ test "wood that's put back looks as it did, and what has grown since doesn't mov
   set_time_limit(2m)
   (seed, year) = (each(1, 2), each(12, 40, 100, 111))
   var grove = Grove(seed)
-  last_cut.tend(edit grove, year * 20 - grove.now)
+  tend_to(edit grove, year)
   for k in 0..12 {
     cut = any_choice(grove, k * k * 7 % 97 + 3) else panic("there's nothing to cut")
     uncut = drawn(grove, [])
@@ -61,7 +56,7 @@ test "wood that's put back looks as it did, and what has grown since doesn't mov
       continue
     }
 
-    last_cut.tend(edit grove, 25)
+    tend(edit grove, 25)
     before = pieces(grove, F64(grove.now), 7)[last.left.size..].list()
     numbers = grove.put_back(last)
     after = pieces(grove, F64(grove.now), 7)

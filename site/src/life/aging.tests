@@ -1,5 +1,5 @@
-import ../rules/samples { neighbors }
-import ./gardener
+import ../helpers/groves { let_gardener_choose }
+import ../helpers/trees { neighbors }
 import ./grove { Grove }
 import ./roots
 
@@ -71,7 +71,7 @@ test "the forecast comes true in a wide grove that the gardener stops tending" {
   var grove = Grove(each(1..=6))
   while grove.now < fall_tick - 1 {
     watch_tick(edit grove)
-    if grove.year() < 60 and gardener.choose(grove) is some(joint) { _ = grove.drop_root(joint) }
+    if grove.year() < 60 { let_gardener_choose(edit grove) }
   }
 
   expect grove.tree.joints.count(joint => joint.has_trunk()) > 8

@@ -1,4 +1,4 @@
-import ../rules/cuts { Cut }
+import ../helpers/groves { cut_back, tend, tend_across }
 import ../rules/land
 import ../rules/water { most_joints_watered }
 import ./crown { last_place }
@@ -7,8 +7,7 @@ test "the land can be crossed: a tended seedling outlives its first trunk and re
   set_time_limit(2m)
   var grove = Grove(each(1..=12))
   while grove.year() < 300 and min(-grove.crown.west, grove.crown.east) < last_place {
-    grove.tick()
-    if choose(grove) is some(joint) { _ = grove.drop_root(joint) }
+    tend(edit grove, 1)
     expect grove.flow.shares.size == grove.tree.joints.size
   }
 
@@ -20,37 +19,16 @@ test "the land can be crossed: a tended seedling outlives its first trunk and re
   expect grove.tree.joints.size * 5 < most_joints_watered
 }
 
-// Returns false if the grove hasn't spread this far in 400 years.
-pub fn tend_until(edit grove: Grove, west: Int = -last_place, east: Int = last_place) -> Bool {
-  for _ in 0..400 * 20 {
-    if grove.crown.west <= west and grove.crown.east >= east { return true }
-    grove.tick()
-    if choose(grove) is some(joint) { _ = grove.drop_root(joint) }
-  }
-
-  false
-}
-
-// Cuts away all the wood outside a stretch of land, once the first trunk has fallen.
-pub fn cut_back(edit grove: Grove, west: Int, east: Int) {
-  loop {
-    id = grove.tree.joints.find_where(
-      joint => joint.is_standing() and not (west <= joint.at.x <= east)
-    ) else return
-    grove.cut(Cut { id, part: :joint })
-  }
-}
-
 test "a grove that's cut back to the middle of an obstacle walks across it again, either way" {
   set_time_limit(5m)
   var whole = Grove(2)
-  expect tend_until(edit whole)
+  expect tend_across(edit whole)
   for obstacle in land.obstacles {
     for side in [-1, 1] {
       (near, far) = (obstacle.middle(), obstacle.middle() - side * 900)
       var grove = copy whole
       cut_back(edit grove, min(near, far), max(near, far))
-      expect tend_until(edit grove, west: obstacle.west - 300, east: obstacle.east + 300)
+      expect tend_across(edit grove, west: obstacle.west - 300, east: obstacle.east + 300)
     }
   }
 }

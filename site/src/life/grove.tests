@@ -1,10 +1,8 @@
-fn run_until(edit grove: Grove, year: Int) {
-  while grove.year() < year { grove.tick() }
-}
+import ../helpers/groves { drop_at, expect_the_same, grow_to, read_back }
 
 test "a seedling spreads both ways, and its leaders then wait at the limit of its one trunk" {
   var grove = Grove(each(1, 2, 3))
-  run_until(edit grove, 30)
+  grow_to(edit grove, 30)
 
   // The trunk is 660 mm wide by now, and bears 649 cm. The stem uses 126 of those.
   expect grove.tree.joints[0].root == :trunk(660)
@@ -12,12 +10,6 @@ test "a seedling spreads both ways, and its leaders then wait at the limit of it
   expect 430 < fork - grove.crown.west <= 523 and 430 < grove.crown.east - fork <= 523
   leaders = grove.crown.shoots.filter(shoot => shoot.habit == :leader)
   expect leaders.size == 2 and leaders.all(shoot => grove.tree.spare(shoot.tip) < 50)
-}
-
-fn drop_at(edit grove: Grove, x: Int) -> Size {
-  joint = roots.site_near(grove.tree.joints, x, 0) else panic("there's no limb over there")
-  expect grove.drop_root(joint)
-  joint
 }
 
 fn events_in(edit grove: Grove, ticks: Int) -> List<Event> {
@@ -28,7 +20,7 @@ fn events_in(edit grove: Grove, ticks: Int) -> List<Event> {
 
 test "a root changes nothing until it lands, and then lets its limb walk on" {
   var grove = Grove(1)
-  run_until(edit grove, 22)
+  grow_to(edit grove, 22)
   var untouched = copy grove
   joint = drop_at(edit grove, 400)
   while grove.tick().is_empty() {
@@ -37,14 +29,14 @@ test "a root changes nothing until it lands, and then lets its limb walk on" {
   }
 
   expect grove.flow.drawn[joint] > 0
-  run_until(edit grove, 36)
-  run_until(edit untouched, 36)
+  grow_to(edit grove, 36)
+  grow_to(edit untouched, 36)
   expect grove.crown.east > untouched.crown.east + 200
 }
 
 test "a root over the pond withers, and another can then be dropped" {
   var grove = Grove(1)
-  run_until(edit grove, 50)
+  grow_to(edit grove, 50)
   joint = drop_at(edit grove, -620)
   expect grove.roots.ready() == 2
   expect events_in(edit grove, 150) == [:root(:blocked(:pond))]
@@ -55,22 +47,22 @@ test "a root over the pond withers, and another can then be dropped" {
 // than any on the soil.
 test "a click on the last soil before a pond or a path grows a pillar" {
   var grove = Grove(1)
-  run_until(edit grove, 50)
+  grow_to(edit grove, 50)
   joint = drop_at(edit grove, each(-515, 472))
   expect events_in(edit grove, 150) == [:root(:rooted(joint))]
 }
 
 test "only three roots hang at once, and none from the first trunk" {
   var grove = Grove(1)
-  run_until(edit grove, 20)
+  grow_to(edit grove, 20)
   expect [7, 8, 9, 10, 11].map(joint => grove.drop_root(joint)) == [false, true, true, true, false]
 }
 
 test "a pillar that a leader strains grows stout, and one that's idle stays slender" {
   var grove = Grove(1)
-  run_until(edit grove, 22)
+  grow_to(edit grove, 22)
   (outer, inner) = (drop_at(edit grove, 400), drop_at(edit grove, 120))
-  run_until(edit grove, 80)
+  grow_to(edit grove, 80)
   expect grove.tree.joints[outer].root == :trunk(1100)
   expect grove.tree.joints[inner].root is :trunk(170..=500)
 }
@@ -83,7 +75,7 @@ test "with no pillars, the whole tree dries out, dies and falls" {
   expect grove.flow.shares.all(share => share == 0)
 
   size = grove.tree.joints.size
-  run_until(edit grove, 109)
+  grow_to(edit grove, 109)
   expect grove.tree.joints.count(joint => joint.state == :dead) == size == grove.tree.joints.size
   expect events_in(edit grove, 100) == [:aged(:fallen)]
   expect not grove.tree.joints.any(joint => joint.is_standing())
@@ -100,7 +92,7 @@ test "nothing grows in the tick in which its only trunk dies" {
 
 test "a root dropped after the trunk's death saves its own limb, just as the forecast says" {
   var grove = Grove(1)
-  run_until(edit grove, 100)
+  grow_to(edit grove, 100)
   joint = drop_at(edit grove, 400)
   expect grove.histories[joint].thirst == 100
   _ = events_in(edit grove, 199)
@@ -112,7 +104,7 @@ test "a root dropped after the trunk's death saves its own limb, just as the for
   expect grove.flow.tree_count(grove.tree.joints) == 1 and grove.crown.west > -100
 
   // A new leader walks back across the clearing.
-  run_until(edit grove, 150)
+  grow_to(edit grove, 150)
   expect grove.straining_tips().size == 2
 }
 
@@ -137,19 +129,6 @@ test "however roots are dropped, the grove's records keep up with its tree" (
   }
 }
 
-pub fn reloaded(grove: Grove) -> Grove {
-  Grove.restore(json.decode<KeptGrove>(json.encode(grove.kept())))
-}
-
-// A generator of random numbers has no `==`, so a whole grove hasn't either.
-pub fn expect_the_same(a: Grove, b: Grove) {
-  expect a.tree == b.tree and a.roots == b.roots and a.histories == b.histories and a.now == b.now
-  expect a.flow == b.flow and a.at_risk == b.at_risk
-  expect (a.crown.west, a.crown.east) == (b.crown.west, b.crown.east)
-  expect a.crown.shoots == b.crown.shoots and a.crown.sky == b.crown.sky
-  expect json.encode(a.kept()) == json.encode(b.kept())
-}
-
 // A tick depends on nothing but the grove, so an equal one grows on in just the same way.
 test "a grove that's kept and brought back is equal to the one that was left" (
   seed: u16,
@@ -158,11 +137,11 @@ test "a grove that's kept and brought back is equal to the one that was left" (
   set_time_limit(3m)
   var grove = Grove(seed)
   for choice in choices {
-    expect_the_same(reloaded(grove), grove)
+    expect_the_same(read_back(grove), grove)
     for _ in 0..Int(choice.ticks) + 150 { grove.tick() }
     size = grove.tree.joints.size
     _ = grove.drop_root(size - 1 - Int(choice.joint) % size)
-    expect_the_same(reloaded(grove), grove)
+    expect_the_same(read_back(grove), grove)
     for _ in 0..Int(choice.ticks) / 2 { grove.tick() }
   }
 }

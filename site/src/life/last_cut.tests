@@ -1,12 +1,9 @@
-// The grove and its places are those of pruning.tests.
-import ../rules/wood { Point }
-import ./crown { last_place }
-import ./gardener { tend_until }
-import ./grove { expect_the_same, reloaded }
-import ./pruning {
-  any_choice, glowing, grow_to, joint_at, spread, standing, survivors, the_pillar, with_pillar,
+import ../helpers/groves {
+  any_choice, drop_at, expect_one_leader_each_way, expect_the_same, glowing, grow_to, joint_at,
+  pillar_joint, read_back, spread, standing, tend, tend_across, the_pillar, with_pillar,
 }
-import ./roots
+import ../helpers/models { survivors }
+import ../rules/wood { Point }
 
 fn liters(grove: Grove) -> Int { grove.flow.drawn.sum() / 1000 }
 
@@ -16,23 +13,10 @@ fn pillars(grove: Grove) -> List<Root> {
 
 fn tree_count(grove: Grove) -> Int { grove.flow.tree_count(grove.tree.joints) }
 
-fn drop_at(edit grove: Grove, x: Int, height: Int = 0) {
-  expect grove.drop_root(
-    roots.site_near(grove.tree.joints, x, height) else panic("there's no limb")
-  )
-}
-
 fn put_back(edit grove: Grove, last: LastCut) -> Returned {
   today = copy grove.tree.joints
   grove.put_back(last)
   last.returned_in(grove.tree.joints, today)
-}
-
-pub fn tend(edit grove: Grove, ticks: Int) {
-  for _ in 0..ticks {
-    grove.tick()
-    if gardener.choose(grove) is some(joint) { _ = grove.drop_root(joint) }
-  }
 }
 
 test "a pillar that's put back at once grows on as if it had never been cut" {
@@ -85,7 +69,7 @@ test "three years on, the pillar returns as wide as it was, and a new root still
   grove.put_back(last)
   expect (grove.year(), spread(grove), liters(grove), grove.roots.ready()) == (53, 17, 218, 2)
   expect pillars(grove) == pillars(last.before)
-  expect_the_same(reloaded(grove), grove)
+  expect_the_same(read_back(grove), grove)
 }
 
 test "the old pillar takes the place of a new root, or of a thinner pillar" {
@@ -146,7 +130,7 @@ test "after the fall, a pillar returns with its joint, but not with the wood tha
 
 test "after the fall, a limb that was cut with its pillar returns as far as that pillar bears it" {
   var grove = with_pillar(105)
-  last = make(edit grove, joint_at(grove, 315, 472))
+  last = make(edit grove, pillar_joint(grove))
   grow_to(edit grove, 112)
   grove.put_back(last)
   expect standing(grove).size > 40 and grove.crown.east == last.before.crown.east
@@ -184,7 +168,7 @@ test "a leading tip that returns leads again, and the one that replaced it becom
   expect grove.crown.shoots.any(
     shoot => shoot.habit == :branch and grove.tree.joints[shoot.tip].at.x == 700
   )
-  expect tend_until(edit grove)
+  expect tend_across(edit grove)
 }
 
 fn cut_eastern_pillar(edit grove: Grove) -> LastCut {
@@ -196,7 +180,7 @@ fn cut_eastern_pillar(edit grove: Grove) -> LastCut {
 test "a side whose wood returns to the land's end needs no leading tip" {
   set_time_limit(2m)
   var grove = Grove(1)
-  expect tend_until(edit grove)
+  expect tend_across(edit grove)
   tend(edit grove, 400)
   expect leaders(grove).is_empty()
 
@@ -215,7 +199,7 @@ test "a pillar that returns alone after the fall walks on both ways" {
   last = make(edit grove, the_pillar(grove))
   grow_to(edit grove, 112)
   grove.put_back(last)
-  expect leaders(grove) == [315, 315] and tend_until(edit grove)
+  expect leaders(grove) == [315, 315] and tend_across(edit grove)
 }
 
 // Each hanging root's place and length, from west to east.
@@ -272,7 +256,7 @@ test "cut roots return at their lengths, the oldest first, but never as a fourth
 
   taken = hanging(grove)
   expect taken is [(_, 90), (_, 45)]
-  last = make(edit grove, joint_at(grove, 315, 472))
+  last = make(edit grove, pillar_joint(grove))
   expect grove.roots.ready() == 3
   grove.tick()
   new_roots = each(0..=3)
@@ -423,20 +407,10 @@ test "whatever is cut, and whatever happens next, putting it back agrees with a 
     expect limbs_of(grove) == expected and grove.now == now
     expect last.returned_in(grove.tree.joints, today.tree.joints)
       == modeled_news(last.before, just_after, today)
-    expect_the_same(reloaded(grove), grove)
-    expect_one_leader_each_way(grove)
-    tend(edit grove, 10)
-  }
-}
+    expect_the_same(read_back(grove), grove)
 
-// While limbs are dying of thirst, a side can be without one until the fall.
-fn expect_one_leader_each_way(grove: Grove) {
-  living = standing(grove).filter(joint => joint.is_living())
-  for side in [-1, 1] {
-    count = grove.crown.shoots.count(
-      shoot => shoot.habit == :leader and shoot.heading.sign() == F32(side)
-    )
-    is_excused = living.is_empty() or living.any(joint => joint.at.x * side >= last_place)
-    expect count == 1 or (count == 0 and (is_excused or grove.year() is 108 | 109))
+    // While limbs are dying of thirst, a side can be without a leader until the fall.
+    expect_one_leader_each_way(grove, may_have_none: grove.year() is 108 | 109)
+    tend(edit grove, 10)
   }
 }

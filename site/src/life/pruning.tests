@@ -1,49 +1,11 @@
-import ../rules/samples { neighbors }
+import ../helpers/groves {
+  any_choice, cut_bare, drop_at, expect_one_leader_each_way, expect_the_same, glowing, grow_to,
+  joint_at, pillar_joint, read_back, spread, standing, tend, tend_to, the_pillar, with_pillar,
+}
+import ../helpers/models { survivors }
 import ../rules/wood { Point }
-import ./crown
-import ./gardener
-import ./grove { Event, Grove, expect_the_same, reloaded }
-import ./roots
+import ./grove { Grove }
 import ./shade
-
-pub fn grow_to(edit grove: Grove, year: Int) {
-  while grove.year() < year { grove.tick() }
-}
-
-// The first visit's grove, with a pillar from a root that's dropped 3 meters east in year 21.
-pub fn with_pillar(year: Int) -> Grove {
-  var grove = Grove(1)
-  grow_to(edit grove, 21)
-  expect grove.drop_root(roots.site_near(grove.tree.joints, 300, 0) else panic("there's no limb"))
-  grow_to(edit grove, year)
-  grove
-}
-
-pub fn joint_at(grove: Grove, x: Int, height: Int) -> Cut {
-  id = grove.tree.joints.find_where(
-    joint => joint.is_standing() and joint.at == Point { x, height }
-  ) else panic("there's no joint there")
-  Cut { id, part: :joint }
-}
-
-pub fn the_pillar(grove: Grove) -> Cut { Cut { ..joint_at(grove, 315, 472), part: :root } }
-
-// Counts round and round through all that could be cut.
-pub fn any_choice(grove: Grove, number: Int) -> Cut? {
-  choices = List
-    .filled_by(grove.tree.joints.size * 2, k => Cut { id: k / 2, part: cuts.Part.all[k % 2] })
-    .filter(cut => is_choice(grove.tree.joints, cut))
-  if choices.is_empty() { none } else { choices[number % choices.size] }
-}
-
-pub fn standing(grove: Grove) -> List<Joint> {
-  grove.tree.joints.filter(joint => joint.is_standing())
-}
-
-pub fn spread(grove: Grove) -> Int { (grove.crown.east - grove.crown.west) / 100 }
-
-// Where the waiting tips are, from west to east.
-pub fn glowing(grove: Grove) -> List<Int> { grove.straining_tips().map(tip => Int(tip.x)).sorted() }
 
 test "pointing chooses the nearest joint, root or pillar within a meter, and a joint wins a tie" {
   var joints = List.filled(stem_top + 1, Joint { at: Point { x: 0, height: 100 }, parent: 0 })
@@ -87,8 +49,8 @@ test "wood that's cut off on its own pillar lives on, with only that pillar's wa
 
 test "a side that has lost its leading tip gets a new one on its outermost limb" {
   var grove = with_pillar(50)
-  expect plan(grove.tree, joint_at(grove, 315, 472)).percent == 29
-  grove.cut(joint_at(grove, 315, 472))
+  expect plan(grove.tree, pillar_joint(grove)).percent == 29
+  grove.cut(pillar_joint(grove))
   leaders = grove.crown.shoots.filter(shoot => shoot.habit == :leader)
   expect spread(grove) == 11 and leaders.size == 2
   expect grove.tree.joints[leaders[1].tip].at.x == grove.crown.east
@@ -128,13 +90,6 @@ test "once the first trunk has fallen, a cut can fell the wood on the stump's si
   expect standing(grove).is_empty() and grove.crown.shoots.is_empty()
 }
 
-pub fn cut_bare(edit grove: Grove) {
-  while grove.tree.joints.find_where(joint => joint.is_standing() and joint.parent == 7)
-      is some(id) {
-    grove.cut(Cut { id, part: :joint })
-  }
-}
-
 test "cut roots are ready again, and a first trunk that's cut bare sprouts from its top" {
   var grove = Grove(1)
   grow_to(edit grove, 10)
@@ -152,8 +107,7 @@ test "cut roots are ready again, and a first trunk that's cut bare sprouts from 
 
 test "a cut renumbers the joints, but a pillar goes on thickening to the same width" {
   var grove = with_pillar(30)
-  idle = roots.site_near(grove.tree.joints, 100, 600) else panic("there's no limb")
-  expect grove.drop_root(idle)
+  idle = drop_at(edit grove, 100, height: 600)
   var uncut = copy grove
   numbers = grove.cut(Cut { id: 10, part: :joint })
   expect numbers.of(idle) < idle
@@ -178,48 +132,11 @@ test "a bare first trunk sprouts even when separate trees crowd it and have both
 
 test "visitors come back when the shade does" {
   var grove = with_pillar(80)
-  grove.cut(joint_at(grove, 315, 472))
+  grove.cut(pillar_joint(grove))
   expect shade.duration(grove, 1150) is none
 
-  var events = List<Event>()
-  while grove.year() < 110 {
-    events.append(grove.tick())
-    if gardener.choose(grove) is some(joint) { _ = grove.drop_root(joint) }
-  }
-
+  events = tend_to(edit grove, 110)
   expect events.has(:shaded(:tea_stall)) and shade.duration(grove, 1150) is not none
-}
-
-// A slow model: walks out from each trunk that's left, and spares whatever it can bear.
-pub fn survivors(joints: [Joint], cut: Cut) -> List<Bool> {
-  var spared = List.filled(joints.size, false)
-  for id, joint in joints {
-    if id != cut.id and joint.root is :trunk(girth) {
-      spare(joints, cut, id, id, 0, girth, edit spared)
-    }
-  }
-
-  spared
-}
-
-fn spare(
-  joints: [Joint],
-  cut: Cut,
-  id: Int,
-  from: Int,
-  overhang: Int,
-  girth: Int,
-  edit spared: List<Bool>,
-) {
-  is_gone = joints[id].state == :fallen or (id == cut.id and cut.part == :joint)
-  if is_gone or overhang * overhang > girth * 640 { return }
-  spared[id] = true
-  for next in neighbors(joints, id) {
-    step = max((joints[next].at.x - joints[id].at.x).abs(), 18)
-    if next != from {
-      spare(joints, cut, next, id, overhang + step, girth, edit spared)
-    }
-  }
 }
 
 fn cut_as_the_model_does(edit grove: Grove, cut: Cut) {
@@ -246,11 +163,7 @@ test "however it's cut, a grove agrees with a model, has a leader each way, and 
   set_time_limit(3m)
   var grove = Grove(seed)
   for k, step in steps {
-    for _ in 0..Int(step.ticks) / 4 + 130 {
-      grove.tick()
-      if gardener.choose(grove) is some(joint) { _ = grove.drop_root(joint) }
-    }
-
+    tend(edit grove, Int(step.ticks) / 4 + 130)
     rooted = List
       .filled_by(grove.tree.joints.size, id => Cut { id, part: :root })
       .filter(cut => is_choice(grove.tree.joints, cut))
@@ -262,19 +175,11 @@ test "however it's cut, a grove agrees with a model, has a leader each way, and 
     }
 
     cut_as_the_model_does(edit grove, cut)
-    expect_the_same(reloaded(grove), grove)
-
-    living = standing(grove).filter(joint => joint.is_living())
-    for side in [-1, 1] {
-      leaders = grove.crown.shoots.count(
-        shoot => shoot.habit == :leader and shoot.heading.sign() == F32(side)
-      )
-      is_excused = living.is_empty() or living.any(joint => joint.at.x * side >= crown.last_place)
-      expect leaders == 1 or (leaders == 0 and is_excused)
-    }
+    expect_the_same(read_back(grove), grove)
+    expect_one_leader_each_way(grove)
 
     // What was worked out at the cut is kept up to date from then on.
     for _ in 0..10 { grove.tick() }
-    expect_the_same(reloaded(grove), grove)
+    expect_the_same(read_back(grove), grove)
   }
 }

@@ -1,4 +1,4 @@
-import ./samples { Piece, assemble, level_limb, neighbors }
+import ../helpers/trees { Piece, assemble, level_limb, neighbors }
 
 fn spares(joints: [Joint]) -> List<Int> {
   var holds: List<Hold?> = List.filled(joints.size, none)

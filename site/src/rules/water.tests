@@ -1,4 +1,4 @@
-import ./samples { Piece, assemble, level_limb, neighbors }
+import ../helpers/trees as samples { Piece, assemble, level_limb, neighbors }
 
 test "a trunk's water is shared evenly, and a hanging root adds none" {
   water = flow(level_limb([:trunk(150), :bare, :hanging(400)]), false)

@@ -1,6 +1,6 @@
 import test_tabs { BrowserTab, open_blank_tab }
+import ../helpers/groves { with_pillar }
 import ../keepsake
-import ../life/pruning { with_pillar }
 import ../world { World }
 
 with test_tabs

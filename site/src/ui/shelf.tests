@@ -1,7 +1,7 @@
 import test_tabs { BrowserTab, becomes_true, css, open_blank_tab, open_tab, wait }
 import ../cutting { pruning_in }
-import ../life/grove { Grove, expect_the_same }
-import ../life/pruning { with_pillar }
+import ../helpers/groves { expect_the_same, with_pillar }
+import ../life/grove { Grove }
 import ../rules/tree { Tree }
 import ../visits { Visit, is_bark }
 import ../world { Settings }

@@ -1,5 +1,5 @@
 // Trees for the tests of the rules.
-import ./wood { Joint, Point, Root, State }
+import ../rules/wood { Joint, Point, Root, State }
 
 pub type Sideways = Int where -120 <= it <= 120
 pub data Piece { parent: u8, sideways: Sideways, state: State, root: Root }
