@@ -1,9 +1,9 @@
 import test_tabs { css, open_tab }
 import ./draw/light { Light }
 import ./draw/sketch { Sketch }
+import ./helpers/visits { Visit, is_bark, is_blue, is_green, is_pale, is_sky }
 import ./life/shade
 import ./scenery/canopy_life
-import ./visits { Visit, is_bark, is_blue, is_green, is_pale, is_sky }
 
 with test_tabs
 

@@ -1,7 +1,7 @@
 // The wheel, the zoom keys and fingers. The window is 640 pixels wide, and at first it shows 2,240
 // cm of land, from -970. So a pixel is 3.5 cm.
 import test_tabs { css }
-import ./visits { Visit, is_blue, is_green }
+import ./helpers/visits { Visit, is_blue, is_green }
 
 with test_tabs
 

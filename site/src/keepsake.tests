@@ -1,4 +1,5 @@
 import ./helpers/groves { any_choice, cut_back, expect_the_same, standing, tend_across }
+import ./helpers/worlds { cut_in }
 
 fn reloaded(world: World) -> World { world_from(text_of(world)) else panic("it was refused") }
 
@@ -80,8 +81,7 @@ test "a grove that's cut and put back grows, and is written, just as it always w
   world.set_pruning(true)
   for k in 0..16 {
     world.settings.has_gardener = k % 4 != seed
-    world.pointer = :held(any_choice(world.grove, k * k * 37) else panic("nothing stands"))
-    _ = world.cut()
+    cut_in(edit world, any_choice(world.grove, k * k * 37) else panic("nothing stands"))
     advance_to(edit world, k * 10 + 13)
     if k % 2 == 0 { _ = world.put_back() }
     advance_to(edit world, k * 10 + 18)

@@ -1,6 +1,6 @@
 // Playing by the keyboard.
 import test_tabs { css, open_tab, role, wait }
-import ./visits { Visit }
+import ./helpers/visits { Visit }
 
 with test_tabs
 

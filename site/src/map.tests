@@ -1,8 +1,8 @@
 // The colors of the map. A test can only read a canvas's pixels, so these look in the style sheet.
 import codec
 import test_tabs { TestColor, css }
+import ./helpers/visits { Visit, is_green }
 import ./report { Foliage }
-import ./visits { Visit, is_green }
 
 with test_tabs
 

@@ -1,6 +1,6 @@
 // The page in small windows that have a touch screen.
 import test_tabs { css }
-import ./visits { Visit, is_bark, is_green }
+import ./helpers/visits { Visit, expect_all_to_fit, is_bark, is_green }
 
 with test_tabs
 
@@ -15,16 +15,6 @@ test "the panels and the news fit a phone, upright or sideways, and none covers 
   expect visit.tab.has_text(css(".toast"), "The monsoon has come")
   expect visit.tab.count(css(".panel, .toast")) == 5
   expect_all_to_fit(visit)
-}
-
-pub fn expect_all_to_fit(visit: Visit) {
-  expect not visit.tab.overflows_horizontally(css(".panel"))
-  boxes = visit.tab.bounding_boxes(css(".panel, .toast"))
-  for k, box in boxes {
-    expect 0.0 <= box.x and box.x + box.width <= F64(visit.width)
-    expect 0.0 <= box.y and box.y + box.height <= F64(visit.height)
-    for other in boxes[..k] { expect not box.overlaps(other) }
-  }
 }
 
 test "on any phone, the panels leave the limbs in sight, and no pile of news covers a panel" {

@@ -1,6 +1,6 @@
 // The help, and the question of planting again.
 import test_tabs { css, open_tab }
-import ./visits { Visit }
+import ./helpers/visits { Visit }
 
 with test_tabs
 

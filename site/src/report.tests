@@ -1,7 +1,8 @@
 import shading { vec2 }
-import ./helpers/groves { cut_bare, joint_at, with_pillar }
+import ./helpers/groves { cut_bare, joint_at, pillar_top, with_pillar }
+import ./helpers/worlds { pruning_world, uv_of }
 import ./life/roots
-import ./world { Lens, pruning_in, uv_of }
+import ./world { Lens }
 
 test "the hint follows an untended tree through its life" {
   var world = World(1)
@@ -75,13 +76,13 @@ test "the last warning before the fall says how much of the tree then falls" (
 }
 
 test "while pruning, the hint says what the chosen cut would take" {
-  var world = pruning_in(50)
+  var world = pruning_world(50)
   expect hint(world).starts_with("Choose a limb, a root or a pillar to cut.")
-  world.pointer = :at(uv_of(world, 315, 236))
+  world.pointer = :at(uv_of(world, pillar_top.x, 236))
   expect hint(world) == "This cut would bring down 13% of the tree."
 
-  var young = pruning_in(22)
-  young.pointer = :at(uv_of(young, 315, 400))
+  var young = pruning_world(22)
+  young.pointer = :at(uv_of(young, pillar_top.x, 400))
   expect hint(young) == "No limb would fall."
 }
 

@@ -1,5 +1,5 @@
-import shading { vec2 }
-import ./helpers/groves { joint_at, pillar_joint, the_pillar, with_pillar }
+import ./helpers/groves { joint_at, pillar_joint, pillar_top, the_pillar }
+import ./helpers/worlds { cut_in, pruning_world, uv_of }
 
 type Seconds = Int where 10 <= it <= 260
 
@@ -33,22 +33,9 @@ test "the keys can choose any joint that can take a root, and come back to the g
   expect world.aim() == lowest
 }
 
-pub fn pruning_in(year: Int) -> World {
-  var world = World.of(with_pillar(year))
-  world.settings.is_paused = true
-  world.set_pruning(true)
-  world
-}
-
-// Where in the window a place is, which is given in centimeters.
-pub fn uv_of(world: World, x: Int, height: Int) -> Vec2 {
-  view = world.camera.view()
-  (vec2(F32(x), F32(-height)) / 100 - view.top_left) / view.size
-}
-
 test "the keys can choose every joint, root and pillar, even a root that has no length yet" {
   set_time_limit(2m)
-  var world = pruning_in(each(50, 109))
+  var world = pruning_world(each(50, 109))
   expect world.grove.drop_root(joint_at(world.grove, 272, 464).id)
   var offered = Set<Cut>()
   for x in -12..=14 {
@@ -66,8 +53,8 @@ test "the keys can choose every joint, root and pillar, even a root that has no 
 }
 
 test "a click only cuts what was marked, and a tap only what an earlier tap chose" {
-  var world = pruning_in(50)
-  (pillar, joint) = (uv_of(world, 315, 200), uv_of(world, 159, 398))
+  var world = pruning_world(50)
+  (pillar, joint) = (uv_of(world, pillar_top.x, 200), uv_of(world, 159, 398))
   expect not world.press_at(pillar, false) and world.press_at(pillar, false)
   world.pointer = :at(joint)
   expect world.press_at(joint, false)
@@ -80,7 +67,7 @@ test "a click only cuts what was marked, and a tap only what an earlier tap chos
 }
 
 test "a chosen root that withers is no longer chosen, and nothing is cut in its place" {
-  var world = pruning_in(50)
+  var world = pruning_world(50)
   over_pond = roots.site_near(world.grove.tree.joints, -620, 0) else panic("there's no limb")
   expect world.grove.drop_root(over_pond)
   world.pointer = :held(Cut { id: over_pond, part: :root })
@@ -95,18 +82,13 @@ test "only a cut that adds a tree that has water is news" {
   (year, x, height, news) =
     each((50, 159, 398, some(Event.split(2))), (50, 315, 472, none), (100, 159, 398, none))
 
-  var world = pruning_in(year)
+  var world = pruning_world(year)
   world.pointer = :held(joint_at(world.grove, x, height))
   expect world.cut() == news and world.pointer is none
 }
 
-fn cut_in(edit world: World, cut: Cut) {
-  world.pointer = :held(cut)
-  _ = world.cut()
-}
-
 test "a cut can be put back once, until the very tick in which ten years have passed" {
-  var world = pruning_in(50)
+  var world = pruning_world(50)
   expect not world.can_put_back() and world.put_back() is none
   world.settings.is_paused = false
   world.advance(0.75)
@@ -126,7 +108,7 @@ test "a cut can be put back once, until the very tick in which ten years have pa
 }
 
 test "putting back renumbers the joints, so a choice isn't left to name another joint" {
-  var world = pruning_in(50)
+  var world = pruning_world(50)
   cut_in(edit world, pillar_joint(world.grove))
   world.pointer = :held(Cut { id: world.grove.tree.joints.size - 1, part: :joint })
   expect world.put_back() == :all and world.choice() is none and world.is_pruning

@@ -29,6 +29,8 @@ pub fn with_pillar(year: Int) -> Grove {
   grove
 }
 
+pub const pillar_top = Point { x: 315, height: 472 }
+
 pub fn let_gardener_choose(edit grove: Grove) {
   if gardener.choose(grove) is some(joint) { _ = grove.drop_root(joint) }
 }
@@ -64,7 +66,7 @@ pub fn joint_at(grove: Grove, x: Int, height: Int) -> Cut {
   Cut { id, part: :joint }
 }
 
-pub fn pillar_joint(grove: Grove) -> Cut { joint_at(grove, 315, 472) }
+pub fn pillar_joint(grove: Grove) -> Cut { joint_at(grove, pillar_top.x, pillar_top.height) }
 
 pub fn the_pillar(grove: Grove) -> Cut { Cut { ..pillar_joint(grove), part: :root } }
 

@@ -1,6 +1,6 @@
 import ../helpers/groves {
   any_choice, drop_at, expect_one_leader_each_way, expect_the_same, glowing, grow_to, joint_at,
-  pillar_joint, read_back, spread, standing, tend, tend_across, the_pillar, with_pillar,
+  pillar_joint, pillar_top, read_back, spread, standing, tend, tend_across, the_pillar, with_pillar,
 }
 import ../helpers/models { survivors }
 import ../rules/wood { Point }
@@ -124,7 +124,7 @@ test "after the fall, a pillar returns with its joint, but not with the wood tha
   grow_to(edit grove, 112)
   expect standing(grove).is_empty()
   grove.put_back(last)
-  expect standing(grove).map(joint => joint.at) == [Point { x: 315, height: 472 }]
+  expect standing(grove).map(joint => joint.at) == [pillar_top]
   expect pillars(grove) == pillars(last.before) and tree_count(grove) == 1
 }
 

@@ -1,14 +1,12 @@
 import test_tabs { BrowserTab, open_blank_tab }
-import ../helpers/groves { with_pillar }
-import ../keepsake
-import ../world { World }
+import ../helpers/worlds { text_with_pillar }
 
 with test_tabs
 
 // Put back only does something after a cut, so the keys cut the pillar first.
 fn tab_after_a_cut(browser: Str) -> BrowserTab {
   tab = open_blank_tab(browser: browser)
-  tab.store(:local, "banyan.grove", keepsake.text_of(World.of(with_pillar(50))))
+  tab.store(:local, "banyan.grove", text_with_pillar(50, is_paused: false))
   tab.visit("/")
   for key in ["c", "right", "right", "enter", "c"] { tab.press(key) }
   tab

@@ -1,9 +1,9 @@
 import test_tabs { BrowserTab, becomes_true, css, open_blank_tab, open_tab, wait }
-import ../cutting { pruning_in }
-import ../helpers/groves { expect_the_same, with_pillar }
+import ../helpers/groves { expect_the_same }
+import ../helpers/visits { Visit, is_bark, kept_in, pruning_visit }
+import ../helpers/worlds { text_with_pillar }
 import ../life/grove { Grove }
 import ../rules/tree { Tree }
-import ../visits { Visit, is_bark }
 import ../world { Settings }
 
 with test_tabs
@@ -11,11 +11,6 @@ with test_tabs
 const lost = "Your last grove couldn't be brought back."
 const refused = "This browser can't keep your grove."
 const elsewhere = "Your grove has been opened somewhere else."
-
-fn kept_in(tab: BrowserTab) -> World {
-  text = tab.stored(:local, grove_key) else panic("nothing is kept")
-  keepsake.world_from(text) else panic("what's kept can't be read")
-}
 
 // A hurried year takes half a second, which is two frames.
 fn hurry_to(visit: Visit, year: Int) {
@@ -67,9 +62,9 @@ test "a root that was dropped just before a reload grows into the same pillar" {
 
 test "a tended grove that's reloaded four times is the same in year 150 as one that wasn't" {
   set_time_limit(10m)
-  reloaded = tended_grove("reloaded", [60, 96, 109, 111])
-  expect reloaded.tree.joints.count(joint => joint.has_trunk()) > 20
-  expect_the_same(reloaded, tended_grove("unbroken", []))
+  interrupted = tended_grove("reloaded", [60, 96, 109, 111])
+  expect interrupted.tree.joints.count(joint => joint.has_trunk()) > 20
+  expect_the_same(interrupted, tended_grove("unbroken", []))
 }
 
 test "an hour after its tab was closed, a grove has the same year, view and buttons" {
@@ -200,13 +195,6 @@ test "a seedling that's planted in a second tab is kept, and the first tab never
   expect Visit().figure("Year") is "5" | "6"
 }
 
-// The first visit's grove, with a pillar that was begun in year 21.
-fn kept_in_year(year: Int, is_paused: Bool = true) -> Text {
-  var world = World.of(with_pillar(year))
-  world.settings.is_paused = is_paused
-  keepsake.text_of(world)
-}
-
 fn year_spread_and_water(visit: Visit) -> List<Text> {
   ["Year", "Spread", "Drawn"].map(name => visit.figure(name))
 }
@@ -228,7 +216,7 @@ fn click_where(tab: BrowserTab, target: Str) {
 
 test "a click, F11 and F5 in an old tab leave the grove that was played in a newer one" {
   set_time_limit(10m)
-  first = Visit(kept: kept_in_year(30))
+  first = Visit(kept: text_with_pillar(30))
   expect first.figure("Spread") == "12 m"
   second = Visit()
   play_to(second, 70)
@@ -244,7 +232,7 @@ test "a click, F11 and F5 in an old tab leave the grove that was played in a new
 
 test "a running grove stands still once a second tab opens it, until it's carried on here" {
   set_time_limit(10m)
-  first = Visit(kept: kept_in_year(30, is_paused: false))
+  first = Visit(kept: text_with_pillar(30, is_paused: false))
   first.tab.press("c")
   second = Visit()
   second.tab.press("p")
@@ -269,9 +257,9 @@ test "a running grove stands still once a second tab opens it, until it's carrie
 // Back brings a page up just as it was left, and it has heard nothing of the later visit.
 test "a click, a tap or Enter on an earlier visit's page leaves the later visit's grove" {
   set_time_limit(6m)
-  var visit = Visit(kept: kept_in_year(30))
+  var visit = Visit(kept: text_with_pillar(30))
   visit.tab.store(:local, keeper_key, "a later visit", is_heard: false)
-  visit.tab.store(:local, grove_key, kept_in_year(70), is_heard: false)
+  visit.tab.store(:local, grove_key, text_with_pillar(70), is_heard: false)
   match each("click", "tap", "enter") {
     "click" => visit.click_at(-2, 0)
 
@@ -287,8 +275,8 @@ test "a click, a tap or Enter on an earlier visit's page leaves the later visit'
 
 test "carrying on here drops an open question and the last cut, and leaves the keys to the grove" {
   set_time_limit(6m)
-  var visit = pruning_in(50)
-  visit.click_at(3.15, 2.36)
+  var visit = pruning_visit(50)
+  visit.click_pillar()
   wait(1s)
   match each("cut", "Plant again", "How to play") {
     "cut" => visit.click_at(0.58, 3.79)
@@ -317,7 +305,7 @@ test "an out-of-date page shows its message, and not its old news" {
 
 test "two pages that can't be kept both play on, and the later is kept once there's room" {
   first = open_blank_tab()
-  first.store(:local, grove_key, kept_in_year(30))
+  first.store(:local, grove_key, text_with_pillar(30))
   first.visit("/")
   first.set_storage_full(true)
   wait(1s)
@@ -337,7 +325,7 @@ test "two pages that can't be kept both play on, and the later is kept once ther
 
 test "a page that couldn't be kept plays on, but never replaces a grove that was kept since" {
   tab = open_blank_tab()
-  tab.store(:local, grove_key, kept_in_year(30))
+  tab.store(:local, grove_key, text_with_pillar(30))
   tab.store(:local, keeper_key, "another page")
 
   // It may have been refused from the start, so that the other page never heard of it.
@@ -348,7 +336,7 @@ test "a page that couldn't be kept plays on, but never replaces a grove that was
   tab.press("l")
   tab.set_storage_full(false)
   tab.store(:local, keeper_key, "another page", is_heard: false)
-  tab.store(:local, grove_key, kept_in_year(70), is_heard: false)
+  tab.store(:local, grove_key, text_with_pillar(70), is_heard: false)
   tab.press("enter")
   wait(3s)
   expect tab.texts(css(".readout dd"))[..4] == ["30", "12 m", "1", "2"]
@@ -383,13 +371,13 @@ fn act(tab: BrowserTab, use: Use) {
 }
 
 // All but the view, which can be kept a second after it has moved.
-fn grove_kept(tab: BrowserTab) -> (Tree, Settings) {
+fn tree_and_buttons_kept(tab: BrowserTab) -> (Tree, Settings) {
   world = kept_in(tab)
   (world.grove.tree, world.settings)
 }
 
 // The figures, and the buttons that are kept.
-fn grove_shown(tab: BrowserTab) -> List<Text> {
+fn figures_and_buttons(tab: BrowserTab) -> List<Text> {
   tab.texts(css(".readout dd"))
     + List.filled_by(5, k => "{tab.count(css(".controls :nth-child({k + 1})[aria-pressed=true]"))}")
 }
@@ -401,28 +389,28 @@ test "whatever is done in three tabs, only the one that last opened the grove ca
 ) {
   set_time_limit(10m)
   tabs = List.filled_by(3, _ => open_blank_tab())
-  tabs[0].store(:local, grove_key, kept_in_year(30))
+  tabs[0].store(:local, grove_key, text_with_pillar(30))
   for tab in tabs { tab.visit("/") }
 
   var latest = 2
   for (k, use) in steps {
-    (kept, shown) = (grove_kept(tabs[k]), grove_shown(tabs[latest]))
+    (kept, shown) = (tree_and_buttons_kept(tabs[k]), figures_and_buttons(tabs[latest]))
     is_answer = use is :carry_on | :key(:enter | :escape) and tabs[k].is_visible(elsewhere)
     is_opening = use == :open or is_answer
     act(tabs[k], use)
     if is_opening {
       latest = k
-      expect grove_shown(tabs[k]) == shown and tabs[k].count(css("dialog")) == 0
+      expect figures_and_buttons(tabs[k]) == shown and tabs[k].count(css("dialog")) == 0
     }
 
     if use == :pause {
       for other, tab in tabs { expect tab.is_visible(elsewhere) == (other != latest) }
     } else if is_opening or k != latest {
-      expect grove_kept(tabs[k]) == kept
+      expect tree_and_buttons_kept(tabs[k]) == kept
     }
   }
 
   // What's kept is the grove of the page that was last played.
-  shown = grove_shown(tabs[latest])
-  expect grove_shown(open_tab("/")) == shown
+  shown = figures_and_buttons(tabs[latest])
+  expect figures_and_buttons(open_tab("/")) == shown
 }

@@ -2,9 +2,17 @@
 // Places are in meters east of the seedling, and above the line that the trunks stand on.
 import shading { vec2 }
 import test_tabs { BrowserTab, TestColor, css, open_blank_tab, wait }
-import ./keepsake
-import ./rules/wood { Point }
-import ./world { World }
+import ../keepsake
+import ../rules/wood { Point }
+import ../world { World }
+import ./groves { pillar_top, standing }
+import ./worlds { world_with_pillar }
+
+// The pillar of groves.tests. Pointing just above it chooses its top joint instead.
+pub const pillar_x = F32(pillar_top.x) / 100
+pub const pillar_height = F32(pillar_top.height) / 100
+pub const pillar_middle = pillar_height / 2
+pub const above_pillar = F32(pillar_top.height + 4) / 100
 
 pub data Visit { tab: BrowserTab, twin: World, width: Int, height: Int }
 
@@ -35,6 +43,25 @@ pub fn Visit.new(
   var visit = Visit { tab, twin, width, height }
   visit.twin.camera.resize(F32(width) / F32(height))
   visit.next_frame()
+  visit
+}
+
+// Paused at the start of a year, with the pillar, and with Prune on. The grove is brought back,
+// since growing it in the page would take a minute.
+pub fn pruning_visit(
+  year: Int,
+  width: Int = 640,
+  height: Int = 400,
+  has_touch: Bool = false,
+) -> Visit {
+  var world = world_with_pillar(year)
+  world.advance(60)
+
+  // A camera that nobody had zoomed would step closer after a cut.
+  world.camera.drag(0.5, 0.5, 1.01)
+  kept = keepsake.text_of(world)
+  var visit = Visit(width: width, height: height, has_touch: has_touch, kept: kept)
+  visit.toggle_pruning()
   visit
 }
 
@@ -83,6 +110,19 @@ pub fn Visit.figure(self, name: Str) -> Text {
   @tab.texts(css(".readout dd"))[position]
 }
 
+// All the figures but the year.
+pub fn Visit.figures(self) -> List<Text> { @tab.texts(css(".readout dd"))[1..] }
+
+pub fn Visit.hint(self) -> Text { @tab.texts(css(".hint"))[0] }
+
+pub fn kept_in(tab: BrowserTab) -> World {
+  text = tab.stored(:local, "banyan.grove") else panic("nothing is kept")
+  keepsake.world_from(text) else panic("what's kept can't be read")
+}
+
+// How many joints stand in the grove that's kept.
+pub fn Visit.joint_count(self) -> Int { standing(kept_in(@tab).grove).size }
+
 // The window's western edge and its width, in centimeters, as the map shows them.
 pub fn Visit.span(self) -> (Int, Int) {
   (@map_figure(".window", "x"), @map_figure(".window", "width"))
@@ -120,6 +160,12 @@ pub fn Visit.tap_at(edit self, x: F32, up: F32) {
   @drop_in_twin(x, up)
 }
 
+pub fn Visit.point_at_pillar(self) { @point_at(pillar_x, pillar_middle) }
+
+pub fn Visit.click_pillar(edit self) { @click_at(pillar_x, pillar_middle) }
+
+pub fn Visit.tap_pillar(edit self) { @tap_at(pillar_x, pillar_middle) }
+
 fn Visit.drop_in_twin(edit self, x: F32, up: F32) {
   (column, row) = @pixel_of(x, up)
   @twin.pointer = :at(vec2(F32(column) / F32(@width), F32(row) / F32(@height)))
@@ -146,6 +192,12 @@ pub fn Visit.pause_in(edit self, year: Int) {
   @toggle_pause()
 }
 
+// Lets a paused grove live on, and pauses it again.
+pub fn Visit.live_until(edit self, year: Int) {
+  @toggle_pause()
+  @pause_in(year)
+}
+
 // The twin isn't cut, and drops no roots while the page is pruning.
 pub fn Visit.toggle_pruning(edit self) {
   @tab.press("c")
@@ -155,6 +207,16 @@ pub fn Visit.toggle_pruning(edit self) {
 pub fn Visit.call_gardener(edit self) {
   @tab.press("g")
   @twin.settings.has_gardener = true
+}
+
+pub fn expect_all_to_fit(visit: Visit) {
+  expect not visit.tab.overflows_horizontally(css(".panel"))
+  boxes = visit.tab.bounding_boxes(css(".panel, .toast"))
+  for k, box in boxes {
+    expect 0.0 <= box.x and box.x + box.width <= F64(visit.width)
+    expect 0.0 <= box.y and box.y + box.height <= F64(visit.height)
+    for other in boxes[..k] { expect not box.overlaps(other) }
+  }
 }
 
 pub fn is_green(color: TestColor) -> Bool { color.g > color.r + 8 and color.g > color.b + 20 }
