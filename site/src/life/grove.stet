@@ -1,4 +1,5 @@
 // The life of one banyan, a tick at a time. It's the same for the same seed and the same choices.
+// Start with `Grove.tick`. The parts in grove/ keep a grove, cut it and put a cut back.
 import json { Json }
 import ../rules/cuts { Cut, after_cut, is_lost }
 import ../rules/land { Ground }
@@ -6,7 +7,7 @@ import ../rules/numbering { Numbering, is_grown_from, spares_standing_wood }
 import ../rules/sap_path { is_fed, stays_fed }
 import ../rules/tree { Tree }
 import ../rules/water { Flow, is_flow_of, most_joints_watered }
-import ../rules/wood { Joint, Point, has_only_grown, keeps_frame }
+import ../rules/wood { Joint, Point, keeps_frame }
 import ./aging { Stage, has_stem_for, is_forecast_of, is_safe, spares_safe_wood, stays_safe }
 import ./crown { Crown, KeptCrown, are_on_tree }
 import ./last_cut { LastCut, has_its_pillar, has_lived_on, has_returned, spares_all }
@@ -16,6 +17,8 @@ import ./roots { Roots, has_no_new_roots, lists_all, lists_only }
 import ./shade
 import ./shoots { Shoot }
 import ./weather
+
+part grove/keeping, grove/cutting, grove/mending
 
 pub const ticks_per_second = 10
 pub const ticks_per_year = 20
@@ -62,33 +65,6 @@ pub type Grove {
   claim are_on_tree(@crown.shoots, @tree.joints)
   claim are_histories_of(@histories, @tree.joints, @now)
 
-// A grove without what can be worked out again. It has the tree's holds, since a joint that two
-// trunks bear equally stays on the one that it leaned on first. One that's read from text is tested
-// against these claims.
-pub type KeptGrove {
-  tree: Tree,
-  crown: KeptCrown,
-  roots: Roots,
-  histories: List<History>,
-  now: Size,
-}
-  // allow(slow-guard): the inner loops are over three roots at most.
-  claim lists_all(@roots.hanging, @tree.joints) and lists_only(@roots.hanging, @tree.joints)
-  claim has_stem_for(stage_at(@now), @tree.joints)
-  claim are_on_tree(@crown.shoots, @tree.joints)
-  claim are_histories_of(@histories, @tree.joints, @now)
-
-pub KeptGrove is Json
-
-// Whether each joint has a history, none was born in the future, and none has outlived its thirst.
-spec fn are_histories_of(histories: [History], joints: [Joint], now: Int) -> Bool {
-  histories.size == joints.size and every id, history in histories {
-    history.born <= now
-      and history.thirst <= fatal_thirst
-      and (history.thirst < fatal_thirst or not joints[id].is_living())
-  }
-}
-
 // A seedling, with its first few leaves.
 pub fn Grove.new(seed: Size) -> Grove {
   seedling = Tree()
@@ -96,27 +72,6 @@ pub fn Grove.new(seed: Size) -> Grove {
   var grove = Grove { tree: seedling, crown: Crown(seed), flow, histories: [History { born: 0 }] }
   for _ in 0..ticks_per_year { grove.tick() }
   grove
-}
-
-pub fn Grove.kept(self) -> KeptGrove {
-  KeptGrove { tree: @tree, crown: @crown.kept(), roots: @roots, histories: @histories, now: @now }
-}
-
-pub fn Grove.restore(take kept: KeptGrove) -> Grove {
-  // It's the grove that was kept, down to its shoots and its next random numbers.
-  claim result.tree == kept.tree and result.roots == kept.roots and result.now == kept.now
-  claim identical(result.kept(), kept)
-
-  KeptGrove { tree, crown: kept_crown, roots: hanging, histories, now } = take kept
-  Grove {
-    crown: Crown.restore(kept_crown, tree.joints),
-    roots: hanging,
-    flow: water.flow(tree.joints, weather.is_raining(now)),
-    histories,
-    at_risk: forecast_in(stage_at(now), tree),
-    now,
-    tree,
-  }
 }
 
 pub fn Grove.year(self) -> Int { @now / ticks_per_year }
@@ -127,162 +82,6 @@ fn stage_at(tick: Int) -> Stage { aging.stage_in(tick / ticks_per_year) }
 
 pub fn Grove.straining_tips(self) -> List<Point> {
   @crown.straining(@tree).map(tip => @tree.joints[tip].at)
-}
-
-// Returns false if the joint can't have a root, or if too many are hanging already.
-pub fn Grove.drop_root(edit self, joint: Size) -> Bool {
-  claim result == roots.can_drop(old @roots, old @tree.joints, joint)
-
-  // It starts at the chosen joint, with no length, and no other wood changes.
-  claim @tree.joints
-    == if result {
-      (old @tree.joints).with_item_at(joint, Joint {
-        ..(old @tree.joints)[joint],
-        root: :hanging(0),
-      })
-    } else {
-      old @tree.joints
-    }
-
-  has_dropped = @roots.drop(edit @tree, joint)
-  proof water.ignores_hanging_roots(@flow, old @tree.joints, @tree.joints, weather.is_raining(@now))
-  proof stays_safe(old @tree.joints, @tree.joints)
-  proof stays_safe(@tree.joints, old @tree.joints)
-  has_dropped
-}
-
-// Returns the joints' new numbers.
-pub fn Grove.cut(edit self, cut: Cut) -> ignorable Numbering {
-  require is_choice(@tree.joints, cut)
-  claim @now == old @now
-
-  // Every joint that's left is an old one, as the cut left it, and none that stands is missing.
-  claim result.new_ids.size == old @tree.joints.size and @tree.joints.size == result.old_ids.size
-  claim every new, was in result.old_ids {
-    @tree.joints[new] == result.moved(after_cut(old @tree.joints, cut, was))
-  }
-
-  claim every id, joint in old @tree.joints {
-    if joint.is_standing() and not is_lost(old @tree.joints, cut, id) {
-      result.new_ids[id] is not none and result.new_ids[joint.parent] is not none
-    }
-  }
-
-  // The first trunk's joints keep their numbers.
-  claim every id in 0..=crown.stem_top { result.new_ids[id] == id }
-
-  var left = @kept()
-  left.cut(cut, looks.before_cut(self, @tree.losses(cut)))
-  numbers = left.forget_cut_wood()
-
-  // All else is worked out just as it is after a reload, so the two can't differ.
-  self = Grove.restore(left)
-  @crown.resprout(@tree)
-  numbers
-}
-
-fn KeptGrove.cut(edit self, cut: Cut, last_looks: [Look]) {
-  proved require is_choice(@tree.joints, cut) and last_looks.size == @tree.joints.size
-  claim @now == old @now and @tree.joints.size == old @tree.joints.size
-  claim every id in 0..@tree.joints.size {
-    @tree.joints[id] == after_cut(old @tree.joints, cut, id)
-  }
-
-  @tree.cut(cut)
-  @roots.recount(@tree.joints)
-  @histories =
-    List.filled_by(@histories.size, id => History { ..@histories[id], look: last_looks[id] })
-}
-
-// Without this, a grove that's cut and regrown would get ever larger and slower. Wood that fell
-// with the first trunk stays, since that only happens once.
-fn KeptGrove.forget_cut_wood(edit self) -> Numbering {
-  claim @now == old @now and spares_standing_wood(result, old @tree.joints)
-  claim @tree.joints.size == result.old_ids.size
-  claim every new, was in result.old_ids {
-    @tree.joints[new] == result.moved((old @tree.joints)[was])
-  }
-
-  claim every id in 0..min(crown.stem_top + 1, old @tree.joints.size) { result.new_ids[id] == id }
-
-  var wanted = List.filled(@tree.joints.size, false)
-  for id, joint in @tree.joints {
-    invariant wanted.size == @tree.joints.size and every done, other in @tree.joints[..id] {
-      if other.is_standing() or other.root != :bare { wanted[done] and wanted[other.parent] }
-    }
-
-    if looks.is_cut_away(joint, @histories[id]) and joint.root == :bare { continue }
-    wanted[id] = true
-    wanted[joint.parent] = true
-  }
-
-  numbers = Numbering(wanted, crown.stem_top + 1)
-  @tree.renumber(numbers)
-  @roots.renumber(numbers)
-  @histories = numbers.old_ids.map(id => @histories[id])
-  @crown.shoots =
-    @crown.shoots.filter_map(shoot => Shoot { ..shoot, tip: try numbers.new_ids[shoot.tip] })
-  numbers
-}
-
-// Returns the numbering that it has undone, so each joint's number is now its entry in `old_ids`.
-pub fn Grove.put_back(edit self, last: LastCut) -> ignorable Numbering {
-  proved require has_lived_on(last, @tree.joints, @now)
-
-  // If nothing else has happened, the cut leaves no trace.
-  claim if last.is_all_that_happened(old self) { identical(self, last.before) }
-
-  // It never turns the year back, and never takes a limb away, kills one or narrows a trunk.
-  claim @now == old @now and spares_all(old @tree.joints, @tree.joints, result)
-  claim every id, was in result.old_ids {
-    if is_safe(old @tree.joints, id) { is_safe(@tree.joints, was) }
-  } by {
-    aging.stays_safe_within(old @tree.joints, @tree.joints, result)
-  }
-
-  // All the wood that the cut took returns, unless the first trunk has fallen since. A living
-  // pillar does even then.
-  claim has_returned(last, @tree.joints, @now) and has_its_pillar(last, @tree.joints)
-  claim every id, was in last.before.tree.joints { @tree.joints[id].at == was.at }
-
-  numbers = last.numbers.grown_to(@tree.joints.size)
-
-  // Mending would give the same wood, but not the same shoots in the same order.
-  if last.is_all_that_happened(self) {
-    self = last.before
-    return numbers
-  }
-
-  var mended = @kept()
-  mended.put_back(last, numbers)
-  self = Grove.restore(mended)
-
-  // The fall may have kept a leading tip from returning, or left it stranded.
-  if last.spans_the_fall(@now) { @crown.resprout(@tree) }
-  numbers
-}
-
-fn KeptGrove.put_back(edit self, last: LastCut, numbers: Numbering) {
-  proved require has_lived_on(last, @tree.joints, @now)
-  proved require is_grown_from(numbers, last.numbers, @tree.joints.size)
-  claim @now == old @now and spares_all(old @tree.joints, @tree.joints, numbers)
-  claim has_returned(last, @tree.joints, @now) and has_its_pillar(last, @tree.joints)
-  claim every id, was in last.before.tree.joints { @tree.joints[id].at == was.at }
-
-  tree = last.mend(@tree, numbers, @now)
-  @histories = last.histories_for(tree.joints, @tree.joints, @histories, numbers)
-  @tree = tree
-  @roots.renumber_back(numbers)
-  @roots.recount(@tree.joints)
-  for root in last.before.roots.hanging {
-    if last.plan.takes_root(root.joint)
-        and last.before.tree.joints[root.joint].root is :hanging(length) {
-      @roots.put_back(edit @tree, root, length)
-    }
-  }
-
-  @crown.shoots = @crown.shoots.map(shoot => Shoot { ..shoot, tip: numbers.old_ids[shoot.tip] })
-  @crown.put_back(last.before.crown, last.plan.losses, @tree.joints)
 }
 
 pub fn Grove.tick(edit self) -> ignorable List<Event> {
@@ -436,5 +235,36 @@ spec fn has_only_withered(before: [Joint], after: [Joint], shares: [Int]) -> Boo
       or (shares.get(id) == 0
         and before[id].state == :living
         and after[id] == Joint { ..before[id], state: :dead })
+  }
+}
+
+// Returns false if the joint can't have a root, or if too many are hanging already.
+pub fn Grove.drop_root(edit self, joint: Size) -> Bool {
+  claim result == roots.can_drop(old @roots, old @tree.joints, joint)
+
+  // It starts at the chosen joint, with no length, and no other wood changes.
+  claim @tree.joints
+    == if result {
+      (old @tree.joints).with_item_at(joint, Joint {
+        ..(old @tree.joints)[joint],
+        root: :hanging(0),
+      })
+    } else {
+      old @tree.joints
+    }
+
+  has_dropped = @roots.drop(edit @tree, joint)
+  proof water.ignores_hanging_roots(@flow, old @tree.joints, @tree.joints, weather.is_raining(@now))
+  proof stays_safe(old @tree.joints, @tree.joints)
+  proof stays_safe(@tree.joints, old @tree.joints)
+  has_dropped
+}
+
+// Whether each joint has a history, none was born in the future, and none has outlived its thirst.
+spec fn are_histories_of(histories: [History], joints: [Joint], now: Int) -> Bool {
+  histories.size == joints.size and every id, history in histories {
+    history.born <= now
+      and history.thirst <= fatal_thirst
+      and (history.thirst < fatal_thirst or not joints[id].is_living())
   }
 }
