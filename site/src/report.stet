@@ -2,7 +2,7 @@
 import ./camera { Camera }
 import ./life/crown { last_place, stem_top }
 import ./life/grove { Event, Grove }
-import ./life/last_cut { Returned }
+import ./life/last_cut { Portion }
 import ./life/pruning { Plan, percent_of_limbs }
 import ./rules/land { Ground }
 import ./rules/wood { Joint }
@@ -132,7 +132,7 @@ pub fn news(event: Event, grove: Grove) -> Text? {
   }
 }
 
-pub table news_of_putting_back(returned: Returned) -> Str {
+pub table news_of_putting_back(portion: Portion) -> Str {
   :all     => "The cut has been put back."
   :part    => "Only part of the cut could be put back."
   :nothing => "None of the cut could be put back."

@@ -4,7 +4,7 @@ import ./camera { Camera }
 import ./life/crown { stem_top }
 import ./life/gardener
 import ./life/grove { Event, Grove, ticks_per_second }
-import ./life/last_cut { LastCut, Returned, has_lived_on, is_all_back }
+import ./life/last_cut { LastCut, Portion, has_lived_on, lacks_nothing }
 import ./life/pruning { Plan, is_plan_for }
 import ./life/roots
 import ./rules/cuts { Cut }
@@ -53,7 +53,7 @@ pub fn World.ticks(self) -> F64 { @seconds * F64(ticks_per_second) }
 
 pub fn World.advance(edit self, seconds: F64) -> ignorable List<Event> {
   // Neither time nor the gardener puts a cut back.
-  claim Grove.put_back never called
+  claim Grove.undo_cut never called
 
   if @asked is not none { return [] }
   if not @settings.is_paused {
@@ -226,7 +226,7 @@ pub fn World.cut(edit self) -> Event? {
 pub fn World.can_put_back(self) -> Bool { @latest_cut is some(last) and last.is_recent(@grove.now) }
 
 // Returns how much of the cut has returned, or none if there's no cut that can be put back.
-pub fn World.put_back(edit self) -> Returned? {
+pub fn World.put_back(edit self) -> Portion? {
   spec is_put_back = result is some(:all | :part)
 
   // Only the last cut is put back, only once, and only for ten years.
@@ -246,7 +246,7 @@ pub fn World.put_back(edit self) -> Returned? {
 
   // It only says that the cut is back when all that it took has returned.
   claim if result == :all and old @latest_cut is some(last) {
-    is_all_back(last, @grove.tree.joints)
+    lacks_nothing(last, @grove.tree.joints)
   }
 
   // It never says that none could be if any limb is owed, which each is until the fall.
@@ -259,12 +259,12 @@ pub fn World.put_back(edit self) -> Returned? {
   last = @latest_cut else return none
   if @asked is not none or not last.is_recent(@grove.now) { return none }
   var mended = @grove
-  mended.put_back(last)
-  returned = last.returned_in(mended.tree.joints, @grove.tree.joints)
-  if returned == :nothing { return returned }
+  mended.undo_cut(last)
+  portion = last.portion_in(mended.tree.joints, @grove.tree.joints)
+  if portion == :nothing { return portion }
 
   @let_go()
   @latest_cut = none
   @grove = mended
-  returned
+  portion
 }

@@ -100,7 +100,7 @@ test "a cut can be put back once, until the very tick in which ten years have pa
   while world.grove.now < 1007 + ticks { world.advance(0.05) }
   expect world.can_put_back() == (ticks < 200)
   cut_tree = copy world.grove.tree
-  expect world.put_back() == (if ticks < 200 { some(Returned.all) } else { none })
+  expect world.put_back() == (if ticks < 200 { some(Portion.all) } else { none })
   expect (world.grove.tree == cut_tree) == (ticks == 200)
 
   tree = copy world.grove.tree

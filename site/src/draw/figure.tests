@@ -51,14 +51,14 @@ test "wood that's put back looks as it did, and what has grown since doesn't mov
     last = last_cut.make(edit grove, cut)
     if k % 2 == 0 {
       _ = grove.drop_root(grove.tree.joints.size - 1)
-      grove.put_back(last)
+      grove.undo_cut(last)
       expect_alike(drawn(grove, []), uncut)
       continue
     }
 
     tend(edit grove, 25)
     before = pieces(grove, F64(grove.now), 7)[last.left.size..].list()
-    numbers = grove.put_back(last)
+    numbers = grove.undo_cut(last)
     after = pieces(grove, F64(grove.now), 7)
     for n, was in before {
       piece = after[numbers.old_ids[last.left.size + n]]

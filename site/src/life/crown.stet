@@ -215,7 +215,7 @@ pub fn Crown.resprout(edit self, tree: Tree) {
 }
 
 // The shoots that were on a cut's `losses` grow again, if their wood has returned alive.
-pub fn KeptCrown.put_back(edit self, before: Crown, losses: [Bool], joints: [Joint]) {
+pub fn KeptCrown.resume_shoots(edit self, before: Crown, losses: [Bool], joints: [Joint]) {
   proved require are_on_tree(@shoots, joints)
   claim are_on_tree(@shoots, joints)
 

@@ -3,14 +3,17 @@
 import json { Json }
 import ../rules/cuts { Cut, after_cut, is_lost }
 import ../rules/land { Ground }
+import ../rules/load_path {
+  is_supported, keeps_supported_wood, stays_supported, stays_supported_within,
+}
 import ../rules/numbering { Numbering, is_grown_from, spares_standing_wood }
 import ../rules/sap_path { is_fed, stays_fed }
-import ../rules/tree { Tree }
+import ../rules/tree { Tree, every_limb_is_supported, is_well_rooted }
 import ../rules/water { Flow, is_flow_of, most_joints_watered }
-import ../rules/wood { Joint, Point, keeps_frame }
+import ../rules/wood { Joint, Point, Root, is_tree, keeps_frame }
 import ./aging { Stage, has_stem_for, is_forecast_of, is_safe, spares_safe_wood, stays_safe }
-import ./crown { Crown, KeptCrown, are_on_tree }
-import ./last_cut { LastCut, has_its_pillar, has_lived_on, has_returned, spares_all }
+import ./crown { Crown, KeptCrown, are_on_tree, stem_top }
+import ./last_cut { LastCut, has_its_limbs, has_its_pillar, has_lived_on, spares_all }
 import ./looks { Look }
 import ./pruning { is_choice }
 import ./roots { Roots, has_no_new_roots, lists_all, lists_only }
@@ -174,7 +177,7 @@ fn Grove.grow_older(edit self) -> Stage? {
   // Safe wood has water and isn't part of the first trunk, so neither kind of death can reach it.
   prove every id in 0..@tree.joints.size {
     if @tree.joints.size < most_joints_watered and is_safe(@tree.joints, id) {
-      @flow.shares[id] > 0 and id > crown.stem_top
+      @flow.shares[id] > 0 and id > stem_top
     }
   } by {
     aging.safe_is_fed(@tree.joints, id)

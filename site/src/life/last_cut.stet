@@ -1,16 +1,11 @@
-// What's remembered of the last cut, and what it gives back to a grove that has lived on since.
-// Joints go by the numbers that they had before the cut, and those that are newer come after them.
+// What's remembered of the last cut, what putting it back has to achieve, and how much of it did
+// come back. grove/mending.stet does the work.
 import ../rules/cuts { Cut, after_cut, is_lost }
-import ../rules/load_path {
-  is_supported, keeps_supported_wood, stays_supported, stays_supported_within,
-}
-import ../rules/numbering { Numbering, is_grown_from, is_part_of }
-import ../rules/tree { Tree, every_limb_is_supported, is_well_rooted }
-import ../rules/wood { Joint, Root, is_tree, keeps_frame }
+import ../rules/numbering { Numbering, is_part_of }
+import ../rules/wood { Joint, keeps_frame }
 import ./aging { fall_year }
 import ./crown { stem_top }
-import ./grove { Grove, History, ticks_per_year }
-import ./looks { Look }
+import ./grove { Grove, ticks_per_year }
 import ./pruning { Plan, is_choice }
 import ./roots { has_no_new_roots }
 
@@ -107,7 +102,7 @@ pub spec fn spares_all(today: [Joint], mended: [Joint], numbers: Numbering) -> B
 
 // Whether all that the cut took is back as it was, but for its hanging roots. Only an edited grove
 // has a first trunk that a cut could bring down.
-pub spec fn has_returned(last: LastCut, joints: [Joint], now: Size) -> Bool {
+pub spec fn has_its_limbs(last: LastCut, joints: [Joint], now: Size) -> Bool {
   before = last.before.tree.joints
   is_owed = not last.spans_the_fall(now) and every id in 0..=stem_top { not last.plan.losses[id] }
   before.size <= joints.size and every id, was in before {
@@ -131,7 +126,7 @@ pub spec fn has_its_pillar(last: LastCut, joints: [Joint]) -> Bool {
 
 // Whether every joint, pillar and hanging root that the cut took is back as it was, with no
 // exceptions.
-pub spec fn is_all_back(last: LastCut, joints: [Joint]) -> Bool {
+pub spec fn lacks_nothing(last: LastCut, joints: [Joint]) -> Bool {
   last.before.tree.joints.size <= joints.size and every id, was in last.before.tree.joints {
     is_there = joints[id].is_standing() and joints[id].at == was.at
     (if last.plan.losses[id] { is_there and joints[id].state == was.state })
@@ -141,14 +136,14 @@ pub spec fn is_all_back(last: LastCut, joints: [Joint]) -> Bool {
   }
 }
 
-pub type Returned = all | part | nothing
+pub type Portion = all | part | nothing
 
 // How much of what the cut took is in the `mended` wood. A root or a pillar hasn't returned if its
 // joint has kept a new one instead, even one that's just like it.
-pub fn LastCut.returned_in(self, mended: [Joint], today: [Joint]) -> Returned {
+pub fn LastCut.portion_in(self, mended: [Joint], today: [Joint]) -> Portion {
   proved require @before.tree.joints.size <= mended.size
   proved require every id, was in @before.tree.joints { mended[id].at == was.at }
-  claim if result == :all { is_all_back(self, mended) }
+  claim if result == :all { lacks_nothing(self, mended) }
   claim if result == :nothing {
     every id, was in @before.tree.joints {
       not (@plan.losses[id] and mended[id].state == was.state)
@@ -169,111 +164,4 @@ pub fn LastCut.returned_in(self, mended: [Joint], today: [Joint]) -> Returned {
   }
 
   if has_all { :all } else if has_any { :part } else { :nothing }
-}
-
-// Today's tree, with the wood and the pillar that the cut took, as far as its trunks can bear them.
-pub fn LastCut.mend(self, today: Tree, numbers: Numbering, now: Size) -> Tree {
-  proved require has_lived_on(self, today.joints, now)
-  proved require is_grown_from(numbers, @numbers, today.joints.size)
-  claim spares_all(today.joints, result.joints, numbers)
-  claim has_returned(self, result.joints, now) and has_its_pillar(self, result.joints)
-
-  // It moves no joint, leaves the first trunk alone, and gives no root or life that isn't owed.
-  claim every id, was in @before.tree.joints { result.joints[id].at == was.at }
-  claim every id in 0..=stem_top {
-    result.joints[id].state == today.joints[id].state
-      and result.joints[id].root == today.joints[id].root
-  }
-
-  claim every id, joint in result.joints {
-    if joint.root is :hanging(_) {
-      numbers.new_ids[id] is some(new) and today.joints[new].root == joint.root
-    }
-  }
-
-  claim every id, joint in result.joints {
-    if joint.is_living() {
-      (numbers.new_ids[id] is some(new) and today.joints[new].is_living())
-        or (id < @before.tree.joints.size and @before.tree.joints[id].is_living())
-    }
-  }
-
-  before = @before.tree.joints
-  joints = List.filled_by(numbers.new_ids.size, id => {
-    joint = if numbers.new_ids[id] is some(new) {
-      numbers.moved_back(today.joints[new])
-    } else {
-      Joint { ..before[id], state: :fallen, root: :bare }
-    }
-
-    if @gives_back(id, now) { returned(before[id], joint) } else { joint }
-  })
-
-  prove is_tree(joints)
-  prove every joint in joints { is_well_rooted(joint) }
-
-  // Adding wood takes no support away, so nothing that stands today falls.
-  prove spares_all(today.joints, joints, numbers)
-  proof every_limb_is_supported(today)
-  proof stays_supported_within(today.joints, joints, numbers)
-
-  // Until the fall, all that bore the cut wood is still there to bear it.
-  proof every_limb_is_supported(@before.tree)
-  prove if not @spans_the_fall(now) and (every id in 0..=stem_top { not @plan.losses[id] }) {
-    every id, was in before {
-      if was.is_standing() { is_supported(joints, id) }
-    }
-  } by {
-    prove keeps_supported_wood(before, joints)
-    stays_supported(before, joints)
-  }
-
-  Tree.of(joints)
-}
-
-// Whether a joint is owed its wood or its pillar. Dead wood isn't, if it would have fallen since.
-fn LastCut.gives_back(self, id: Size, now: Size) -> Bool {
-  was = @before.tree.joints.get(id) else return false
-  is_taken = @plan.losses[id] or (id == @plan.cut.id and was.has_trunk())
-  is_taken and id > stem_top and (was.is_living() or not @spans_the_fall(now))
-}
-
-// A pillar needs its joint, so that comes back too, even if it has died or fallen since.
-fn returned(was: Joint, joint: Joint) -> Joint {
-  Joint {
-    ..was,
-    state: if joint.is_living() { :living } else { was.state },
-    root: if is_stouter(was.root, joint.root) { was.root } else { joint.root },
-  }
-}
-
-fn is_stouter(root: Root, other: Root) -> Bool {
-  :trunk(girth) = root else return false
-  other is not :trunk(others) or girth > others
-}
-
-// The histories of the `mended` joints. Each keeps its look, and any that has returned has the
-// thirst that it had.
-pub fn LastCut.histories_for(
-  self,
-  mended: [Joint],
-  today: [Joint],
-  histories: [History],
-  numbers: Numbering,
-) -> List<History> {
-  still_lost =
-    List.filled_by(@plan.losses.size, id => @plan.losses[id] and not mended[id].is_standing())
-  old_looks = looks.before_cut(@before, still_lost)
-  List.filled_by(mended.size, id => {
-    history = if numbers.new_ids[id] is some(new) and today[new].state == mended[id].state {
-      histories[new]
-    } else {
-      @before.histories[id]
-    }
-
-    History {
-      ..history,
-      look: old_looks.get(id) else Look { number: u16(numbers.of(id)), mass: 0 },
-    }
-  })
 }

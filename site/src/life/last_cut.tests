@@ -3,7 +3,7 @@ import ../helpers/groves {
   pillar_joint, pillar_top, read_back, spread, standing, tend, tend_across, the_pillar, with_pillar,
 }
 import ../helpers/models { survivors }
-import ../rules/wood { Point }
+import ../rules/wood { Point, Root }
 
 fn liters(grove: Grove) -> Int { grove.flow.drawn.sum() / 1000 }
 
@@ -13,17 +13,17 @@ fn pillars(grove: Grove) -> List<Root> {
 
 fn tree_count(grove: Grove) -> Int { grove.flow.tree_count(grove.tree.joints) }
 
-fn put_back(edit grove: Grove, last: LastCut) -> Returned {
+fn undo_and_measure(edit grove: Grove, last: LastCut) -> Portion {
   today = copy grove.tree.joints
-  grove.put_back(last)
-  last.returned_in(grove.tree.joints, today)
+  grove.undo_cut(last)
+  last.portion_in(grove.tree.joints, today)
 }
 
 test "a pillar that's put back at once grows on as if it had never been cut" {
   var grove = with_pillar(50)
   last = make(edit grove, the_pillar(grove))
   expect (spread(grove), liters(grove)) == (13, 121)
-  grove.put_back(last)
+  grove.undo_cut(last)
   expect (spread(grove), liters(grove)) == (16, 212)
 
   grow_to(edit grove, 80)
@@ -40,7 +40,7 @@ test "any cut that's put back at once leaves no trace, even in a grove that was 
     cut = any_choice(grove, k * k * 7 + 3) else continue
     last = make(edit grove, cut)
     if k % 5 == 4 { continue }
-    grove.put_back(last)
+    grove.undo_cut(last)
     expect_the_same(grove, uncut)
   }
 }
@@ -52,7 +52,7 @@ test "trees that a cut parted are one again, however long they were apart" {
   grow_to(edit grove, year)
   expect tree_count(grove) == 2
   apart = standing(grove).size
-  grove.put_back(last)
+  grove.undo_cut(last)
   expect tree_count(grove) == 1 and standing(grove).size == apart + 1
   expect grove.flow.shares.all(share => share > 0)
   if year == 50 {
@@ -66,7 +66,7 @@ test "three years on, the pillar returns as wide as it was, and a new root still
   grow_to(edit grove, 53)
   drop_at(edit grove, -300)
   expect (spread(grove), liters(grove)) == (14, 127)
-  grove.put_back(last)
+  grove.undo_cut(last)
   expect (grove.year(), spread(grove), liters(grove), grove.roots.ready()) == (53, 17, 218, 2)
   expect pillars(grove) == pillars(last.before)
   expect_the_same(read_back(grove), grove)
@@ -79,7 +79,7 @@ test "the old pillar takes the place of a new root, or of a thinner pillar" {
   (year, ready, drawn) = each((51, 2, 214), (59, 3, 230))
   grow_to(edit grove, year)
   expect grove.roots.ready() == ready and pillars(grove).size == ready - 2
-  grove.put_back(last)
+  grove.undo_cut(last)
   expect pillars(grove) == pillars(last.before) and grove.roots.ready() == 3
   expect liters(grove) == drawn
 }
@@ -94,7 +94,7 @@ test "a new pillar that has grown wider than the old one stays" {
 
   // The limb that fell with the old pillar returns without it.
   expect last.plan.losses.has(true)
-  expect put_back(edit grove, last) == :part and pillars(grove) == newer
+  expect undo_and_measure(edit grove, last) == :part and pillars(grove) == newer
 }
 
 test "the forecast follows at once, and a pillar that returns waters what the first trunk can't" {
@@ -102,7 +102,7 @@ test "the forecast follows at once, and a pillar that returns waters what the fi
   last = make(edit grove, the_pillar(grove))
   grow_to(edit grove, 99)
   expect liters(grove) == 0 and grove.at_risk.all(is_gold => is_gold)
-  grove.put_back(last)
+  grove.undo_cut(last)
   expect grove.stage() == :dead and not grove.tree.joints[0].is_living()
   expect grove.flow.shares[stem_top + 1..].has(0) and grove.at_risk.has(false)
   expect grove.flow.shares[the_pillar(grove).id] > 0
@@ -114,7 +114,7 @@ test "after the first trunk's fall, wood that only that trunk could bear doesn't
   last = make(edit grove, joint_at(grove, westernmost.at.x, westernmost.at.height))
   grow_to(edit grove, 112)
   left = standing(grove).map(joint => joint.at)
-  grove.put_back(last)
+  grove.undo_cut(last)
   expect standing(grove).map(joint => joint.at) == left
 }
 
@@ -123,7 +123,7 @@ test "after the fall, a pillar returns with its joint, but not with the wood tha
   last = make(edit grove, the_pillar(grove))
   grow_to(edit grove, 112)
   expect standing(grove).is_empty()
-  grove.put_back(last)
+  grove.undo_cut(last)
   expect standing(grove).map(joint => joint.at) == [pillar_top]
   expect pillars(grove) == pillars(last.before) and tree_count(grove) == 1
 }
@@ -132,7 +132,7 @@ test "after the fall, a limb that was cut with its pillar returns as far as that
   var grove = with_pillar(105)
   last = make(edit grove, pillar_joint(grove))
   grow_to(edit grove, 112)
-  grove.put_back(last)
+  grove.undo_cut(last)
   expect standing(grove).size > 40 and grove.crown.east == last.before.crown.east
   for id, joint in grove.tree.joints {
     expect joint.is_standing() == (grove.flow.shares[id] > 0)
@@ -146,7 +146,7 @@ test "dead wood returns dead, but not once it would have fallen" {
   last = make(edit grove, Cut { id: dead, part: :joint })
   (ticks, state) = each((19, wood.State.dead), (20, wood.State.fallen))
   for _ in 0..ticks { grove.tick() }
-  grove.put_back(last)
+  grove.undo_cut(last)
   expect grove.tree.joints[dead].state == state
 }
 
@@ -163,7 +163,7 @@ test "a leading tip that returns leads again, and the one that replaced it becom
   last = make(edit grove, the_pillar(grove))
   grow_to(edit grove, 53)
   [west, 700] = glowing(grove) else panic("the new tip should be waiting at 7 meters")
-  grove.put_back(last)
+  grove.undo_cut(last)
   expect glowing(grove) == [west, 996] and leaders(grove) == [west, 996]
   expect grove.crown.shoots.any(
     shoot => shoot.habit == :branch and grove.tree.joints[shoot.tip].at.x == 700
@@ -189,7 +189,7 @@ test "a side whose wood returns to the land's end needs no leading tip" {
   while leaders(grove).is_empty() { last = cut_eastern_pillar(edit grove) }
   grove.tick()
   expect leaders(grove).size == 1
-  grove.put_back(last)
+  grove.undo_cut(last)
   expect leaders(grove).is_empty()
 }
 
@@ -198,7 +198,7 @@ test "a pillar that returns alone after the fall walks on both ways" {
   var grove = with_pillar(105)
   last = make(edit grove, the_pillar(grove))
   grow_to(edit grove, 112)
-  grove.put_back(last)
+  grove.undo_cut(last)
   expect leaders(grove) == [315, 315] and tend_across(edit grove)
 }
 
@@ -220,16 +220,16 @@ test "a joint keeps whichever of its two roots has grown further" {
   for _ in 0..10 { grove.tick() }
   last = make(edit grove, cut)
   (is_dropped_again, ticks, root, news) = each(
-    (false, 30, Root.hanging(90), Returned.all),
-    (true, 0, Root.hanging(90), Returned.all),
-    (true, 9, Root.hanging(90), Returned.all),
-    (true, 10, Root.hanging(90), Returned.nothing),
-    (true, 11, Root.hanging(99), Returned.nothing),
+    (false, 30, Root.hanging(90), Portion.all),
+    (true, 0, Root.hanging(90), Portion.all),
+    (true, 9, Root.hanging(90), Portion.all),
+    (true, 10, Root.hanging(90), Portion.nothing),
+    (true, 11, Root.hanging(99), Portion.nothing),
   )
 
   if is_dropped_again { expect grove.drop_root(cut.id) }
   for _ in 0..ticks { grove.tick() }
-  expect put_back(edit grove, last) == news
+  expect undo_and_measure(edit grove, last) == news
   expect grove.tree.joints[cut.id].root == root and grove.roots.ready() == 2
   grow_to(edit grove, 56)
   expect pillars(grove).size == 2 and grove.roots.ready() == 3
@@ -243,7 +243,7 @@ test "a hanging root doesn't return in place of a pillar" {
   last = make(edit grove, cut)
   expect grove.drop_root(cut.id)
   grow_to(edit grove, 55)
-  grove.put_back(last)
+  grove.undo_cut(last)
   expect pillars(grove).size == 2 and grove.roots.ready() == 3
 }
 
@@ -262,7 +262,8 @@ test "cut roots return at their lengths, the oldest first, but never as a fourth
   new_roots = each(0..=3)
   for k in 0..new_roots { drop_at(edit grove, -100 - k * 100) }
   newer = hanging(grove)
-  expect put_back(edit grove, last) == (if new_roots <= 1 { Returned.all } else { Returned.part })
+  expect undo_and_measure(edit grove, last)
+    == (if new_roots <= 1 { Portion.all } else { Portion.part })
   expect hanging(grove) == newer + taken[..min(3 - new_roots, 2)]
   expect grove.roots.ready() == max(1 - new_roots, 0) and pillars(grove).size == 1
 }
@@ -348,7 +349,7 @@ fn modeled(before: Grove, just_after: Grove, today: Grove) -> Map<Name, Limb> {
 }
 
 // From the ticket's words. A root that's no further on than today's isn't one that has returned.
-fn modeled_news(before: Grove, just_after: Grove, today: Grove) -> Returned {
+fn modeled_news(before: Grove, just_after: Grove, today: Grove) -> Portion {
   (left, present) = (limbs_of(just_after), limbs_of(today))
   mended = modeled(before, just_after, today)
   if mended == present { return :nothing }
@@ -403,9 +404,9 @@ test "whatever is cut, and whatever happens next, putting it back agrees with a 
     tend(edit grove, min((step.wait + k * 37) % 200, 193))
     (expected, now) = (modeled(last.before, just_after, grove), grove.now)
     today = copy grove
-    grove.put_back(last)
+    grove.undo_cut(last)
     expect limbs_of(grove) == expected and grove.now == now
-    expect last.returned_in(grove.tree.joints, today.tree.joints)
+    expect last.portion_in(grove.tree.joints, today.tree.joints)
       == modeled_news(last.before, just_after, today)
     expect_the_same(read_back(grove), grove)
 

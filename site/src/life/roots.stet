@@ -129,7 +129,7 @@ pub fn Roots.recount(edit self, joints: [Joint]) {
 
 // A root that was cut hangs again, unless it would be a fourth, or its joint has died or has a new
 // root that has grown as far.
-pub fn Roots.put_back(edit self, edit tree: Tree, root: Hanging, length: Height) {
+pub fn Roots.rehang(edit self, edit tree: Tree, root: Hanging, length: Height) {
   require root.joint < tree.joints.size
   proved require is_well_rooted(Joint { ..tree.joints[root.joint], root: :hanging(length) })
   proved require lists_all(@hanging, tree.joints) and lists_only(@hanging, tree.joints)

@@ -129,9 +129,9 @@ pub action cut(pressed_at: F64) {
 }
 
 pub fn put_back() {
-  returned = @world.put_back() else return
-  toasts.show(report.news_of_putting_back(returned), duration: 7s)
-  if returned == :nothing { return }
+  portion = @world.put_back() else return
+  toasts.show(report.news_of_putting_back(portion), duration: 7s)
+  if portion == :nothing { return }
 
   // Each cut's wood falls for the same time, so if any is still falling, the last is this cut's.
   _ = @falling.pop()

@@ -19,7 +19,7 @@ pub fn Grove.cut(edit self, cut: Cut) -> ignorable Numbering {
   }
 
   // The first trunk's joints keep their numbers.
-  claim every id in 0..=crown.stem_top { result.new_ids[id] == id }
+  claim every id in 0..=stem_top { result.new_ids[id] == id }
 
   var left = @kept()
   left.cut(cut, looks.before_cut(self, @tree.losses(cut)))
@@ -53,7 +53,7 @@ fn KeptGrove.forget_cut_wood(edit self) -> Numbering {
     @tree.joints[new] == result.moved((old @tree.joints)[was])
   }
 
-  claim every id in 0..min(crown.stem_top + 1, old @tree.joints.size) { result.new_ids[id] == id }
+  claim every id in 0..min(stem_top + 1, old @tree.joints.size) { result.new_ids[id] == id }
 
   var wanted = List.filled(@tree.joints.size, false)
   for id, joint in @tree.joints {
@@ -66,7 +66,7 @@ fn KeptGrove.forget_cut_wood(edit self) -> Numbering {
     wanted[joint.parent] = true
   }
 
-  numbers = Numbering(wanted, crown.stem_top + 1)
+  numbers = Numbering(wanted, stem_top + 1)
   @tree.renumber(numbers)
   @roots.renumber(numbers)
   @histories = numbers.old_ids.map(id => @histories[id])
