@@ -1,11 +1,10 @@
 // The grove, its clock and the camera. It holds nothing on the GPU, so it outlives a lost one.
 import shading { Vec2 }
 import ./camera { Camera }
-import ./life/crown { stem_top }
 import ./life/gardener
 import ./life/grove { Event, Grove, ticks_per_second }
 import ./life/last_cut { LastCut, Portion, has_lived_on, lacks_nothing }
-import ./life/pruning { Plan, is_plan_for }
+import ./life/pruning { Plan, is_plan_for, takes_first_trunk }
 import ./life/roots
 import ./rules/cuts { Cut }
 import ./rules/land { Ground }
@@ -252,7 +251,7 @@ pub fn World.put_back(edit self) -> Portion? {
   // It never says that none could be if any limb is owed, which each is until the fall.
   claim if result == :nothing and old @latest_cut is some(last) {
     last.spans_the_fall(@grove.now)
-      or (any id in 0..=stem_top { last.plan.losses[id] })
+      or takes_first_trunk(last.plan)
       or not last.plan.losses.has(true)
   }
 

@@ -15,7 +15,7 @@ import ./aging { Stage, has_stem_for, is_forecast_of, is_safe, spares_safe_wood,
 import ./crown { Crown, KeptCrown, are_on_tree, stem_top }
 import ./last_cut { LastCut, has_its_limbs, has_its_pillar, has_lived_on, spares_all }
 import ./looks { Look }
-import ./pruning { is_choice }
+import ./pruning { is_choice, takes_first_trunk }
 import ./roots { Roots, has_no_new_roots, lists_all, lists_only }
 import ./shade
 import ./shoots { Shoot }

@@ -1,12 +1,12 @@
 // What's remembered of the last cut, what putting it back has to achieve, and how much of it did
 // come back. grove/mending.stet does the work.
-import ../rules/cuts { Cut, after_cut, is_lost }
+import ../rules/cuts { Cut, after_cut }
 import ../rules/numbering { Numbering, is_part_of }
 import ../rules/wood { Joint, keeps_frame }
 import ./aging { fall_year }
 import ./crown { stem_top }
 import ./grove { Grove, ticks_per_year }
-import ./pruning { Plan, is_choice }
+import ./pruning { Plan, is_choice, is_plan_for, takes_first_trunk }
 import ./roots { has_no_new_roots }
 
 // A cut can be put back until this many years have passed.
@@ -20,10 +20,7 @@ pub type LastCut {
   pub readonly left: List<Joint>,
 }
   // The plan, the numbers and what's left are all those of one cut.
-  claim is_choice(@before.tree.joints, @plan.cut) and @plan.losses.size == @before.tree.joints.size
-  claim every id, is_marked in @plan.losses {
-    is_marked == is_lost(@before.tree.joints, @plan.cut, id)
-  }
+  claim is_plan_for(@plan, @before.tree.joints)
   claim @numbers.new_ids.size == @plan.losses.size and @left.size == @numbers.old_ids.size
   claim every id in 0..=stem_top { @numbers.new_ids[id] == id }
   claim every new, was in @numbers.old_ids {
@@ -100,13 +97,13 @@ pub spec fn spares_all(today: [Joint], mended: [Joint], numbers: Numbering) -> B
   }
 }
 
-// Whether all that the cut took is back as it was, but for its hanging roots. Only an edited grove
-// has a first trunk that a cut could bring down.
+// Whether all that the cut took is back as it was, but for its hanging roots. That isn't asked if
+// the first trunk has fallen since, or if the cut took any of it.
 pub spec fn has_its_limbs(last: LastCut, joints: [Joint], now: Size) -> Bool {
   before = last.before.tree.joints
-  is_owed = not last.spans_the_fall(now) and every id in 0..=stem_top { not last.plan.losses[id] }
+  must_return = not last.spans_the_fall(now) and not takes_first_trunk(last.plan)
   before.size <= joints.size and every id, was in before {
-    if is_owed and last.plan.losses[id] {
+    if must_return and last.plan.losses[id] {
       joints[id].at == was.at
         and joints[id].parent == was.parent
         and joints[id].state == was.state

@@ -110,10 +110,14 @@ pub spec fn is_plan_for(plan: Plan, joints: [Joint]) -> Bool {
     and every id, is_marked in plan.losses { is_marked == is_lost(joints, plan.cut, id) }
 }
 
+// Whether any of the first trunk would fall, which takes a grove whose text has been edited.
+pub spec fn takes_first_trunk(plan: Plan) -> Bool {
+  any id in 0..=stem_top { plan.losses[id] }
+}
+
 pub fn plan(tree: Tree, cut: Cut) -> Plan {
   require is_choice(tree.joints, cut)
-  claim result.cut == cut and result.losses.size == tree.joints.size
-  claim every id, is_marked in result.losses { is_marked == is_lost(tree.joints, cut, id) }
+  claim result.cut == cut and is_plan_for(result, tree.joints)
 
   losses = tree.losses(cut)
   Plan { cut, percent: percent_of_limbs(tree.joints, losses), losses }

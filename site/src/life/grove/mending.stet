@@ -111,8 +111,7 @@ fn mended_tree(last: LastCut, today: Tree, numbers: Numbering, now: Size) -> Tre
 
   // Until the fall, all that bore the cut wood is still there to bear it.
   proof every_limb_is_supported(last.before.tree)
-  prove if not last.spans_the_fall(now)
-      and (every id in 0..=stem_top { not last.plan.losses[id] }) {
+  prove if not last.spans_the_fall(now) and not takes_first_trunk(last.plan) {
     every id, was in before {
       if was.is_standing() { is_supported(joints, id) }
     }
