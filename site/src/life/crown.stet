@@ -1,13 +1,16 @@
 // The tree's growth: shoots lengthen as their water allows, and buds break where there's room.
+// What it does after losing wood is in crown/regrowth.stet.
 import random { Rng }
 import ../rules/bearing { lever, reach }
 import ../rules/land
 import ../rules/sap_path { is_fed, stays_fed }
 import ../rules/tree { Tree }
-import ../rules/wood { Joint, Point, has_only_grown }
+import ../rules/wood { Joint, Point }
 import ./roots { stoutest_pillar }
 import ./shoots { Habit, Shoot, has_room, step_from }
 import ./sky { Sky }
+
+part crown/regrowth
 
 // The first trunk is made of the joints up to this one.
 pub const stem_top = 7
@@ -161,87 +164,4 @@ fn Crown.try_bud(edit self, id: Size, at: Point) {
 fn Crown.is_open(self, at: Point, heading: F32, most_crowding: F32) -> Bool {
   at.height < shoots.ceiling(at.x, @west, @east, @seed)
     and has_room(at, heading, @sky, most_crowding)
-}
-
-// After a fall, the sky is open again, and a side that has lost its leader gets a new one.
-pub fn Crown.recover(edit self, tree: Tree) {
-  proved require are_on_tree(@shoots, tree.joints)
-  claim are_on_tree(@shoots, tree.joints)
-
-  @sky = Sky.around(tree.joints)
-  @shoots.retain(shoot => tree.joints[shoot.tip].is_living())
-  living = List.filled_by(tree.joints.size, id => id).filter(id => tree.joints[id].is_living())
-  places = living.map(id => Int(tree.joints[id].at.x))
-  (@west, @east) = (places.min() else 0, places.max() else 0)
-  for side in [-1, 1] {
-    if @has_leader(side) { continue }
-    tip = living.max_by(id => tree.joints[id].at.x * side * 2 - tree.joints[id].at.height)
-      else return
-    @shoots.push(Shoot { tip, habit: :leader, heading: F32(side) * 1.4 })
-  }
-}
-
-fn Crown.has_leader(self, side: Int) -> Bool { @shoots.any(shoot => leads(shoot, side)) }
-
-fn leads(shoot: Shoot, side: Int) -> Bool { shoot.habit == :leader and side_of(shoot) == side }
-
-// After a cut, a bare first trunk sprouts, and a side that has lost its leader gets a new one.
-pub fn Crown.resprout(edit self, tree: Tree) {
-  proved require are_on_tree(@shoots, tree.joints)
-  claim are_on_tree(@shoots, tree.joints)
-
-  joints = tree.joints
-  @shoots.retain(
-    shoot => joints[shoot.tip].is_living()
-      and (shoot.habit != :leader or can_cross(tree, shoot.tip, side_of(shoot)))
-  )
-  is_bare = has_bare_stem(joints)
-
-  // A branch would give up if separate trees crowded the trunk's top, but a stem doesn't.
-  if is_bare and not @shoots.any(shoot => shoot.habit == :stem) {
-    @shoots.push(Shoot { tip: stem_top, habit: :stem, heading: 0.0 })
-  }
-
-  sites = List
-    .filled_by(joints.size, id => id)
-    .filter(id => joints[id].is_living() and (id > stem_top or (id == stem_top and is_bare)))
-  for side in [-1, 1] {
-    tip = sites.max_by(
-      id => (can_cross(tree, id, side), joints[id].at.x * side, -joints[id].at.height)
-    ) else return
-    if @has_leader(side) or joints[tip].at.x * side >= last_place { continue }
-    @shoots.push(Shoot { tip, habit: :leader, heading: F32(side) * 1.4 })
-  }
-}
-
-// The shoots that were on a cut's `losses` grow again, if their wood has returned alive.
-pub fn KeptCrown.resume_shoots(edit self, before: Crown, losses: [Bool], joints: [Joint]) {
-  proved require are_on_tree(@shoots, joints)
-  claim are_on_tree(@shoots, joints)
-
-  returning = before.shoots.filter(shoot => losses[shoot.tip] and joints[shoot.tip].is_living())
-  for edit shoot in @shoots {
-    // A side that had no leader, as at the land's end, only has one because of the cut.
-    side = side_of(shoot)
-    is_stand_in = returning.any(other => leads(other, side)) or not before.has_leader(side)
-    if shoot.habit == :leader and is_stand_in { shoot.habit = :branch }
-  }
-
-  @shoots.append(returning)
-}
-
-// Whether a leader could walk from this joint to soil, given a stout pillar on the last soil behind
-// it. A twig that has wandered to and fro over a pond has too little left, and would wait for ever.
-fn can_cross(tree: Tree, id: Size, side: Int) -> Bool {
-  x = tree.joints[id].at.x
-  obstacle = land.obstacles.first_where(obstacle => obstacle.distance_to(x) == 0) else return true
-  footing = tree.footing(id) else return false
-  ahead = if side < 0 { x - obstacle.west } else { obstacle.east - x }
-  tree.spare(footing) - tree.spare(id) + ahead + longest_step <= reach(stoutest_pillar)
-}
-
-fn has_bare_stem(joints: [Joint]) -> Bool {
-  joints.size > stem_top
-    and joints[stem_top].is_living()
-    and not joints.any(joint => joint.parent == stem_top and joint.is_standing())
 }

@@ -12,7 +12,7 @@ fn tree_through(places: [Int]) -> Tree {
 
 fn leader_places(tree: Tree) -> List<Int> {
   var crown = Crown.restore(KeptCrown { shoots: [], seed: 1, rng: random.new(1) }, tree.joints)
-  crown.resprout(tree)
+  crown.regrow_after_cut(tree)
   crown.shoots.map(shoot => Int(tree.joints[shoot.tip].at.x))
 }
 

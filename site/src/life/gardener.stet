@@ -3,7 +3,7 @@ import shading { random }
 import ../rules/land { ground_at }
 import ../rules/wood { Joint }
 import ./crown { stem_top }
-import ./grove { Grove, is_pruned }
+import ./grove { Grove }
 
 // Call it at every tick. It only acts now and then.
 pub fn choose(grove: Grove) -> Size? {
@@ -12,7 +12,7 @@ pub fn choose(grove: Grove) -> Size? {
     if prop_for(grove.tree.joints, tip) is some(joint) { return joint }
 
     // A leader that's walking back over cleared land leans on wood that it didn't grow from.
-    if not is_pruned(grove.histories) { continue }
+    if not grove.has_been_cut() { continue }
     footing = grove.tree.footing(tip) else continue
     if footing != tip and is_free(grove.tree.joints, footing) { return footing }
   }

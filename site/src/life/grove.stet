@@ -40,9 +40,6 @@ pub fn History.number(self, id: Size) -> Size {
   if @look is some(look) { look.number } else { id }
 }
 
-// Whether the grove has ever been cut.
-pub fn is_pruned(histories: [History]) -> Bool { histories[0].look is not none }
-
 pub type Event = root(roots.Outcome) | aged(Stage) | shaded(Ground) | rain | split(trees: Int)
 
 // While the first trunk is ailing or dead, `at_risk` says which joints would fall with it.
@@ -83,6 +80,12 @@ pub fn Grove.stage(self) -> Stage { stage_at(@now) }
 
 fn stage_at(tick: Int) -> Stage { aging.stage_in(tick / ticks_per_year) }
 
+// A cut can strand a leader, over a pond or on wood that it didn't grow from. So from its first cut
+// on, a grove's leaders get more help, from `roots.gains`, `gardener.choose` and
+// `Crown.regrow_after_fall`. That help changes how a grove grows, and one that's never cut crosses
+// the land without it. So it's let off, and grows as it did before there was pruning.
+pub fn Grove.has_been_cut(self) -> Bool { @histories[0].look is not none }
+
 pub fn Grove.straining_tips(self) -> List<Point> {
   @crown.straining(@tree).map(tip => @tree.joints[tip].at)
 }
@@ -116,6 +119,7 @@ pub fn Grove.tick(edit self) -> ignorable List<Event> {
   }
 
   var events = List<Event>()
+  has_been_cut = @has_been_cut()
   if @grow_older() is some(stage) { events.push(:aged(stage)) }
 
   // From here on nothing dies, so the tree has at least the water in @flow.
@@ -128,7 +132,7 @@ pub fn Grove.tick(edit self) -> ignorable List<Event> {
   }
 
   for outcome in @roots.lower(edit @tree) { events.push(:root(outcome)) }
-  @tree.thicken(roots.gains(@tree, @histories, @crown.straining(@tree)))
+  @tree.thicken(roots.gains(@tree, @histories, @crown.straining(@tree), has_been_cut))
   proof stays_fed(watered, @tree.joints)
   prove has_no_new_roots(old @tree.joints, @tree.joints)
   prove keeps_frame(old @tree.joints, @tree.joints)
@@ -184,15 +188,12 @@ fn Grove.grow_older(edit self) -> Stage? {
     water.fed_wood_drinks(@flow, @tree.joints, weather.is_raining(@now), id)
   }
 
-  (before, was_raining) = (@stage(), weather.is_raining(@now))
+  (before, was_raining, has_been_cut) = (@stage(), weather.is_raining(@now), @has_been_cut())
   @now += 1
   (stage, is_raining) = (stage_at(@now), weather.is_raining(@now))
   if stage != before {
     aging.enter(stage, edit @tree)
-    if stage == :fallen { @crown.recover(@tree) }
-
-    // This replaces a leader that the fall would leave stranded.
-    if stage == :fallen and is_pruned(@histories) { @crown.resprout(@tree) }
+    if stage == :fallen { @crown.regrow_after_fall(@tree, has_been_cut) }
   }
 
   // Only a new stage changes the first trunk, and withering can't undo that.

@@ -6,7 +6,7 @@ import ../rules/numbering { Numbering }
 import ../rules/tree { Tree, is_well_rooted }
 import ../rules/wood { Girth, Height, Joint, has_only_grown }
 import ./crown { stem_top }
-import ./grove { History, is_pruned }
+import ./grove { History }
 
 pub const most_hanging = 3
 
@@ -210,12 +210,17 @@ pub fn levels_over(joints: [Joint], x: Int) -> List<Int> {
 
 // How much each trunk widens in a tick. The first trunk always does. A pillar grows stout while
 // a leader strains it, and otherwise stays slender.
-pub fn gains(tree: Tree, histories: [History], straining_tips: [Size]) -> List<Girth> {
+pub fn gains(
+  tree: Tree,
+  histories: [History],
+  straining_tips: [Size],
+  has_been_cut: Bool,
+) -> List<Girth> {
   var strained = straining_tips.filter_map(tip => tree.trunk_under(tip))
     + straining_tips.filter_map(tip => nearest_pillar(tree.joints, tip))
 
   // A leader that's walking back over cleared land leans on wood that it didn't grow from.
-  if is_pruned(histories) {
+  if has_been_cut {
     strained += straining_tips.filter_map(
       tip => tree.first_toward_trunk(tip, joint => joint.has_trunk())
     )

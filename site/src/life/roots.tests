@@ -1,6 +1,6 @@
 import ../rules/cuts
-import ./looks { Look }
 import ../rules/wood { Point }
+import ./looks { Look }
 
 test "pointing at the ground chooses the lowest limb above, and pointing at a limb chooses it" {
   var joints = List.filled(stem_top + 1, Joint { at: Point { x: 0, height: 100 }, parent: 0 })
@@ -27,7 +27,7 @@ test "the pillar nearest a waiting tip thickens, though a stouter trunk bears th
   frame.thicken(List.filled(11, 500))
   expect frame.trunk_under(10) == 0
   histories = List.filled(11, History { born: 0 })
-  expect gains(frame, histories, [10])[9] > 0 and gains(frame, histories, [])[9] == 0
+  expect gains(frame, histories, [10], false)[9] > 0 and gains(frame, histories, [], false)[9] == 0
 }
 
 test "so does one that a leader is walking back from, in a grove that has been cut" {
@@ -45,5 +45,5 @@ test "so does one that a leader is walking back from, in a grove that has been c
   frame.cut(cuts.Cut { id: 5, part: :joint })
   histories = List.filled(11, History { born: 0, look: Look { number: 8, mass: 40 } })
   expect frame.trunk_under(6) == 10
-  expect gains(frame, histories, [6])[8] > 0 and gains(frame, histories, [])[8] == 0
+  expect gains(frame, histories, [6], true)[8] > 0 and gains(frame, histories, [], true)[8] == 0
 }

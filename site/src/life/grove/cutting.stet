@@ -27,7 +27,7 @@ pub fn Grove.cut(edit self, cut: Cut) -> ignorable Numbering {
 
   // All else is worked out just as it is after a reload, so the two can't differ.
   self = Grove.restore(left)
-  @crown.resprout(@tree)
+  @crown.regrow_after_cut(@tree)
   numbers
 }
 

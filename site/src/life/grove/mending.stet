@@ -35,7 +35,7 @@ pub fn Grove.undo_cut(edit self, last: LastCut) -> ignorable Numbering {
   self = Grove.restore(mended)
 
   // The fall may have kept a leading tip from returning, or left it stranded.
-  if last.spans_the_fall(@now) { @crown.resprout(@tree) }
+  if last.spans_the_fall(@now) { @crown.regrow_after_cut(@tree) }
   numbers
 }
 
