@@ -14,7 +14,8 @@ import ../rules/wood { Joint, Point, Root, is_tree, keeps_frame }
 import ./aging { Stage, has_stem_for, is_forecast_of, is_safe, spares_safe_wood, stays_safe }
 import ./crown { Crown, KeptCrown, are_on_tree, stem_top }
 import ./last_cut { LastCut, has_its_limbs, has_its_pillar, has_lived_on, spares_all }
-import ./looks { Look }
+import ./looks
+import ./past { History, Snapshot }
 import ./pruning { is_choice, takes_first_trunk }
 import ./roots { Roots, has_no_new_roots, lists_all, lists_only }
 import ./shade
@@ -31,14 +32,6 @@ pub const fatal_thirst = 260
 
 // The limbs that the first trunk's death leaves dry die as this year begins.
 pub const thirst_year = aging.death_year + fatal_thirst / ticks_per_year
-
-// What has happened to a joint. Times are in ticks. It has a `look` if it was there at a cut.
-pub data History { born: Size, thirst: Size = 0, look: Look? = none }
-
-// A cut renumbers the joints, so whatever is left to a joint's own luck goes by its first number.
-pub fn History.number(self, id: Size) -> Size {
-  if @look is some(look) { look.number } else { id }
-}
 
 pub type Event = root(roots.Outcome) | aged(Stage) | shaded(Ground) | rain | split(trees: Int)
 
@@ -84,7 +77,7 @@ fn stage_at(tick: Int) -> Stage { aging.stage_in(tick / ticks_per_year) }
 // on, a grove's leaders get more help, from `roots.gains`, `gardener.choose` and
 // `Crown.regrow_after_fall`. That help changes how a grove grows, and one that's never cut crosses
 // the land without it. So it's let off, and grows as it did before there was pruning.
-pub fn Grove.has_been_cut(self) -> Bool { @histories[0].look is not none }
+pub fn Grove.has_been_cut(self) -> Bool { @histories[0].has_seen_a_cut() }
 
 pub fn Grove.straining_tips(self) -> List<Point> {
   @crown.straining(@tree).map(tip => @tree.joints[tip].at)

@@ -1,23 +1,19 @@
 // How stout the limbs look, which no rule depends on, and which a cut mustn't change.
 import shading { noise, saturate, vec2 }
 import ../rules/wood { Joint, Point }
-import ./grove { Grove, History }
+import ./grove { Grove }
+import ./past { History, Snapshot }
 
 // A new joint takes this many ticks to count in full, so the limbs thicken smoothly.
 const filling_out = 40
 
-// How a joint looked at the latest cut. `number` is the one that it was born with. `mass` is in
-// fortieths of a joint. One that has been cut away has a `cut_radius`, in millimeters, for the sake
-// of any limb that lives on beyond it.
-pub data Look { number: u16, mass: u32, cut_radius: u16? = none }
-
 // What to remember of each joint, before a cut takes the `losses`.
-pub fn before_cut(grove: Grove, losses: [Bool]) -> List<Look> {
+pub fn before_cut(grove: Grove, losses: [Bool]) -> List<Snapshot> {
   claim result.size == grove.tree.joints.size
 
   joint_masses = masses(grove, F64(grove.now))
   joint_radii = radii(grove, joint_masses, 1)
-  List.filled_by(grove.tree.joints.size, id => Look {
+  List.filled_by(grove.tree.joints.size, id => Snapshot {
     number: u16(grove.histories[id].number(id)),
     mass: u32((joint_masses[id] * filling_out).round().to_int_clamped(0, u32.max_value())),
     cut_radius: if losses[id] or is_cut_away(grove.tree.joints[id], grove.histories[id]) {
@@ -34,7 +30,7 @@ pub fn is_cut_away(joint: Joint, history: History) -> Bool {
 
 fn cut_radius_of(joint: Joint, history: History) -> F32? {
   if joint.is_standing() { return none }
-  F32(try (try history.look).cut_radius) / 1000
+  F32(try (try history.at_last_cut).cut_radius) / 1000
 }
 
 // For each joint, the count of joints from there outward. A limb that has been pruned keeps the
@@ -43,7 +39,7 @@ pub fn masses(grove: Grove, now: F64) -> List<F32> {
   var all = grove.histories.map(history => saturate(F32(now - F64(history.born)) / filling_out))
   for id in reverse 0..all.size {
     (joint, history) = (grove.tree.joints[id], grove.histories[id])
-    if history.look is some(look) { all[id] = max(all[id], F32(look.mass) / filling_out) }
+    if history.at_last_cut is some(then) { all[id] = max(all[id], F32(then.mass) / filling_out) }
     if id > 0 and not is_cut_away(joint, history) { all[joint.parent] += all[id] }
   }
 

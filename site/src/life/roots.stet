@@ -6,7 +6,7 @@ import ../rules/numbering { Numbering }
 import ../rules/tree { Tree, is_well_rooted }
 import ../rules/wood { Girth, Height, Joint, has_only_grown }
 import ./crown { stem_top }
-import ./grove { History }
+import ./past { History }
 
 pub const most_hanging = 3
 

@@ -1,6 +1,6 @@
 import ../rules/cuts
 import ../rules/wood { Point }
-import ./looks { Look }
+import ./past { Snapshot }
 
 test "pointing at the ground chooses the lowest limb above, and pointing at a limb chooses it" {
   var joints = List.filled(stem_top + 1, Joint { at: Point { x: 0, height: 100 }, parent: 0 })
@@ -43,7 +43,7 @@ test "so does one that a leader is walking back from, in a grove that has been c
 
   frame.thicken([0, 0, 0, 0, 0, 0, 0, 0, 500, 0, 1000])
   frame.cut(cuts.Cut { id: 5, part: :joint })
-  histories = List.filled(11, History { born: 0, look: Look { number: 8, mass: 40 } })
+  histories = List.filled(11, History { born: 0, at_last_cut: Snapshot { number: 8, mass: 40 } })
   expect frame.trunk_under(6) == 10
   expect gains(frame, histories, [6], true)[8] > 0 and gains(frame, histories, [], true)[8] == 0
 }

@@ -31,8 +31,8 @@ pub fn Grove.cut(edit self, cut: Cut) -> ignorable Numbering {
   numbers
 }
 
-fn KeptGrove.cut(edit self, cut: Cut, last_looks: [Look]) {
-  proved require is_choice(@tree.joints, cut) and last_looks.size == @tree.joints.size
+fn KeptGrove.cut(edit self, cut: Cut, snapshots: [Snapshot]) {
+  proved require is_choice(@tree.joints, cut) and snapshots.size == @tree.joints.size
   claim @now == old @now and @tree.joints.size == old @tree.joints.size
   claim every id in 0..@tree.joints.size {
     @tree.joints[id] == after_cut(old @tree.joints, cut, id)
@@ -41,7 +41,7 @@ fn KeptGrove.cut(edit self, cut: Cut, last_looks: [Look]) {
   @tree.cut(cut)
   @roots.recount(@tree.joints)
   @histories =
-    List.filled_by(@histories.size, id => History { ..@histories[id], look: last_looks[id] })
+    List.filled_by(@histories.size, id => History { ..@histories[id], at_last_cut: snapshots[id] })
 }
 
 // Without this, a grove that's cut and regrown would get ever larger and slower. Wood that fell

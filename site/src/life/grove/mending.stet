@@ -157,7 +157,7 @@ fn mended_histories(
     last.plan.losses.size,
     id => last.plan.losses[id] and not mended[id].is_standing(),
   )
-  old_looks = looks.before_cut(last.before, still_lost)
+  snapshots = looks.before_cut(last.before, still_lost)
   List.filled_by(mended.size, id => {
     history = if numbers.new_ids[id] is some(new) and today[new].state == mended[id].state {
       histories[new]
@@ -167,7 +167,7 @@ fn mended_histories(
 
     History {
       ..history,
-      look: old_looks.get(id) else Look { number: u16(numbers.of(id)), mass: 0 },
+      at_last_cut: snapshots.get(id) else Snapshot { number: u16(numbers.of(id)), mass: 0 },
     }
   })
 }
