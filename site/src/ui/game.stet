@@ -46,7 +46,7 @@ fn start(take world: World) {
 pub live settings = @world.settings
 pub live is_pruning = @world.is_pruning
 pub live can_put_back = @world.can_put_back()
-pub live is_asking = cut.running
+pub live is_asking = @world.is_asking()
 pub live figures = report.figures(@world.grove)
 pub live hint = report.hint(@world)
 pub live profile = report.profile(@world.grove)
