@@ -2,6 +2,7 @@
 import widgets/toasts
 import widgets/tooltips
 import ./ui/controls { Controls }
+import ./ui/dialogs { Dialogs }
 import ./ui/game
 import ./ui/overview { Overview }
 import ./ui/readout { Readout }
@@ -27,6 +28,7 @@ view Page() {
         <Readout/>
       </div>
       <Controls/>
+      <Dialogs/>
     </header>
     <footer>
       <p class="panel hint">

@@ -3,7 +3,7 @@ import browser
 import gpu
 import shading { Vec2, vec2 }
 import extra/gestures
-import ./controls
+import ./dialogs
 import ./game
 
 var screen: HTMLCanvasElement? = none
@@ -31,7 +31,7 @@ task play {
     now = await Window.next_frame()
 
     // A hidden tab gets no frames, so the gap is limited. Reading takes no time at all.
-    gap = if controls.has_open_dialog { 0.0 } else { min(now - last_frame, 250.0) }
+    gap = if dialogs.is_any_open { 0.0 } else { min(now - last_frame, 250.0) }
     game.show_frame(canvas, gap / 1000.0, (now - last_frame) / 1000.0)
     last_frame = now
   }
@@ -65,7 +65,7 @@ fn move_pointer(event: PointerEvent) {
 
 // A press that began before a dialog opened still ends here.
 fn lift_pointer(event: PointerEvent) {
-  if @pointers.lift(event) and not controls.has_open_dialog {
+  if @pointers.lift(event) and not dialogs.is_any_open {
     if game.is_pruning {
       game.prune_at(place_of(event), event.touch, event.time_stamp)
     } else {
@@ -111,7 +111,7 @@ pub view Stage() {
     on.pointermove={move_pointer(event)}
     on.pointerup={lift_pointer(event)}
     // A tap is followed by a click, which would land on a dialog that the tap had brought up.
-    on.touchend={if controls.has_open_dialog { event.prevent_default() }}
+    on.touchend={if dialogs.is_any_open { event.prevent_default() }}
     on.pointerleave={game.point(none)}
     on.pointercancel={@pointers.cancel(event)}
     on.wheel={turn_wheel(event)}
