@@ -15,6 +15,7 @@ claim never uses Storage.set except [shelf.keep]
 view Page() {
   <main
     class="dark"
+    class.out-of-date={shelf.is_out_of_date}
     on.keydown={
       stage.steer(event)
       controls.press(event)
