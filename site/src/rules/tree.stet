@@ -50,7 +50,7 @@ pub fn Tree.new() -> Tree {
   Tree { joints, holds: find_holds(joints) }
 }
 
-// The tree that this wood makes, once all that no trunk can bear has fallen.
+// The tree that this wood makes, once all that no trunk can bear has fallen and lost its roots.
 pub fn Tree.of(joints: [Joint]) -> Tree {
   proved require is_tree(joints) and every joint in joints { is_well_rooted(joint) }
   claim result.joints.size == joints.size
@@ -63,12 +63,19 @@ pub fn Tree.of(joints: [Joint]) -> Tree {
       }
   }
 
+  settled(joints, keeps_fallen_roots: false)
+}
+
+// Lets fall all the wood that no trunk can bear.
+fn settled(joints: [Joint], keeps_fallen_roots: Bool) -> Tree {
+  proved require is_tree(joints) and every joint in joints { is_well_rooted(joint) }
+
   holds = find_holds(joints)
   proof held_is_supported(joints, holds)
-  left = List.filled_by(joints.size, id => if holds[id] is none and joints[id].is_standing() {
-    Joint { ..joints[id], state: :fallen, root: :bare }
-  } else {
-    joints[id]
+  left = List.filled_by(joints.size, id => {
+    joint = joints[id]
+    if holds[id] is not none or not joint.is_standing() { return joint }
+    Joint { ..joint, state: :fallen, root: if keeps_fallen_roots { joint.root } else { :bare } }
   })
 
   Tree { joints: left, holds }
@@ -219,7 +226,6 @@ pub fn Tree.shed_root(edit self, id: Size) {
 pub fn Tree.thicken(edit self, gains: [Girth]) {
   require gains.size == @joints.size
   claim @joints.size == old @joints.size
-  claim every id in 0..@joints.size { @joints[id].has_trunk() == (old @joints)[id].has_trunk() }
   claim every id, joint in old @joints {
     @joints[id]
       == if joint.root is :trunk(girth) {
@@ -254,7 +260,8 @@ pub fn Tree.kill(edit self, id: Size) {
   if @joints[id].is_living() { @joints[id].state = :dead }
 }
 
-// The dead wood falls, and takes with it exactly the limbs that no living trunk can bear.
+// The dead wood falls, and takes with it exactly the limbs that no living trunk can bear. Unlike
+// wood that falls in `Tree.of`, it keeps its roots, so the first trunk leaves a stump.
 pub fn Tree.drop_dead_wood(edit self) {
   spec alive = (old @joints).map(joint => Joint {
     ..joint,
@@ -272,16 +279,7 @@ pub fn Tree.drop_dead_wood(edit self) {
     if joint.is_living() and joint.has_trunk() { @joints[id] == joint }
   }
 
-  remains = @joints.map(without_dead_wood)
-  holds = find_holds(remains)
-  proof held_is_supported(remains, holds)
-  @joints = List.filled_by(remains.size, id => if holds[id] is none {
-    Joint { ..remains[id], state: :fallen }
-  } else {
-    remains[id]
-  })
-
-  @holds = holds
+  self = settled(@joints.map(without_dead_wood), keeps_fallen_roots: true)
 }
 
 fn without_dead_wood(joint: Joint) -> Joint {
