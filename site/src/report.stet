@@ -1,5 +1,4 @@
 // What the page says about the world.
-import ./camera { Camera }
 import ./life/crown { last_place, stem_top }
 import ./life/grove { Event, Grove }
 import ./life/last_cut { Portion }
@@ -35,28 +34,27 @@ pub fn hint(world: World) -> Text {
     }
   }
 
+  if not grove.tree.joints.any(joint => joint.is_living()) {
+    return "Nothing is left alive. Plant again, and drop roots early."
+  }
+
   match world.settings.lens {
-    _ if not is_alive(grove) => advice(grove, world.camera)
     some(:load) => "Green wood could reach much further. Red wood is at the limit of its supports."
     some(:water) => "Each part of the tree shares what its own trunks draw. Brown wood gets none."
-    none => advice(grove, world.camera, is_pruning: world.is_pruning)
+    none => advice(world)
   }
 }
-
-fn is_alive(grove: Grove) -> Bool { grove.tree.joints.any(joint => joint.is_living()) }
 
 pub fn cost_of(plan: Plan) -> Text {
   if plan.percent == 0 { return "No limb would fall." }
   "This cut would bring down {plan.percent}% of the tree."
 }
 
-fn advice(grove: Grove, camera: Camera, is_pruning: Bool = false) -> Text {
-  if not is_alive(grove) {
-    return "Nothing is left alive. Plant again, and drop roots early."
-  }
-
+// For a living grove, when neither the pointer nor a lens has anything to say.
+fn advice(world: World) -> Text {
+  grove = world.grove
   if warning(grove) is some(text) { return text }
-  if is_pruning {
+  if world.is_pruning {
     return "Choose a limb, a root or a pillar to cut. On a touch screen, tap it twice."
   }
 
@@ -69,11 +67,11 @@ fn advice(grove: Grove, camera: Camera, is_pruning: Bool = false) -> Text {
   }
 
   nearest = grove.straining_tips()
-      .map(tip => F32(tip.x) / 100 - camera.x)
+      .map(tip => F32(tip.x) / 100 - world.camera.x)
       .min_by(offset => offset.abs())
     else return "The limbs are reaching for open sky."
 
-  if nearest.abs() > camera.view().size.x / 2 {
+  if nearest.abs() > world.camera.view().size.x / 2 {
     side = if nearest < 0 { "left" } else { "right" }
     return "A limb is waiting off to the {side}. Drag the land, or use the map."
   }

@@ -63,7 +63,7 @@ test "the last warning before the fall says how much of the tree then falls" (
     }
   }
 
-  (said, size) = (advice(grove, Camera()), grove.tree.joints.size)
+  (said, size) = (hint(World.of(grove)), grove.tree.joints.size)
   expect grove.tick().has(:aged(:fallen))
   limbs = grove.tree.joints[stem_top + 1..size]
   lost = limbs.count(joint => not joint.is_standing())

@@ -64,7 +64,7 @@ fn is_waiting(shoot: Shoot, tree: Tree) -> Bool { shoot.needs > tree.spare(shoot
 // The tips of the leaders that are at the limit of their supports, or within two steps of it.
 pub fn Crown.straining(self, tree: Tree) -> List<Size> {
   @shoots
-    .filter(shoot => shoot.habit == :leader and tree.spare(shoot.tip) < 88)
+    .filter(shoot => shoot.habit == :leader and tree.spare(shoot.tip) < 2 * longest_step)
     .map(shoot => shoot.tip)
 }
 

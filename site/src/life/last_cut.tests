@@ -348,7 +348,7 @@ fn modeled(before: Grove, just_after: Grove, today: Grove) -> Map<Name, Limb> {
   limbs
 }
 
-// From the ticket's words. A root that's no further on than today's isn't one that has returned.
+// A root that's no further on than today's isn't one that has returned.
 fn modeled_news(before: Grove, just_after: Grove, today: Grove) -> Portion {
   (left, present) = (limbs_of(just_after), limbs_of(today))
   mended = modeled(before, just_after, today)
