@@ -4,6 +4,19 @@ import ./helpers/visits { Visit }
 
 with test_tabs
 
+test "README.md's steps grow a first pillar, early or late in year 21" {
+  set_time_limit(6m)
+  var visit = Visit()
+  visit.pass(40)
+  for _ in 0..each(0, 6) { visit.next_frame() }
+  visit.toggle_pause()
+  expect visit.figure("Year") == "21" and visit.tab.count(css(".waiting")) == 2
+  for key in ["right", "right", "enter"] { visit.tab.press(key) }
+  expect visit.figure("Roots ready") == "2"
+  visit.live_until(25)
+  expect visit.figure("Pillars") == "1"
+}
+
 // A root descends 90 cm a second. Here the lowest limb is 4 m up, and the highest is 8 m.
 test "the up and down arrows choose which limb Enter drops a root from" {
   set_time_limit(6m)
