@@ -1,6 +1,6 @@
 // How the first trunk looks as it fails, and how the wood that it bore comes down.
 import shading { Vec2, noise, random, saturate, smoothstep, vec2 }
-import ../life/aging { ailing_year, death_year, fall_year }
+import ../life/aging { ailing_year, fall_year }
 import ../life/grove { ticks_per_second, ticks_per_year }
 import ./sketch { Sketch }
 

@@ -1,6 +1,6 @@
 // The light at one moment. Everything is colored by it, which makes the parts look like one place.
 import math { pi }
-import shading { Camera2d, Rgb, Vec2, cos, fract, noise, rgb, saturate, sin, smoothstep, vec2 }
+import shading { Camera2d, Rgb, Vec2, cos, noise, rgb, saturate, sin, smoothstep, vec2 }
 import ../life/grove { ticks_per_second }
 import ../life/weather
 

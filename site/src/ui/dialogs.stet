@@ -1,5 +1,4 @@
 // What can open over the grove: a question, the help, or the message of an out-of-date page.
-import browser
 import widgets/dialog
 import widgets/shortcuts
 import ../life/aging
