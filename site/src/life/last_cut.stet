@@ -141,6 +141,7 @@ pub fn LastCut.portion_in(self, mended: [Joint], today: [Joint]) -> Portion {
   proved require @before.tree.joints.size <= mended.size
   proved require every id, was in @before.tree.joints { mended[id].at == was.at }
   claim if result == :all { lacks_nothing(self, mended) }
+  claim if mended == @before.tree.joints and today == @left { result == :all }
   claim if result == :nothing {
     every id, was in @before.tree.joints {
       not (@plan.losses[id] and mended[id].state == was.state)
